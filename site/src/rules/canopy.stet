@@ -1,0 +1,78 @@
+// A grove with the player's shading on it, and the moves that change the shading.
+import ./collisions { Collision, Leaf, Weather, is_real, meet }
+import ./crown { Crown }
+import ./grid { Cell }
+import ./grove { Grove, Side }
+
+pub type Canopy { pub readonly side: Side, pub readonly crowns: List<Crown> }
+  // In still air, every crown is inside the frame.
+  claim every crown in @crowns {
+    every cell in crown.cells { cell.is_within(@side) }
+  }
+
+pub fn Canopy.new(grove: Grove) -> Canopy {
+  claim result.side == grove.side and result.crowns.size == grove.trees.size
+  claim every i, tree in grove.trees { result.crowns[i].tree == tree }
+
+  Canopy { side: grove.side, crowns: grove.trees.map(tree => Crown(tree)) }
+}
+
+pub fn Canopy.owner_of(self, cell: Cell) -> Int? {
+  @crowns.find_where(crown => crown.cells.has(cell))
+}
+
+// Shading may make crowns collide, since that's for the player to notice and mend. But it can't
+// take a cell from another crown.
+pub fn Canopy.can_grow(self, owner: Int, cell: Cell) -> Bool {
+  crown = @crowns[owner]
+  cell.is_within(@side) and @owner_of(cell) is none and crown.borders(cell) and not crown.is_full()
+}
+
+pub fn Canopy.grow(edit self, owner: Int, cell: Cell) -> ignorable Bool {
+  claim result == old @can_grow(owner, cell)
+  claim if result {
+    @crowns[owner].cells == old @crowns[owner].cells + [cell]
+  } else {
+    identical(self, old self)
+  }
+
+  claim changes_only(owner, old self, self)
+
+  @can_grow(owner, cell) and @crowns[owner].grow(cell)
+}
+
+pub fn Canopy.prune(edit self, owner: Int, cell: Cell) {
+  claim changes_only(owner, old self, self)
+
+  @crowns[owner] = @crowns[owner].without(cell)
+}
+
+// A move leaves the puzzle as it was set, and the other crowns as they were shaded.
+spec fn changes_only(owner: Int, before: Canopy, after: Canopy) -> Bool {
+  after.side == before.side
+    and after.crowns.size == before.crowns.size
+    and every i, crown in before.crowns {
+      after.crowns[i].tree == crown.tree and (i == owner or after.crowns[i] == crown)
+    }
+}
+
+pub fn Canopy.is_bare(self) -> Bool { @crowns.all(crown => crown.cells.size == 1) }
+
+pub fn Canopy.is_solved(self) -> Bool {
+  spec has_exact_sizes = every crown in @crowns { crown.cells.size == crown.tree.size }
+  spec keeps_gaps = every collision: Collision { not is_real(@crowns, collision) }
+  claim result == (has_exact_sizes and keeps_gaps)
+
+  @crowns.all(crown => crown.is_full()) and collisions.find(@crowns).is_empty()
+}
+
+// The harm to rule out: being told that you've won while any two of your crowns touch.
+pub proof fn solved_crowns_never_meet(canopy: Canopy, weather: Weather, a: Leaf, b: Leaf) {
+  require canopy.is_solved() and a.owner != b.owner
+  require 0 <= a.owner < canopy.crowns.size and canopy.crowns[a.owner].cells.has(a.cell)
+  require 0 <= b.owner < canopy.crowns.size and canopy.crowns[b.owner].cells.has(b.cell)
+  claim not meet(weather, canopy.crowns[a.owner].tree, a.cell, canopy.crowns[b.owner].tree, b.cell)
+
+  prove not is_real(canopy.crowns, Collision { weather, first: a, second: b })
+  prove not is_real(canopy.crowns, Collision { weather, first: b, second: a })
+}
