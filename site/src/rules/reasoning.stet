@@ -1,0 +1,127 @@
+// Solves a grove as a person would, by steps that need no guessing. A grove that can be finished
+// this way has just one solution, since each step holds in every solution.
+import ./canopy { Canopy }
+import ./crown { Crown }
+import ./grid { Cell, Direction }
+import ./region { Region }
+
+// The crown can't reach its size without `cell`. `room` has the cells that it could still take, and
+// `yielded` those that it can't take only because a neighbor would then have too few.
+pub data Deduction { owner: Int, cell: Cell, room: Region, yielded: Region }
+
+// The cells that a leaf forbids to another tree, in one weather or the other.
+fn shadow(cell: Cell, sway: Direction, other_sway: Direction) -> Region {
+  // A leaf of the other tree that rests here lands just where this one does.
+  upwind = Cell(cell.x + sway.dx - other_sway.dx, cell.y + sway.dy - other_sway.dy)
+  var region = Region.at(cell).widened().union(Region.at(upwind))
+
+  // That cell may be outside the frame, where a Region can't hold it, so it can't be widened.
+  for direction in Direction.all { region = region.union(Region.at(upwind.step(direction))) }
+
+  region
+}
+
+// Where a tree that sways this way could have a leaf, given all the crowns but the owner's.
+pub fn open_sky(frame: Region, crowns: [Crown], owner: Int, sway: Direction) -> Region {
+  var open = frame
+  for other, crown in crowns {
+    if other == owner { continue }
+    for cell in crown.cells { open = open.without(shadow(cell, crown.tree.sway, sway)) }
+  }
+
+  open
+}
+
+// What's known of one crown: the cells that it has, and those that it has or may yet take.
+type Prospect { size: Int, sway: Direction, shaded: Region, room: Region }
+
+fn prospects(canopy: Canopy) -> List<Prospect> {
+  frame = Region.frame(canopy.side)
+  List.filled_by(canopy.crowns.size, owner => {
+    tree = canopy.crowns[owner].tree
+    shaded = Region.of(canopy.crowns[owner].cells)
+    open = open_sky(frame, canopy.crowns, owner, tree.sway)
+    Prospect { size: tree.size, sway: tree.sway, shaded, room: open }.denied(Region())
+  })
+}
+
+// Takes cells out of the room, along with any that are then too far away to reach.
+fn Prospect.denied(self, cells: Region) -> Prospect {
+  Prospect { ..self, room: @shaded.spread(@room.without(cells), @size - @shaded.size()) }
+}
+
+fn Prospect.can_spare(self, cells: Region) -> Bool {
+  @room.within(cells).is_empty() or @denied(cells).room.size() >= @size
+}
+
+fn Prospect.unshaded(self) -> Region { @room.without(@shaded) }
+
+// The cells that this crown could still grow to without hitting what's shaded now.
+pub fn room_to_grow(canopy: Canopy, owner: Int) -> Region { prospects(canopy)[owner].unshaded() }
+
+// Has each tree give up the cells that would leave another with too little room. Returns whether
+// any did.
+fn yield_to_neighbors(edit all: List<Prospect>) -> Bool {
+  before = copy all
+  for owner, prospect in before {
+    greedy = prospect.unshaded().cells().filter(cell => starves_another(before, owner, cell))
+    all[owner] = prospect.denied(Region.of(greedy))
+  }
+
+  all != before
+}
+
+fn starves_another(all: [Prospect], owner: Int, cell: Cell) -> Bool {
+  for other, prospect in all {
+    if other == owner { continue }
+    if not prospect.can_spare(shadow(cell, all[owner].sway, prospect.sway)) { return true }
+  }
+
+  false
+}
+
+// The simplest steps that can be taken now. They mean nothing if the shading has a mistake in it.
+pub fn deductions(canopy: Canopy) -> List<Deduction> {
+  at_first = prospects(canopy)
+  var narrowed = copy at_first
+  loop {
+    found = needed_cells(at_first, narrowed)
+    if not found.is_empty() or not yield_to_neighbors(edit narrowed) { return found }
+  }
+}
+
+fn needed_cells(at_first: [Prospect], narrowed: [Prospect]) -> List<Deduction> {
+  var found = List<Deduction>()
+  for owner, prospect in narrowed {
+    room = prospect.unshaded()
+    yielded = at_first[owner].room.without(prospect.room)
+    for cell in prospect.shaded.widened().within(room).cells() {
+      if not prospect.can_spare(Region.at(cell)) {
+        found.push(Deduction { owner, cell, room, yielded })
+      }
+    }
+  }
+
+  found
+}
+
+// How far reasoning gets. `doubt` counts the spare cells in the trees' rooms at that point, and
+// `hard_rounds` the times that a tree had to yield before anything could be shaded.
+pub data Outcome { canopy: Canopy, doubt: Int, hard_rounds: Int }
+
+pub fn work_out(take canopy: Canopy) -> Outcome {
+  var hard_rounds = 0
+  loop {
+    steps = deductions(canopy)
+    var has_grown = false
+    for step in steps {
+      if canopy.grow(step.owner, step.cell) { has_grown = true }
+    }
+
+    if not has_grown { break }
+    if steps.any(step => not step.yielded.is_empty()) { hard_rounds += 1 }
+  }
+
+  doubt = prospects(canopy).sum(prospect => prospect.room.size() - prospect.size)
+  Outcome { canopy, doubt, hard_rounds }
+}

@@ -1,0 +1,91 @@
+// A set of a frame's cells, with a bit for each. Planting a grove tries thousands of layouts, and a
+// Set would be too slow for that.
+import ./grid { Cell }
+import ./grove { Side, longest_side }
+
+// Each row is a byte. `top` has the first four rows and `bottom` the rest, since a browser is far
+// quicker with 32 bits than with 64.
+pub type Region { top: u32, bottom: u32 }
+
+const left_column: u32 = 0x01010101
+const right_column: u32 = 0x80808080
+
+claim longest_side == 8
+
+pub fn Region.new() -> Region { Region { top: 0, bottom: 0 } }
+
+// It's empty if the cell is outside even the largest frame.
+pub fn Region.at(cell: Cell) -> Region {
+  if not cell.is_within(longest_side) { return Region() }
+  bit = u32(1) << (cell.y % 4 * 8 + cell.x)
+  if cell.y < 4 { Region { top: bit, bottom: 0 } } else { Region { top: 0, bottom: bit } }
+}
+
+pub fn Region.of(cells: [Cell]) -> Region {
+  var region = Region()
+  for cell in cells { region = region.union(Region.at(cell)) }
+
+  region
+}
+
+pub fn Region.frame(side: Side) -> Region {
+  var region = Region()
+  for y in 0..side {
+    for x in 0..side { region = region.union(Region.at(Cell(x, y))) }
+  }
+
+  region
+}
+
+pub fn Region.union(self, other: Region) -> Region {
+  Region { top: @top | other.top, bottom: @bottom | other.bottom }
+}
+
+pub fn Region.within(self, other: Region) -> Region {
+  Region { top: @top & other.top, bottom: @bottom & other.bottom }
+}
+
+pub fn Region.without(self, other: Region) -> Region {
+  Region { top: @top & ~other.top, bottom: @bottom & ~other.bottom }
+}
+
+pub fn Region.size(self) -> Int { Int(@top.count_ones()) + Int(@bottom.count_ones()) }
+
+pub fn Region.is_empty(self) -> Bool { @top == 0 and @bottom == 0 }
+
+pub fn Region.has(self, cell: Cell) -> Bool { not @within(Region.at(cell)).is_empty() }
+
+// In reading order.
+pub fn Region.cells(self) -> List<Cell> { cells_of(@top, 0) + cells_of(@bottom, 4) }
+
+fn cells_of(bits: u32, first_row: Int) -> List<Cell> {
+  var cells = List<Cell>(), rest = bits
+  while rest != 0 {
+    index = Int(rest.trailing_zeros())
+    cells.push(Cell(index % 8, first_row + index / 8))
+    rest &= rest - 1
+  }
+
+  cells
+}
+
+// The region, and every cell that shares a side with it.
+pub fn Region.widened(self) -> Region {
+  Region { top: widen(@top) | (@bottom <<% 24), bottom: widen(@bottom) | (@top >> 24) }
+}
+
+fn widen(bits: u32) -> u32 {
+  bits | (bits <<% 8) | (bits >> 8) | ((bits & ~right_column) <<% 1) | ((bits & ~left_column) >> 1)
+}
+
+// The region, and all that can be reached from it in so many steps over open cells.
+pub fn Region.spread(self, open: Region, steps: Int) -> Region {
+  var reached = self
+  for _ in 0..steps {
+    further = reached.union(reached.widened().within(open))
+    if further == reached { break }
+    reached = further
+  }
+
+  reached
+}
