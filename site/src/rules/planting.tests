@@ -1,0 +1,13 @@
+import ../exhaustive
+
+test "a planted grove has exactly one solution, which reasoning finds" {
+  spread = each(Spread.all)
+  grove = plant(spread, each(1..=3))
+  expect grove.side == spread.side and grove.trees.size == spread.tree_count
+
+  found = reasoning.work_out(Canopy(grove)).canopy
+  expect exhaustive.solutions(grove)
+    == [found.crowns.map(crown => exhaustive.in_order(crown.cells))]
+}
+
+expect plant(:copse, 1) != plant(:copse, 2)
