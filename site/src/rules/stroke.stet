@@ -1,0 +1,40 @@
+// What a press, a drag and a release do to the canopy.
+import ./canopy { Canopy }
+import ./grid { Cell, Direction }
+
+// `is_tap_on_leaf` is true while the pointer has stayed on a leaf that was there before the press.
+pub type Stroke { pub readonly owner: Int, at: Cell, is_tap_on_leaf: Bool = false }
+
+// A press on a crown takes hold of it. One on open sky grows a crown that's beside it, and prefers
+// the chosen one. Returns none if no crown can use the cell.
+pub fn Stroke.begin(edit canopy: Canopy, chosen: Int?, cell: Cell) -> Stroke? {
+  if canopy.owner_of(cell) is some(owner) {
+    return Stroke { owner, at: cell, is_tap_on_leaf: cell != canopy.crowns[owner].tree.trunk }
+  }
+
+  able = List.filled_by(canopy.crowns.size, i => i).filter(i => canopy.can_grow(i, cell))
+  owner = able.first_where(i => i == chosen) else try able.first()
+  canopy.grow(owner, cell)
+  Stroke { owner, at: cell }
+}
+
+// A quick hand skips cells between one event and the next, so this walks through them.
+pub fn Stroke.drag(edit self, edit canopy: Canopy, to: Cell) {
+  while @at != to {
+    @at = @at.step(way_toward(@at, to))
+    @is_tap_on_leaf = false
+    canopy.grow(@owner, @at)
+  }
+}
+
+fn way_toward(from: Cell, to: Cell) -> Direction {
+  if (to.x - from.x).abs() >= (to.y - from.y).abs() {
+    if to.x > from.x { :right } else { :left }
+  } else {
+    if to.y > from.y { :down } else { :up }
+  }
+}
+
+pub fn Stroke.release(self, edit canopy: Canopy) {
+  if @is_tap_on_leaf { canopy.prune(@owner, @at) }
+}
