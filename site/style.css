@@ -8,14 +8,69 @@
   --foreground: #f3efdc;
   --muted-foreground: #a9bfae;
   --font-heading: "Iowan Old Style", Palatino, Georgia, "Liberation Serif", serif;
+  --font-size: 15px;
+  --radius: 10px;
+  --moss: #1a3027;
+  --sunlight: #f4dc8e;
 }
 
 main {
   display: grid;
-  grid-template: "header board" auto "about board" 1fr / 23rem minmax(0, 1fr);
+  grid-template:
+    ". header   board" auto
+    ". about    board" auto
+    ". tally    board" auto
+    ". news     board" minmax(5rem, 1fr)
+    ". controls board" auto
+    / clamp(1rem, 3vw, 5rem) 21rem minmax(0, 1fr);
+  row-gap: 1.1rem;
   height: 100dvh;
+  max-width: 100rem;
+  margin: auto;
 }
 
-main > header { grid-area: header; }
+main > header { grid-area: header; padding-top: 1.6rem; }
+h1 { margin: 0; font-size: 1.9rem; font-style: italic; font-weight: 400; color: var(--sunlight); }
 
-canvas { grid-area: board; width: 100%; height: 100%; contain: size; }
+canvas {
+  grid-area: board;
+  width: 100%;
+  height: 100%;
+  contain: size;
+  touch-action: none;
+  user-select: none;
+  -webkit-tap-highlight-color: transparent;
+  mask-image: linear-gradient(to right, transparent, black 5%, black 95%, transparent);
+}
+
+.about { grid-area: about; }
+.about h2 { margin: 0 0 0.4rem; font: 400 1.65rem/1.2 var(--font-heading); }
+.about p { margin: 0; color: var(--muted-foreground); }
+
+.tally {
+  grid-area: tally;
+  display: grid;
+  grid-template-columns: 1fr 1fr;
+  gap: 0.35rem;
+  margin: 0;
+  padding: 0;
+}
+
+.tally li {
+  display: flex;
+  align-items: center;
+  gap: 0.5rem;
+  margin: 0;
+  padding: 0.3rem 0.6rem;
+  border-radius: var(--radius);
+  background: var(--moss);
+}
+
+.tally .chosen { box-shadow: inset 0 0 0 1px var(--muted-foreground); }
+.tally .swatch { flex: none; width: 1em; height: 1em; border-radius: 80% 0; }
+.tally .name { flex: 1; text-transform: capitalize; }
+.tally .count { font-variant-numeric: tabular-nums; color: var(--muted-foreground); }
+.tally .full .count { color: var(--sunlight); font-weight: 700; }
+
+.news { grid-area: news; display: grid; align-content: start; gap: 0.5rem; overflow-y: auto; }
+.news p { margin: 0; }

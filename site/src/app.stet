@@ -1,4 +1,5 @@
 import ./board { Board }
+import ./panel { News, Tally }
 import ./rules/trail
 
 view Page() {
@@ -11,5 +12,7 @@ view Page() {
       <h2>{trail.stops[0].name}</h2>
       <p>{trail.stops[0].advice}</p>
     </section>
+    <Tally/>
+    <News/>
   </main>
 }

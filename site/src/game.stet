@@ -1,5 +1,45 @@
 // The game that's being played.
 import ./rules/canopy { Canopy }
+import ./rules/grid { Cell }
+import ./rules/stroke { Stroke }
 import ./rules/trail
+import ./words
 
 pub var canopy = Canopy(trail.stops[0].grove)
+
+// The tree that was touched last.
+pub var chosen: Int? = none
+
+// Why the last press did nothing.
+pub var refusal: Text? = none
+
+var stroke: Stroke? = none
+
+pub fn press(cell: Cell) {
+  if not cell.is_within(@canopy.side) { return }
+  var next = @canopy
+  @stroke = Stroke.begin(edit next, @chosen, cell)
+  @refusal = if @stroke is none { words.refusal(next, cell) } else { none }
+  if @stroke is some(stroke) { @chosen = stroke.owner }
+  shade(next)
+}
+
+pub fn drag(cell: Cell) {
+  var held = @stroke else return
+  var next = @canopy
+  held.drag(edit next, cell)
+  @stroke = held
+  shade(next)
+}
+
+pub fn release() {
+  held = @stroke.take() else return
+  var next = @canopy
+  held.release(edit next)
+  shade(next)
+}
+
+// Ends a stroke that was interrupted. What it grew stays, and it prunes nothing.
+pub fn let_go() { @stroke = none }
+
+fn shade(take next: Canopy) { @canopy = next }

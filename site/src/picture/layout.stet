@@ -11,6 +11,8 @@ pub fn Point.length(self) -> F64 { @x.hypot(@y) }
 
 pub fn Point.angle(self) -> F64 { @y.atan2(@x) }
 
+pub fn Point.toward(self, other: Point, share: F64) -> Point { self + (other - self) * share }
+
 pub fn polar(angle: F64, length: F64) -> Point { Point(angle.cos(), angle.sin()) * length }
 
 pub fn middle_of(cell: Cell) -> Point { Point(F64(cell.x) + 0.5, F64(cell.y) + 0.5) }

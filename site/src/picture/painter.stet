@@ -4,15 +4,25 @@ import ../rules/canopy { Canopy }
 import ./backdrop
 import ./layout { Layout, middle_of }
 import ./marks
+import ./crowns { Leafage }
+import ./motion { Motion }
+import ./species { Species }
 import ./drawing { Pen, new_sheet }
 
-pub type Painter { pen: Pen, cloud: HTMLCanvasElement, forest: Forest? = none }
+pub type Painter {
+  pen: Pen,
+  cloud: HTMLCanvasElement,
+  leafage: List<Leafage>,
+  forest: Forest? = none,
+}
 
 type Forest { layout: Layout, pixel_ratio: F64, picture: HTMLCanvasElement }
 
-pub fn Painter.new(pen: Pen) -> Painter { Painter { pen, cloud: backdrop.cloud() } }
+pub fn Painter.new(pen: Pen) -> Painter {
+  Painter { pen, cloud: backdrop.cloud(), leafage: Species.all.map(kind => Leafage(kind)) }
+}
 
-pub fn Painter.draw(edit self, canopy: Canopy, seconds: F64) {
+pub fn Painter.draw(edit self, canopy: Canopy, moving: Motion) {
   canvas = @pen.canvas
   layout = Layout {
     width: F64(canvas.client_width),
@@ -24,7 +34,7 @@ pub fn Painter.draw(edit self, canopy: Canopy, seconds: F64) {
   forest = @fit(layout, window.device_pixel_ratio)
 
   backdrop.draw_sky(@pen, layout)
-  backdrop.draw_clouds(@pen, layout, @cloud, seconds)
+  backdrop.draw_clouds(@pen, layout, @cloud, moving.seconds)
   @pen.draw_image(
     forest,
     layout.corner().x,
@@ -33,6 +43,10 @@ pub fn Painter.draw(edit self, canopy: Canopy, seconds: F64) {
     layout.extent().y,
   )
   marks.draw_cells(@pen, canopy.side)
+  for owner, crown in canopy.crowns {
+    crowns.draw(@pen, @leafage[Int(species.of(owner))], moving, owner, crown.tree)
+  }
+
   for crown in canopy.crowns { marks.draw_trunk(@pen, crown, middle_of(crown.tree.trunk)) }
 }
 

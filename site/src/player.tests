@@ -1,0 +1,79 @@
+// Helpers that work the page as a player does, and look at its canvas.
+import test_tabs { BrowserTab, TestColor, css, open_tab, wait }
+
+// `side` is how many cells there are across the grove that's showing.
+pub data Player { tab: BrowserTab, side: Int = 4 }
+
+pub fn start() -> Player {
+  tab = open_tab("/")
+  tab.set_frame_rate(4)
+  Player { tab }
+}
+
+// Where a point is on the canvas, if 0, 0 is the middle of the first cell.
+pub fn Player.pixel(self, x: F64, y: F64) -> (F64, F64) {
+  box = @tab.bounding_box(css("canvas"))
+  cell = min(box.width, box.height) / F64(@side + 2)
+  half = F64(@side - 1) / 2.0
+  (box.width / 2.0 + (x - half) * cell, box.height / 2.0 + (y - half) * cell)
+}
+
+pub fn Player.point_at(self, x: Int, y: Int) {
+  (left, top) = @pixel(F64(x), F64(y))
+  @tab.point_at(css("canvas"), left, top)
+}
+
+pub fn Player.touch(self, x: Int, y: Int, finger: Int = 1) {
+  (left, top) = @pixel(F64(x), F64(y))
+  @tab.finger_down(css("canvas"), left, top, finger: finger)
+}
+
+pub fn Player.slide(self, x: Int, y: Int, finger: Int = 1) {
+  (left, top) = @pixel(F64(x), F64(y))
+  @tab.finger_move(css("canvas"), left, top, finger: finger)
+}
+
+pub fn Player.drag(self, cells: [(Int, Int)]) {
+  for i, (x, y) in cells {
+    @point_at(x, y)
+    if i == 0 { @tab.pointer_down() }
+  }
+
+  @tab.pointer_up()
+}
+
+pub fn Player.tap(self, x: Int, y: Int) { @drag([(x, y)]) }
+
+pub fn Player.tally(self) -> Text { @tab.texts(css(".tally li")).join(", ") }
+
+pub fn Player.news(self) -> List<Text> { @tab.texts(css(".news p")) }
+
+pub fn Player.color(self, x: F64, y: F64) -> TestColor {
+  (left, top) = @pixel(x, y)
+  @tab.color_at(css("canvas"), left, top)
+}
+
+// Reads the frame off the canvas once it has settled, as rows with slashes between them. It knows
+// the first three kinds of tree by their hues: "o" is oak, "g" is ginkgo and "p" is pine.
+pub fn Player.sees(self) -> Text {
+  wait(1s)
+  rows = List.filled_by(@side, y => {
+    List.filled_by(@side, x => @foliage_at(F64(x), F64(y))).join("")
+  })
+
+  rows.join("/")
+}
+
+// A branch or a mark may be in the way, so this looks in a few places.
+pub fn Player.foliage_at(self, x: F64, y: F64) -> Text {
+  for (dx, dy) in [(-0.23, -0.23), (0.23, 0.23), (-0.23, 0.23)] {
+    TestColor { r, g, b, .. } = @color(x + dx, y + dy)
+    if b > 190 { return "." }
+    if r > 180 and g > 130 and b < 110 { return "g" }
+    if g > r and g > b {
+      return if r > b { "o" } else { "p" }
+    }
+  }
+
+  "?"
+}

@@ -1,0 +1,17 @@
+// The sentences that the page says about a canopy.
+import ./picture/species
+import ./rules/canopy { Canopy }
+import ./rules/grid { Cell }
+
+fn name(owner: Int) -> Text { species.of(owner).name }
+
+// Why a press on this open cell grew nothing.
+pub fn refusal(canopy: Canopy, cell: Cell) -> Text {
+  owner = canopy.crowns.find_where(crown => crown.borders(cell))
+    else return "A crown is all in one piece. Start from a trunk, or beside its leaves."
+  "The {name(owner)} already has its {canopy.crowns[owner].tree.size} cells. Tap a leaf to prune it."
+}
+
+pub fn progress(canopy: Canopy) -> Text {
+  "{canopy.crowns.sum(crown => crown.missing()).with_noun("cell", "cells")} left to shade."
+}
