@@ -74,3 +74,22 @@ canvas {
 
 .news { grid-area: news; display: grid; align-content: start; gap: 0.5rem; overflow-y: auto; }
 .news p { margin: 0; }
+.collision { font-size: 0.875rem; }
+.collision strong { padding: 0.15em 0.55em; border-radius: 1em; color: white; }
+.in-calm strong { background: #d62839; }
+.in-wind strong { background: #6a3df0; }
+
+.controls { grid-area: controls; display: grid; gap: 0.5rem; padding-bottom: 1.6rem; }
+
+button.wind {
+  height: 3.1rem;
+  border: 1px solid #9f86f5;
+  background: #2b2752;
+  color: white;
+  font-size: 1.05rem;
+  touch-action: none;
+  user-select: none;
+  -webkit-user-select: none;
+}
+
+button.wind[aria-pressed="true"] { background: #6a3df0; }

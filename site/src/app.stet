@@ -1,9 +1,11 @@
 import ./board { Board }
 import ./panel { News, Tally }
+import ./keys
+import ./wind { WindButton }
 import ./rules/trail
 
 view Page() {
-  <main>
+  <main on.keydown={keys.down(event)} on.keyup={keys.up(event)}>
     <header>
       <h1>"Shy Treetops"</h1>
     </header>
@@ -14,5 +16,6 @@ view Page() {
     </section>
     <Tally/>
     <News/>
+    <div class="controls"><WindButton/></div>
   </main>
 }

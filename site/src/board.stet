@@ -1,6 +1,8 @@
 // The canvas, and the pointer on it.
 import browser
 import ./game
+import ./wind
+import ./picture/scene { Scene }
 import ./picture/layout { Layout }
 import ./picture/motion { Motion }
 import ./picture/painter { Painter }
@@ -9,15 +11,21 @@ import ./rules/grid { Cell }
 // The pointer that's shading. Any other, such as a second finger, is ignored meanwhile.
 var pointer_id: Int? = none
 
+live shown = Scene {
+  canopy: game.canopy,
+  warnings: game.current_warnings,
+  is_windy: wind.is_blowing,
+}
+
 fn animate(canvas: HTMLCanvasElement) {
   pen = canvas.get_context("2d") else return
   var artist = Painter(pen), moving = Motion {}
   var last_frame = await Window.next_frame()
   loop {
     now = await Window.next_frame()
-    moving.advance(game.canopy, (now - last_frame) / 1000.0)
+    moving.advance(@shown, (now - last_frame) / 1000.0)
     last_frame = now
-    artist.draw(game.canopy, moving)
+    artist.draw(@shown, moving)
   }
 }
 

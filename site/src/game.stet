@@ -4,6 +4,8 @@ import ./rules/grid { Cell }
 import ./rules/stroke { Stroke }
 import ./rules/trail
 import ./words
+import ./wind
+import ./rules/warnings
 
 pub var canopy = Canopy(trail.stops[0].grove)
 
@@ -15,8 +17,13 @@ pub var refusal: Text? = none
 
 var stroke: Stroke? = none
 
+pub live current_warnings = warnings.find(@canopy.crowns)
+
+// In a gust no crown is where it rests, so a press would seem to miss.
+live is_locked = wind.is_blowing
+
 pub fn press(cell: Cell) {
-  if not cell.is_within(@canopy.side) { return }
+  if @is_locked or not cell.is_within(@canopy.side) { return }
   var next = @canopy
   @stroke = Stroke.begin(edit next, @chosen, cell)
   @refusal = if @stroke is none { words.refusal(next, cell) } else { none }
@@ -25,6 +32,7 @@ pub fn press(cell: Cell) {
 }
 
 pub fn drag(cell: Cell) {
+  if @is_locked { let_go() }
   var held = @stroke else return
   var next = @canopy
   held.drag(edit next, cell)
@@ -33,6 +41,7 @@ pub fn drag(cell: Cell) {
 }
 
 pub fn release() {
+  if @is_locked { let_go() }
   held = @stroke.take() else return
   var next = @canopy
   held.release(edit next)

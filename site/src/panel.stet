@@ -23,8 +23,14 @@ pub view News() {
   <div class="news" role="status">
     if game.refusal is some(refusal) {
       <p>{refusal}</p>
-    } else {
+    } else if game.current_warnings.is_empty() {
       <p>{words.progress(game.canopy)}</p>
+    }
+    for i, warning in game.current_warnings key i {
+      <p class="collision in-{warning.weather.name}">
+        <strong>"In {warning.weather.name}"</strong>
+        " {words.collision(warning)}"
+      </p>
     }
   </div>
 }

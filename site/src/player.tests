@@ -77,3 +77,17 @@ pub fn Player.foliage_at(self, x: F64, y: F64) -> Text {
 
   "?"
 }
+
+// The weathers whose outlines are drawn round a cell.
+pub fn Player.flags(self, x: Int, y: Int) -> List<Text> {
+  var found = List<Text>()
+  if @color(F64(x) - 0.49, F64(y)) == TestColor { r: 0xd6, g: 0x28, b: 0x39, a: 255 } {
+    found.push("calm")
+  }
+
+  if @color(F64(x) - 0.42, F64(y) - 0.25) == TestColor { r: 0x6a, g: 0x3d, b: 0xf0, a: 255 } {
+    found.push("wind")
+  }
+
+  found
+}

@@ -1,6 +1,7 @@
 // The sentences that the page says about a canopy.
 import ./picture/species
 import ./rules/canopy { Canopy }
+import ./rules/warnings { Warning }
 import ./rules/grid { Cell }
 
 fn name(owner: Int) -> Text { species.of(owner).name }
@@ -14,4 +15,10 @@ pub fn refusal(canopy: Canopy, cell: Cell) -> Text {
 
 pub fn progress(canopy: Canopy) -> Text {
   "{canopy.crowns.sum(crown => crown.missing()).with_noun("cell", "cells")} left to shade."
+}
+
+// This follows "In calm" or "In wind".
+pub fn collision(warning: Warning) -> Text {
+  verb = if warning.is_overlap { "overlap" } else { "share a side" }
+  "the {name(warning.first)} and the {name(warning.second)} {verb}."
 }

@@ -4,7 +4,7 @@ import math { tau }
 import random
 import ./foliage { Tint }
 import ./layout { Layout, Point, polar }
-import ./drawing { Pen, faded, glow, new_sheet, path, stamp }
+import ./drawing { Pen, faded, glow, new_sheet, path, stamp, stroke }
 
 // This is also the page's background, in style.css, so that the forest runs on behind the controls.
 const deep_shade = "#0e1f19"
@@ -80,4 +80,15 @@ fn shade_beyond(pen: Pen, layout: Layout, edge: [Point]) {
   )
   pen.fill_style = deep_shade
   pen.fill(:evenodd)
+}
+
+// The air swirls, since a gust pushes each tree its own way.
+pub fn draw_gust(pen: Pen, layout: Layout, seconds: F64) {
+  for streak in 0..14 {
+    radius = layout.middle().x * (0.3 + F64(streak) * 0.085)
+    start = F64(streak) * 2.4 + seconds * 4.0 / radius.sqrt()
+    pen.begin_path()
+    pen.arc(layout.middle().x, layout.middle().y, radius, start, start + 0.6)
+    stroke(pen, "rgb(255 255 255 / 0.7)", 0.025)
+  }
 }

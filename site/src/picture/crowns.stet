@@ -34,7 +34,8 @@ pub fn draw(pen: Pen, leafage: Leafage, moving: Motion, owner: Int, tree: Tree) 
   for (picture, scale) in [(leafage.sunlit, 1.0), (leafage.shaded, 0.8)] {
     for tuft in tufts {
       turn = scatter(tuft.middle * scale) * tau
-      rustle = (moving.seconds * 1.3 + turn * 5.0).sin() * 0.04
+      phase = moving.seconds * 1.3 + turn * 5.0
+      rustle = phase.sin() * 0.04 + (phase * 6.0).sin() * 0.05 * moving.gust
       stamp(pen, picture, tuft.middle, turn + rustle, tuft.radius * scale)
     }
   }

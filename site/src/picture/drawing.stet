@@ -73,3 +73,13 @@ pub fn faded(pen: Pen, opacity: F64, draw: fn()) {
 pub fn stamp(pen: Pen, picture: HTMLCanvasElement, middle: Point, angle: F64, radius: F64) {
   placed(pen, middle, angle, radius, () => pen.draw_image(picture, -1, -1, 2, 2))
 }
+
+pub fn write(pen: Pen, text: Str, middle: Point, height: F64, color: Str) {
+  // Some browsers draw a font badly if it's under a pixel high, however much it's then enlarged.
+  placed(pen, middle, 0.0, height / 40.0, () => {
+    pen.font = "700 40px system-ui, sans-serif"
+    pen.text_align = :center
+    pen.fill_style = color
+    pen.fill_text(text, 0, 14)
+  })
+}

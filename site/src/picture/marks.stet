@@ -4,7 +4,7 @@ import ../rules/crown { Crown }
 import ../rules/grove { Side }
 import ../rules/region { Region }
 import ./layout { Layout, Point, heading, middle_of }
-import ./drawing { Pen, circle, fill, path, placed, square, stroke }
+import ./drawing { Pen, circle, fill, path, placed, square, stroke, write }
 
 const bark = "#33241a"
 const cream = "#fff8e4"
@@ -30,12 +30,5 @@ pub fn draw_trunk(pen: Pen, crown: Crown, at: Point) {
   circle(pen, at, 0.235)
   fill(pen, face)
   stroke(pen, ink, 0.03)
-
-  // Some browsers draw a font badly if it's under a pixel high, however much it's then enlarged.
-  placed(pen, at, 0.0, 0.01, () => {
-    pen.font = "700 31px system-ui, sans-serif"
-    pen.text_align = :center
-    pen.fill_style = ink
-    pen.fill_text("{crown.tree.size}", 0, 11)
-  })
+  write(pen, "{crown.tree.size}", at, 0.31, ink)
 }

@@ -1,17 +1,33 @@
-// What the picture shows lags a little behind the game, so that leaves unfold and wither.
+// What the picture shows lags a little behind the game, so that leaves unfold and crowns glide.
 import ../rules/canopy { Canopy }
+import ./scene { Scene }
+import ./layout { Point, heading }
+import ../rules/crown { Tree }
 import ../rules/grid { Cell }
 
 // One cell's foliage. Its twig comes from `parent`, and `growth` goes from 0 to 1.
 pub data Sprig { owner: Int, cell: Cell, parent: Cell, growth: F64 = 0.0 }
 
-pub data Motion { seconds: F64 = 0.0, sprigs: List<Sprig> = [] }
+// `gust` goes from 0 in still air to 1 in the wind.
+pub data Motion { seconds: F64 = 0.0, gust: F64 = 0.0, sprigs: List<Sprig> = [] }
 
 const seconds_to_grow = 0.25
+const seconds_to_gust = 0.35
 
-pub fn Motion.advance(edit self, canopy: Canopy, elapsed: F64) {
+pub fn Motion.advance(edit self, shown: Scene, elapsed: F64) {
   @seconds += elapsed
-  step = elapsed / seconds_to_grow
+  @gust = ramp(@gust, shown.is_windy, elapsed / seconds_to_gust)
+  @grow(shown.canopy, elapsed / seconds_to_grow)
+}
+
+fn ramp(level: F64, is_rising: Bool, step: F64) -> F64 {
+  if is_rising { min(level + step, 1.0) } else { max(level - step, 0.0) }
+}
+
+// How far this tree's crown is from where it rests.
+pub fn Motion.shift(self, tree: Tree) -> Point { heading(tree.sway) * eased(@gust) }
+
+fn Motion.grow(edit self, canopy: Canopy, step: F64) {
   var next = List<Sprig>()
   for owner, crown in canopy.crowns {
     for i, cell in crown.cells {

@@ -4,10 +4,12 @@ import ../rules/canopy { Canopy }
 import ./backdrop
 import ./layout { Layout, middle_of }
 import ./marks
+import ./flags
+import ./scene { Scene }
 import ./crowns { Leafage }
 import ./motion { Motion }
 import ./species { Species }
-import ./drawing { Pen, new_sheet }
+import ./drawing { Pen, faded, new_sheet, placed }
 
 pub type Painter {
   pen: Pen,
@@ -22,12 +24,12 @@ pub fn Painter.new(pen: Pen) -> Painter {
   Painter { pen, cloud: backdrop.cloud(), leafage: Species.all.map(kind => Leafage(kind)) }
 }
 
-pub fn Painter.draw(edit self, canopy: Canopy, moving: Motion) {
+pub fn Painter.draw(edit self, shown: Scene, moving: Motion) {
   canvas = @pen.canvas
   layout = Layout {
     width: F64(canvas.client_width),
     height: F64(canvas.client_height),
-    side: canopy.side,
+    side: shown.canopy.side,
   }
 
   if layout.cell_pixels() <= 0.0 { return }
@@ -42,12 +44,25 @@ pub fn Painter.draw(edit self, canopy: Canopy, moving: Motion) {
     layout.extent().x,
     layout.extent().y,
   )
-  marks.draw_cells(@pen, canopy.side)
-  for owner, crown in canopy.crowns {
-    crowns.draw(@pen, @leafage[Int(species.of(owner))], moving, owner, crown.tree)
-  }
+  marks.draw_cells(@pen, shown.canopy.side)
+  faded(@pen, moving.gust, () => backdrop.draw_gust(@pen, layout, moving.seconds))
+  @draw_crowns(shown, moving)
+  @draw_marks(shown, moving)
+}
 
-  for crown in canopy.crowns { marks.draw_trunk(@pen, crown, middle_of(crown.tree.trunk)) }
+fn Painter.draw_crowns(self, shown: Scene, moving: Motion) {
+  for owner, crown in shown.canopy.crowns {
+    placed(@pen, moving.shift(crown.tree), 0.0, 1.0, () => {
+      crowns.draw(@pen, @leafage[Int(species.of(owner))], moving, owner, crown.tree)
+    })
+  }
+}
+
+fn Painter.draw_marks(self, shown: Scene, moving: Motion) {
+  flags.draw(@pen, shown, moving)
+  for crown in shown.canopy.crowns {
+    marks.draw_trunk(@pen, crown, middle_of(crown.tree.trunk) + moving.shift(crown.tree))
+  }
 }
 
 // Sizes the canvas to the screen's pixels, and returns a forest that fits it.

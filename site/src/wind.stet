@@ -1,0 +1,42 @@
+// The preview of the wind, which lasts for as long as a key or the button is held.
+import icons { Icon }
+
+pub type Hold = key | button
+
+var holds = Set<Hold>()
+
+pub live is_blowing = not @holds.is_empty()
+
+pub fn hold(by: Hold) { @holds.add(by) }
+
+pub fn release(by: Hold) { @holds.swap_remove(by) }
+
+pub fn stop() { @holds = Set<Hold>() }
+
+// A key that's let go in another window is never reported.
+task stop_on_blur {
+  loop {
+    await Window.wait_for(["blur"])
+    stop()
+  }
+}
+
+pub view WindButton() {
+  // With a handler for moves, the button hears the release wherever the pointer has slid to.
+  <button
+    class="wind"
+    aria-pressed={@is_blowing}
+    on.pointerdown={if event.button == 0 { hold(:button) }}
+    on.pointermove={}
+    on.pointerup={release(:button)}
+    on.pointercancel={release(:button)}
+    on.contextmenu.prevent={}
+    on.keydown.enter={hold(:button)}
+    on.keyup={if event.key == "Enter" { release(:button) }}
+    on.blur={release(:button)}
+  >
+    <Icon name={icons.wind}/>
+    "Hold for wind"
+    <kbd aria-hidden="true">"Space"</kbd>
+  </button>
+}

@@ -1,0 +1,55 @@
+import test_tabs { wait }
+import ./player { start }
+
+with test_tabs
+
+test "holding Space moves each crown one cell along its arrow, until it's let go" {
+  you = start()
+  you.tap(3, 3)
+  you.tab.key_down("space")
+  expect you.sees() == "..../...o/.g../...p"
+  expect you.foliage_at(4.0, 3.0) == "p"
+  you.tab.key_up("space")
+  expect you.sees() == "..../..o./g.../..pp"
+}
+
+test "the wind's button blows until it's let go, even if the pointer has slid off it" {
+  you = start()
+  you.tab.hover("Hold for wind")
+  you.tab.pointer_down()
+  you.point_at(0, 1)
+  expect you.sees() == "..../...o/.g../...p"
+  you.tab.pointer_up()
+  expect you.sees() == "..../..o./g.../..p."
+}
+
+test "nothing is shaded while the crowns are blown out of place" {
+  you = start()
+  you.point_at(0, 2)
+  you.tab.pointer_down()
+  you.tab.key_down("space")
+  you.point_at(0, 1)
+  you.tab.pointer_up()
+  you.tap(3, 3)
+  you.tab.key_up("space")
+  expect you.news() == ["7 cells left to shade."]
+}
+
+test "a corner isn't flagged, and a shared side is, in each weather" {
+  you = start()
+  you.tap(1, 3)
+  expect you.news() == ["6 cells left to shade."]
+
+  you.drag([(1, 3), (0, 3)])
+  expect you.news() == [
+    "In calm the ginkgo and the pine share a side.",
+    "In wind the ginkgo and the pine share a side.",
+  ]
+  wait(1s)
+  expect you.flags(0, 2) == ["calm", "wind"] and you.flags(0, 3) == ["calm", "wind"]
+  expect you.flags(2, 3) == [] and you.flags(2, 1) == []
+
+  you.tap(0, 3)
+  wait(1s)
+  expect you.news() == ["6 cells left to shade."] and you.flags(0, 2) == []
+}
