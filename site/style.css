@@ -74,6 +74,7 @@ canvas {
 
 .news { grid-area: news; display: grid; align-content: start; gap: 0.5rem; overflow-y: auto; }
 .news p { margin: 0; }
+.triumph { font: italic 1.35rem/1.3 var(--font-heading); color: var(--sunlight); }
 .collision { font-size: 0.875rem; }
 .collision strong { padding: 0.15em 0.55em; border-radius: 1em; color: white; }
 .in-calm strong { background: #d62839; }

@@ -15,6 +15,7 @@ live shown = Scene {
   canopy: game.canopy,
   warnings: game.current_warnings,
   is_windy: wind.is_blowing,
+  is_solved: game.is_solved,
 }
 
 fn animate(canvas: HTMLCanvasElement) {
@@ -23,7 +24,8 @@ fn animate(canvas: HTMLCanvasElement) {
   var last_frame = await Window.next_frame()
   loop {
     now = await Window.next_frame()
-    moving.advance(@shown, (now - last_frame) / 1000.0)
+    is_reduced = Window.matches_media("(prefers-reduced-motion: reduce)")
+    moving.advance(@shown, (now - last_frame) / 1000.0, is_reduced)
     last_frame = now
     artist.draw(@shown, moving)
   }

@@ -1,5 +1,5 @@
-import test_tabs { css }
-import ./player { start }
+import test_tabs { TestColor, css, wait }
+import ./player { Player, start }
 
 with test_tabs
 
@@ -54,4 +54,39 @@ test "a second finger doesn't take over a stroke" {
   you.slide(0, 1)
   you.tab.finger_up()
   expect you.sees() == "..../g.o./g.../..p."
+}
+
+// The colors along a line through the first column of crowns, where no cloud shows.
+fn ginkgo_colors(you: Player) -> List<TestColor> {
+  List.filled_by(6, i => you.color(0.15, F64(i) * 0.3))
+}
+
+test "a solved canopy says so, sways, and isn't spoiled by a stray tap" {
+  you = start()
+  you.solve_first_grove()
+  you.tap(0, 0)
+  expect you.news() == ["Every crown keeps its distance, in calm and in wind."]
+  wait(3s)
+  before = ginkgo_colors(you)
+  expect you.sees() == "g.oo/g.o./g..p/.ppp"
+  expect ginkgo_colors(you) != before
+}
+
+test "nothing sways for someone who has asked for less motion" {
+  you = start()
+  you.tab.set_reduced_motion(true)
+  you.solve_first_grove()
+  wait(1s)
+  before = ginkgo_colors(you)
+  wait(1s)
+  expect ginkgo_colors(you) == before
+}
+
+test "full crowns that collide aren't a win" {
+  you = start()
+  you.drag([(0, 2), (0, 0)])
+  you.drag([(2, 1), (2, 0), (3, 0)])
+  you.drag([(2, 3), (3, 3), (3, 1)])
+  expect you.news()
+    == ["In calm the oak and the pine share a side.", "In wind the oak and the pine share a side."]
 }

@@ -17,10 +17,11 @@ pub var refusal: Text? = none
 
 var stroke: Stroke? = none
 
+pub live is_solved = @canopy.is_solved()
 pub live current_warnings = warnings.find(@canopy.crowns)
 
 // In a gust no crown is where it rests, so a press would seem to miss.
-live is_locked = wind.is_blowing
+live is_locked = wind.is_blowing or @is_solved
 
 pub fn press(cell: Cell) {
   if @is_locked or not cell.is_within(@canopy.side) { return }

@@ -21,7 +21,9 @@ pub view Tally() {
 
 pub view News() {
   <div class="news" role="status">
-    if game.refusal is some(refusal) {
+    if game.is_solved {
+      <p class="triumph">"Every crown keeps its distance, in calm and in wind."</p>
+    } else if game.refusal is some(refusal) {
       <p>{refusal}</p>
     } else if game.current_warnings.is_empty() {
       <p>{words.progress(game.canopy)}</p>

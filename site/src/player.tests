@@ -44,6 +44,12 @@ pub fn Player.drag(self, cells: [(Int, Int)]) {
 
 pub fn Player.tap(self, x: Int, y: Int) { @drag([(x, y)]) }
 
+pub fn Player.solve_first_grove(self) {
+  @drag([(0, 2), (0, 0)])
+  @drag([(2, 1), (2, 0), (3, 0)])
+  @drag([(1, 3), (3, 3), (3, 2)])
+}
+
 pub fn Player.tally(self) -> Text { @tab.texts(css(".tally li")).join(", ") }
 
 pub fn Player.news(self) -> List<Text> { @tab.texts(css(".news p")) }

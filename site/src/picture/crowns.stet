@@ -31,12 +31,13 @@ data Tuft { middle: Point, radius: F64 }
 pub fn draw(pen: Pen, leafage: Leafage, moving: Motion, owner: Int, tree: Tree) {
   sprigs = moving.sprigs.filter(sprig => sprig.owner == owner)
   tufts = sprigs.flat_map(sprig => tufts_of(sprig, moving))
+  fullness = 1.0 + 0.24 * eased(moving.bloom)
   for (picture, scale) in [(leafage.sunlit, 1.0), (leafage.shaded, 0.8)] {
     for tuft in tufts {
       turn = scatter(tuft.middle * scale) * tau
       phase = moving.seconds * 1.3 + turn * 5.0
       rustle = phase.sin() * 0.04 + (phase * 6.0).sin() * 0.05 * moving.gust
-      stamp(pen, picture, tuft.middle, turn + rustle, tuft.radius * scale)
+      stamp(pen, picture, tuft.middle, turn + rustle, tuft.radius * scale * fullness)
     }
   }
 

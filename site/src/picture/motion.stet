@@ -8,15 +8,20 @@ import ../rules/grid { Cell }
 // One cell's foliage. Its twig comes from `parent`, and `growth` goes from 0 to 1.
 pub data Sprig { owner: Int, cell: Cell, parent: Cell, growth: F64 = 0.0 }
 
-// `gust` goes from 0 in still air to 1 in the wind.
-pub data Motion { seconds: F64 = 0.0, gust: F64 = 0.0, sprigs: List<Sprig> = [] }
+// `gust` goes from 0 in still air to 1 in the wind, and `bloom` from 0 to 1 once the grove is
+// solved.
+pub data Motion { seconds: F64 = 0.0, gust: F64 = 0.0, bloom: F64 = 0.0, sprigs: List<Sprig> = [] }
 
 const seconds_to_grow = 0.25
 const seconds_to_gust = 0.35
+const seconds_to_bloom = 1.6
 
-pub fn Motion.advance(edit self, shown: Scene, elapsed: F64) {
-  @seconds += elapsed
+// With `is_reduced`, everything is at once where it's going, and nothing drifts or sways.
+pub fn Motion.advance(edit self, shown: Scene, seconds: F64, is_reduced: Bool) {
+  if not is_reduced { @seconds += seconds }
+  elapsed = if is_reduced { seconds_to_bloom } else { seconds }
   @gust = ramp(@gust, shown.is_windy, elapsed / seconds_to_gust)
+  @bloom = if shown.is_solved { ramp(@bloom, true, elapsed / seconds_to_bloom) } else { 0.0 }
   @grow(shown.canopy, elapsed / seconds_to_grow)
 }
 
@@ -25,7 +30,12 @@ fn ramp(level: F64, is_rising: Bool, step: F64) -> F64 {
 }
 
 // How far this tree's crown is from where it rests.
-pub fn Motion.shift(self, tree: Tree) -> Point { heading(tree.sway) * eased(@gust) }
+pub fn Motion.shift(self, tree: Tree) -> Point {
+  // The breeze crosses the grove, so each tree leans a moment after its neighbor.
+  phase = @seconds * 1.1 - F64(tree.trunk.x + tree.trunk.y) * 0.22
+  breeze = (0.06 + 0.11 * phase.sin() + 0.02 * (phase * 2.3).sin()) * eased(@bloom)
+  heading(tree.sway) * (breeze + (1.0 - breeze) * eased(@gust))
+}
 
 fn Motion.grow(edit self, canopy: Canopy, step: F64) {
   var next = List<Sprig>()

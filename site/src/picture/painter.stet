@@ -4,7 +4,9 @@ import ../rules/canopy { Canopy }
 import ./backdrop
 import ./layout { Layout, middle_of }
 import ./marks
+import ./finale
 import ./flags
+import ./trunks
 import ./scene { Scene }
 import ./crowns { Leafage }
 import ./motion { Motion }
@@ -37,17 +39,28 @@ pub fn Painter.draw(edit self, shown: Scene, moving: Motion) {
 
   backdrop.draw_sky(@pen, layout)
   backdrop.draw_clouds(@pen, layout, @cloud, moving.seconds)
-  @pen.draw_image(
-    forest,
-    layout.corner().x,
-    layout.corner().y,
-    layout.extent().x,
-    layout.extent().y,
-  )
-  marks.draw_cells(@pen, shown.canopy.side)
+  faded(@pen, moving.bloom, () => finale.draw_birds(@pen, layout, moving.seconds))
+
+  // Until the grove is solved its trunks are faint and behind everything, so as to hide no cell.
+  faded(@pen, 0.13, () => {
+    for crown in shown.canopy.crowns { trunks.draw(@pen, layout, crown.tree, moving) }
+  })
+
+  (corner, extent) = (layout.corner(), layout.extent())
+  @pen.draw_image(forest, corner.x, corner.y, extent.x, extent.y)
+
+  faded(@pen, 1.0 - moving.bloom, () => marks.draw_cells(@pen, shown.canopy.side))
   faded(@pen, moving.gust, () => backdrop.draw_gust(@pen, layout, moving.seconds))
   @draw_crowns(shown, moving)
-  @draw_marks(shown, moving)
+  faded(@pen, moving.bloom, () => @draw_finale(layout, shown, moving))
+  faded(@pen, 1.0 - moving.bloom, () => @draw_marks(shown, moving))
+}
+
+fn Painter.draw_finale(self, layout: Layout, shown: Scene, moving: Motion) {
+  for owner, crown in shown.canopy.crowns {
+    trunks.draw(@pen, layout, crown.tree, moving)
+    finale.draw_falling_leaf(@pen, layout, owner, crown, moving.seconds)
+  }
 }
 
 fn Painter.draw_crowns(self, shown: Scene, moving: Motion) {

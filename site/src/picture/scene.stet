@@ -2,4 +2,4 @@
 import ../rules/canopy { Canopy }
 import ../rules/warnings { Warning }
 
-pub data Scene { canopy: Canopy, warnings: List<Warning>, is_windy: Bool }
+pub data Scene { canopy: Canopy, warnings: List<Warning>, is_windy: Bool, is_solved: Bool }
