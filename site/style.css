@@ -29,8 +29,8 @@ main {
   margin: auto;
 }
 
-main > header { grid-area: header; padding-top: 1.6rem; }
-h1 { margin: 0; font-size: 1.9rem; font-style: italic; font-weight: 400; color: var(--sunlight); }
+main > header { grid-area: header; display: flex; align-items: center; gap: 0.25rem; padding-top: 1.6rem; }
+h1 { margin: 0 auto 0 0; font-size: 1.9rem; font-style: italic; font-weight: 400; color: var(--sunlight); }
 
 canvas {
   grid-area: board;
@@ -94,3 +94,23 @@ button.wind {
 }
 
 button.wind[aria-pressed="true"] { background: #6a3df0; }
+
+.tools { display: grid; grid-auto-flow: column; grid-auto-columns: 1fr; gap: 0.35rem; }
+
+.tools button {
+  flex-direction: column;
+  gap: 0.2rem;
+  height: 3.5rem;
+  padding: 0;
+  border: 0;
+  background: var(--moss);
+  font-size: 0.8rem;
+}
+
+.tools button svg { width: 1.15rem; height: 1.15rem; }
+.tools button:enabled:hover { background: #264436; }
+
+dialog { background: #13271f; }
+dialog h2 { font: 400 1.65rem var(--font-heading); color: var(--sunlight); }
+.help li + li { margin-top: 0.4rem; }
+.help b { color: var(--sunlight); }

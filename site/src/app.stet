@@ -1,13 +1,19 @@
+import icons { Icon }
 import ./board { Board }
 import ./panel { News, Tally }
-import ./keys
+import ./commands
+import ./controls { Controls, Tool }
+import ./help { Help }
 import ./wind { WindButton }
 import ./rules/trail
 
 view Page() {
-  <main on.keydown={keys.down(event)} on.keyup={keys.up(event)}>
+  <main on.keydown={commands.key_down(event)} on.keyup={commands.key_up(event)}>
     <header>
       <h1>"Shy Treetops"</h1>
+      <Tool does={:help} class="ghost icon" aria-label="How to play">
+        <Icon name={icons.circle_question_mark}/>
+      </Tool>
     </header>
     <Board/>
     <section class="about">
@@ -16,6 +22,7 @@ view Page() {
     </section>
     <Tally/>
     <News/>
-    <div class="controls"><WindButton/></div>
+    <Controls/>
+    if commands.overlay == :help { <Help/> }
   </main>
 }

@@ -1,4 +1,5 @@
 // The game that's being played.
+import extra/undo
 import ./rules/canopy { Canopy }
 import ./rules/grid { Cell }
 import ./rules/stroke { Stroke }
@@ -16,7 +17,13 @@ pub var chosen: Int? = none
 pub var refusal: Text? = none
 
 var stroke: Stroke? = none
+var history = undo.History<Canopy>.new()
 
+// A stroke is one step for Undo, however many cells it changes.
+var is_step_recorded = false
+
+pub live can_undo = @history.can_undo()
+pub live can_redo = @history.can_redo()
 pub live is_solved = @canopy.is_solved()
 pub live current_warnings = warnings.find(@canopy.crowns)
 
@@ -25,6 +32,7 @@ live is_locked = wind.is_blowing or @is_solved
 
 pub fn press(cell: Cell) {
   if @is_locked or not cell.is_within(@canopy.side) { return }
+  settle()
   var next = @canopy
   @stroke = Stroke.begin(edit next, @chosen, cell)
   @refusal = if @stroke is none { words.refusal(next, cell) } else { none }
@@ -52,4 +60,31 @@ pub fn release() {
 // Ends a stroke that was interrupted. What it grew stays, and it prunes nothing.
 pub fn let_go() { @stroke = none }
 
-fn shade(take next: Canopy) { @canopy = next }
+pub fn undo_step() {
+  settle()
+  @history.undo(edit @canopy)
+}
+
+pub fn redo_step() {
+  settle()
+  @history.redo(edit @canopy)
+}
+
+pub fn clear() {
+  settle()
+  shade(Canopy(trail.stops[0].grove))
+}
+
+// Drops whatever was under way, or was being said, before a new step.
+fn settle() {
+  @stroke = none
+  @refusal = none
+  @is_step_recorded = false
+}
+
+fn shade(take next: Canopy) {
+  if next == @canopy { return }
+  if not @is_step_recorded { @history.record(@canopy) }
+  @is_step_recorded = true
+  @canopy = next
+}

@@ -1,0 +1,54 @@
+// What the buttons do, and the keys that work anywhere on the page.
+import widgets/shortcuts { Command }
+import ./game
+import ./wind
+
+pub type Action = undo | redo | clear | help
+
+pub type Overlay = help
+
+pub var overlay: Overlay? = none
+
+var listener = shortcuts.Listener()
+
+pub const all: List<Command<Action>> = [
+  Command { id: :undo, label: "Undo", keys: "mod+z" },
+  Command { id: :redo, label: "Redo", keys: "mod+shift+z" },
+  Command { id: :help, label: "How to play", keys: "?" },
+]
+
+pub fn run(action: Action) {
+  match action {
+    :undo => game.undo_step()
+    :redo => game.redo_step()
+    :clear => game.clear()
+    :help => show(:help)
+  }
+}
+
+// The page may not hear a key or a pointer come up once a dialog is over it.
+fn show(which: Overlay) {
+  wind.stop()
+  game.let_go()
+  @overlay = which
+}
+
+pub fn close_overlay() { @overlay = none }
+
+// Space is the wind's even while a button has the focus, or else it would press whichever one was
+// clicked last. Enter still presses a button.
+pub fn key_down(event: KeyEvent) {
+  if event.key == " " {
+    event.prevent_default()
+    wind.hold(:key)
+  } else if @listener.press(event, all) is some(action) {
+    run(action)
+  }
+}
+
+pub fn key_up(event: KeyEvent) {
+  if event.key == " " and wind.is_blowing {
+    event.prevent_default()
+    wind.release(:key)
+  }
+}

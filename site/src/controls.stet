@@ -1,0 +1,19 @@
+import icons { Icon }
+import ./commands { Action }
+import ./game
+import ./wind { WindButton }
+
+pub view Controls() {
+  <div class="controls">
+    <WindButton/>
+    <div class="tools">
+      <Tool does={:undo} disabled={not game.can_undo}><Icon name={icons.undo_2}/>"Undo"</Tool>
+      <Tool does={:redo} disabled={not game.can_redo}><Icon name={icons.redo_2}/>"Redo"</Tool>
+      <Tool does={:clear} disabled={game.canopy.is_bare()}><Icon name={icons.eraser}/>"Clear"</Tool>
+    </div>
+  </div>
+}
+
+pub view Tool(does: Action, children: view(), ...button) {
+  <button on.click={commands.run(does)} ...>children()</button>
+}

@@ -1,0 +1,31 @@
+import widgets/dialog
+import widgets/shortcuts
+import ./commands
+
+pub view Help() {
+  <dialog.Dialog class="help" aria-label="How to play" on.close={commands.close_overlay()}>
+    <h2>"How to play"</h2>
+    <p>"You’re lying on the forest floor, looking up. Shade a crown around every trunk."</p>
+    <ol>
+      <li>
+        <b>"Size. "</b>
+        "A crown is one piece, joined side to side. It has exactly as many cells as its number, counting the trunk."
+      </li>
+      <li>
+        <b>"Calm. "</b>
+        "Two crowns may not overlap or share a side. They may meet at a corner."
+      </li>
+      <li>
+        <b>"Wind. "</b>
+        "A gust moves every crown one cell along its own arrow, even out of the frame. They must keep the same gaps where they land."
+      </li>
+    </ol>
+    <p>
+      "Drag from a crown, or tap beside one, to grow it. Tap a leaf to prune it, along with any that hang from it. Hold Space to see the wind. Each grove has one solution."
+    </p>
+    <shortcuts.Sheet commands={commands.all}/>
+    <footer>
+      <button class="primary" on.click={commands.close_overlay()}>"Back to the trees"</button>
+    </footer>
+  </dialog.Dialog>
+}
