@@ -46,6 +46,7 @@ canvas {
 .about { grid-area: about; }
 .about h2 { margin: 0 0 0.4rem; font: 400 1.65rem/1.2 var(--font-heading); }
 .about p { margin: 0; color: var(--muted-foreground); }
+.about hgroup p { font-size: 0.72rem; letter-spacing: 0.12em; text-transform: uppercase; }
 
 .tally {
   grid-area: tally;
@@ -75,6 +76,7 @@ canvas {
 .news { grid-area: news; display: grid; align-content: start; gap: 0.5rem; overflow-y: auto; }
 .news p { margin: 0; }
 .triumph { font: italic 1.35rem/1.3 var(--font-heading); color: var(--sunlight); }
+.onward { justify-self: start; height: 2.7rem; padding-inline: 1.2rem; background: var(--sunlight); color: #23200e; }
 .collision { font-size: 0.875rem; }
 .collision strong { padding: 0.15em 0.55em; border-radius: 1em; color: white; }
 .in-calm strong { background: #d62839; }
@@ -114,3 +116,25 @@ dialog { background: #13271f; }
 dialog h2 { font: 400 1.65rem var(--font-heading); color: var(--sunlight); }
 .help li + li { margin-top: 0.4rem; }
 .help b { color: var(--sunlight); }
+
+.chooser { width: 50rem; max-width: calc(100vw - 1.5rem); }
+.chooser header { display: flex; align-items: center; gap: 1rem; }
+.chooser header h2 { margin: 0; }
+.chooser header p { flex: 1; margin: 0; color: var(--muted-foreground); }
+
+.stops { display: grid; grid-template-columns: repeat(auto-fill, minmax(min(7rem, 28%), 1fr)); gap: 0.8rem; }
+.stop { position: relative; display: grid; align-content: start; gap: 0.3rem; font-size: 0.75rem; text-align: center; }
+.stop .miniature { width: 100%; height: auto; border-radius: var(--radius); background: #20392f; }
+.stop:hover .miniature { filter: brightness(1.15); }
+.stop.solved .miniature { background: linear-gradient(135deg, #f2f1da, #8cc6ea 70%); }
+.stop[aria-current="true"] .miniature { box-shadow: 0 0 0 2px var(--sunlight); }
+
+.tick {
+  position: absolute;
+  inset: -0.3rem -0.3rem auto auto;
+  display: grid;
+  padding: 0.25rem;
+  border-radius: 50%;
+  background: var(--sunlight);
+  color: #23200e;
+}

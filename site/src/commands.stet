@@ -3,9 +3,9 @@ import widgets/shortcuts { Command }
 import ./game
 import ./wind
 
-pub type Action = undo | redo | clear | help
+pub type Action = undo | redo | clear | groves | help
 
-pub type Overlay = help
+pub type Overlay = groves | help
 
 pub var overlay: Overlay? = none
 
@@ -14,6 +14,7 @@ var listener = shortcuts.Listener()
 pub const all: List<Command<Action>> = [
   Command { id: :undo, label: "Undo", keys: "mod+z" },
   Command { id: :redo, label: "Redo", keys: "mod+shift+z" },
+  Command { id: :groves, label: "Choose a grove", keys: "g" },
   Command { id: :help, label: "How to play", keys: "?" },
 ]
 
@@ -22,6 +23,7 @@ pub fn run(action: Action) {
     :undo => game.undo_step()
     :redo => game.redo_step()
     :clear => game.clear()
+    :groves => show(:groves)
     :help => show(:help)
   }
 }

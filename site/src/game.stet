@@ -1,14 +1,19 @@
 // The game that's being played.
+import storage
 import extra/undo
 import ./rules/canopy { Canopy }
 import ./rules/grid { Cell }
 import ./rules/stroke { Stroke }
-import ./rules/trail
+import ./rules/journal { Journal, Place }
 import ./words
 import ./wind
 import ./rules/warnings
 
-pub var canopy = Canopy(trail.stops[0].grove)
+live saved = storage.slot("shy-treetops", Journal(), on.outside_change: follow_other_tab())
+pub live notes = @saved.value
+
+pub var place = @notes.place
+pub var canopy = canopy_for(@place)
 
 // The tree that was touched last.
 pub var chosen: Int? = none
@@ -29,6 +34,34 @@ pub live current_warnings = warnings.find(@canopy.crowns)
 
 // In a gust no crown is where it rests, so a press would seem to miss.
 live is_locked = wind.is_blowing or @is_solved
+
+fn canopy_for(destination: Place) -> Canopy {
+  match destination {
+    :trail(index) => @notes.trail_canopy(index)
+  }
+}
+
+pub fn visit(destination: Place) {
+  @place = destination
+  start_from(canopy_for(destination))
+  save()
+}
+
+fn follow_other_tab() {
+  if @notes.canopy_at(@place) is some(theirs) and theirs != @canopy { start_from(theirs) }
+}
+
+fn start_from(take fresh: Canopy) {
+  settle()
+  @history.clear()
+  @chosen = none
+  @canopy = fresh
+}
+
+fn save() {
+  (here, shaded) = (@place, @canopy)
+  @saved.change(it => it.note(here, shaded))
+}
 
 pub fn press(cell: Cell) {
   if @is_locked or not cell.is_within(@canopy.side) { return }
@@ -62,17 +95,17 @@ pub fn let_go() { @stroke = none }
 
 pub fn undo_step() {
   settle()
-  @history.undo(edit @canopy)
+  if @history.undo(edit @canopy) { save() }
 }
 
 pub fn redo_step() {
   settle()
-  @history.redo(edit @canopy)
+  if @history.redo(edit @canopy) { save() }
 }
 
 pub fn clear() {
   settle()
-  shade(Canopy(trail.stops[0].grove))
+  shade(Canopy(@canopy.grove()))
 }
 
 // Drops whatever was under way, or was being said, before a new step.
@@ -87,4 +120,5 @@ fn shade(take next: Canopy) {
   if not @is_step_recorded { @history.record(@canopy) }
   @is_step_recorded = true
   @canopy = next
+  save()
 }

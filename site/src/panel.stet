@@ -1,7 +1,23 @@
-// What's beside the picture: the count for each tree, and the latest news.
+// What's beside the picture: the grove's name, the count for each tree, and the latest news.
+import icons { Icon }
 import ./game
 import ./picture/species
+import ./rules/journal { StopIndex }
+import ./rules/trail
 import ./words
+
+pub view About() {
+  <section class="about">
+    match game.place {
+      :trail(index) => {
+        <hgroup>
+          <p>"Grove {index + 1} of {trail.stops.size}"</p><h2>{game.place.title()}</h2>
+        </hgroup>
+        <p class="advice">{trail.stops[index].advice}</p>
+      }
+    }
+  </section>
+}
 
 pub view Tally() {
   <ul class="tally" aria-label="Trees">
@@ -23,6 +39,7 @@ pub view News() {
   <div class="news" role="status">
     if game.is_solved {
       <p class="triumph">"Every crown keeps its distance, in calm and in wind."</p>
+      <Onward/>
     } else if game.refusal is some(refusal) {
       <p>{refusal}</p>
     } else if game.current_warnings.is_empty() {
@@ -35,4 +52,12 @@ pub view News() {
       </p>
     }
   </div>
+}
+
+view Onward() {
+  if game.place is :trail(index) and StopIndex.of(index + 1) is some(next) {
+    <button class="primary onward" on.click={game.visit(:trail(next))}>
+      "Next grove"<Icon name={icons.arrow_right}/>
+    </button>
+  }
 }

@@ -50,6 +50,11 @@ pub fn Player.solve_first_grove(self) {
   @drag([(1, 3), (3, 3), (3, 2)])
 }
 
+pub fn Player.go_to(self, grove: Str) {
+  @tab.click("Groves")
+  @tab.click(grove)
+}
+
 pub fn Player.tally(self) -> Text { @tab.texts(css(".tally li")).join(", ") }
 
 pub fn Player.news(self) -> List<Text> { @tab.texts(css(".news p")) }

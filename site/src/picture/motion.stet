@@ -10,7 +10,13 @@ pub data Sprig { owner: Int, cell: Cell, parent: Cell, growth: F64 = 0.0 }
 
 // `gust` goes from 0 in still air to 1 in the wind, and `bloom` from 0 to 1 once the grove is
 // solved.
-pub data Motion { seconds: F64 = 0.0, gust: F64 = 0.0, bloom: F64 = 0.0, sprigs: List<Sprig> = [] }
+pub data Motion {
+  seconds: F64 = 0.0,
+  gust: F64 = 0.0,
+  bloom: F64 = 0.0,
+  sprigs: List<Sprig> = [],
+  trees: List<Tree> = [],
+}
 
 const seconds_to_grow = 0.25
 const seconds_to_gust = 0.35
@@ -38,6 +44,10 @@ pub fn Motion.shift(self, tree: Tree) -> Point {
 }
 
 fn Motion.grow(edit self, canopy: Canopy, step: F64) {
+  // One grove's leaves don't linger in the next.
+  trees = canopy.grove().trees
+  if trees != @trees { (@trees, @sprigs) = (trees, []) }
+
   var next = List<Sprig>()
   for owner, crown in canopy.crowns {
     for i, cell in crown.cells {

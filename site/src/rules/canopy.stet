@@ -17,6 +17,10 @@ pub fn Canopy.new(grove: Grove) -> Canopy {
   Canopy { side: grove.side, crowns: grove.trees.map(tree => Crown(tree)) }
 }
 
+pub fn Canopy.grove(self) -> Grove {
+  Grove { side: @side, trees: @crowns.map(crown => crown.tree) }
+}
+
 pub fn Canopy.owner_of(self, cell: Cell) -> Int? {
   @crowns.find_where(crown => crown.cells.has(cell))
 }

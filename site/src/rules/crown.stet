@@ -1,10 +1,12 @@
 // One tree, and the crown that has been shaded around its trunk so far.
+import json { Json }
 import ./grid { Cell, Direction }
 
 pub type CrownSize = Int where it >= 1
 
 // What's marked on a trunk. The size counts the trunk's own cell.
 pub data Tree { trunk: Cell, size: CrownSize, sway: Direction }
+pub Tree is Json
 
 pub type Crown { pub readonly tree: Tree, pub readonly cells: List<Cell> }
   // A crown holds its trunk, and never has more cells than its number.

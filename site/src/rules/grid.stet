@@ -1,7 +1,9 @@
 // The squares of sky that crowns are shaded on, and the ways that a gust can push them.
+import json { Json }
 
 // The top left cell is at 0, 0. A gust can carry a crown to cells that are outside the frame.
 pub data Cell { x: Int, y: Int }
+pub Cell is Json
 
 pub table Direction | dx: Int | dy: Int | arrow: Str {
   up                | 0       | -1      | "↑"
@@ -9,6 +11,8 @@ pub table Direction | dx: Int | dy: Int | arrow: Str {
   down              | 0       | 1       | "↓"
   left              | -1      | 0       | "←"
 }
+
+pub Direction is Json
 
 pub fn Cell.new(x: Int, y: Int) -> Cell { Cell { x, y } }
 

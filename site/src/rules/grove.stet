@@ -1,4 +1,5 @@
 // A puzzle as it's set: a square frame of sky, and the trunks in it.
+import json { Json }
 import ./crown { CrownSize, Tree }
 import ./grid { Cell, Direction }
 
@@ -7,6 +8,7 @@ pub const longest_side = 8
 pub type Side = Int where 1 <= it <= longest_side
 
 pub data Grove { side: Side, trees: List<Tree> } where trees.all(tree => tree.trunk.is_within(side))
+pub Grove is Json
 
 // Reads a sketch that has a line for each row, and a word for each cell. A trunk is its size and
 // its arrow, as in "5→", and open sky is ".".

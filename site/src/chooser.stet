@@ -1,0 +1,58 @@
+// The dialog in which the player picks a grove.
+import icons { Icon }
+import widgets/dialog
+import ./commands
+import ./game
+import ./picture/species
+import ./rules/canopy { Canopy }
+import ./rules/journal { Place, StopIndex }
+import ./rules/trail
+
+fn choose(place: Place) {
+  commands.close_overlay()
+  game.visit(place)
+}
+
+pub view Chooser() {
+  <dialog.Dialog class="chooser" aria-label="Choose a grove" on.close={commands.close_overlay()}>
+    <header>
+      <h2>"The trail"</h2>
+      <p>"{game.notes.stops_solved()} of {trail.stops.size} solved"</p>
+      <button class="ghost icon" aria-label="Close" on.click={commands.close_overlay()}>
+        <Icon name={icons.x}/>
+      </button>
+    </header>
+    <div class="stops">
+      for index in 0..trail.stops.size { <StopButton index={index}/> }
+    </div>
+  </dialog.Dialog>
+}
+
+view StopButton(index: StopIndex) {
+  live place = Place.trail(index)
+  live was_solved = game.notes.was_solved(@place)
+
+  <button
+    class="plain stop"
+    class.solved={@was_solved}
+    aria-label={if @was_solved { "{@place.title()}, solved" } else { @place.title() }}
+    aria-current={game.place == @place}
+    autofocus={game.place == @place}
+    on.click={choose(@place)}
+  >
+    <Miniature canopy={game.notes.trail_canopy(index)}/>
+    if @was_solved { <span class="tick"><Icon name={icons.check}/></span> }
+    <span>"{index + 1}. {@place.title()}"</span>
+  </button>
+}
+
+view Miniature(canopy: Canopy) {
+  <svg class="miniature" viewBox="-1 -1 {canopy.side + 1} {canopy.side + 1}" aria-hidden="true">
+    for owner, crown in canopy.crowns key owner {
+      kind = species.of(owner)
+      <g fill="hsl({kind.hue} {kind.saturation}% {kind.lightness + 4.0}%)">
+        for i, cell in crown.cells key i { <circle cx={cell.x} cy={cell.y} r="0.62"/> }
+      </g>
+    }
+  </svg>
+}

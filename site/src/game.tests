@@ -1,0 +1,67 @@
+import test_tabs { css, wait }
+import ./player { start }
+
+with test_tabs
+
+test "solving a grove leads on to the next, and it stays ticked even if it's cleared" {
+  you = start()
+  expect not you.tab.is_visible("Next grove")
+  you.solve_first_grove()
+  you.tab.click("Next grove")
+  expect you.tab.texts(css("hgroup")) == ["Grove 2 of 18 Headwind"]
+  expect you.sees() == "..../o.../...g/...." and you.tab.is_disabled("Undo")
+
+  you.go_to("First Light, solved")
+  you.tab.click("Clear")
+  you.tab.click("Groves")
+  expect you.tab.is_visible("1 of 18 solved")
+  expect you.tab.texts(css(".stop.solved")) == ["1. First Light"]
+}
+
+test "crowns that are apart in calm are warned of in wind alone" {
+  you = start()
+  you.go_to("Headwind")
+  you.tap(1, 1)
+  you.tap(3, 1)
+  expect you.news() == ["In wind the oak and the ginkgo overlap."]
+  you.tap(3, 1)
+  expect you.news() == ["In wind the oak and the ginkgo share a side."]
+  wait(1s)
+  expect you.flags(1, 1) == ["wind"] and you.flags(3, 2) == ["wind"] and you.flags(0, 1) == []
+
+  you.tab.key_down("space")
+  expect you.sees() == "..../.oo./..g./...."
+  expect you.flags(2, 1) == ["wind"] and you.flags(1, 1) == []
+}
+
+test "a reload keeps the place, and each grove's shading" {
+  you = start()
+  you.tap(0, 1)
+  you.go_to("Headwind")
+  you.tap(3, 3)
+  you.tab.reload()
+  expect you.tally() == "oak 1/4 →, ginkgo 2/3 ←"
+  you.go_to("First Light")
+  expect you.tally() == "oak 1/3 →, ginkgo 2/3 →, pine 1/4 →"
+}
+
+test "two tabs share a grove's shading, and neither drags the other to its grove" {
+  (one, other) = (start(), start())
+  one.tap(0, 1)
+  other.tap(3, 3)
+  expect one.tally() == "oak 1/3 →, ginkgo 2/3 →, pine 2/4 →" and one.tab.is_disabled("Undo")
+
+  one.go_to("Headwind")
+  one.tap(0, 0)
+  expect other.tally() == "oak 1/3 →, ginkgo 2/3 →, pine 2/4 →" and other.tab.is_enabled("Undo")
+}
+
+test "the game goes on if its save is unreadable, or can't be written" {
+  you = start()
+  you.tab.store(:local, "shy-treetops", "nonsense")
+  you.tab.reload()
+  you.tab.set_storage_full(true)
+  you.tap(0, 1)
+  you.tap(0, 0)
+  expect you.news() == ["5 cells left to shade."]
+}

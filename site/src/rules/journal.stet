@@ -1,0 +1,61 @@
+// What's remembered between visits: where the player is, and how each grove was left.
+import json { Json }
+import ./canopy { Canopy }
+import ./grid { Cell }
+import ./grove { Grove }
+import ./trail
+
+pub type StopIndex = Int where 0 <= it < trail.stops.size
+
+pub type Place = trail(StopIndex)
+pub Place is Json
+
+pub fn Place.title(self) -> Text {
+  match self {
+    :trail(index) => trail.stops[index].name
+  }
+}
+
+data Entry { grove: Grove, crowns: List<List<Cell>>, was_solved: Bool }
+Entry is Json
+
+pub type Journal { pub readonly place: Place = :trail(0), entries: Map<Text, Entry> = Map() }
+pub Journal is Json
+
+pub fn Journal.new() -> Journal { Journal {} }
+
+// A grove that has been solved once still counts if it's cleared to be played again.
+pub fn Journal.was_solved(self, place: Place) -> Bool {
+  @entries.get(place.title())?.was_solved else false
+}
+
+pub fn Journal.stops_solved(self) -> Int {
+  trail.stops.count(stop => @entries.get(stop.name)?.was_solved else false)
+}
+
+pub fn Journal.note(edit self, place: Place, canopy: Canopy) {
+  was_solved = @was_solved(place) or canopy.is_solved()
+  crowns = canopy.crowns.map(crown => crown.cells)
+  @entries[place.title()] = Entry { grove: canopy.grove(), crowns, was_solved }
+  @place = place
+}
+
+// The canopy as it was left. It's grown again move by move, so a damaged save can't break a rule.
+pub fn Journal.canopy_at(self, place: Place) -> Canopy? {
+  entry = try @entries.get(place.title())
+  var regrown = Canopy(entry.grove)
+  for owner, cells in entry.crowns.first_items(entry.grove.trees.size) {
+    for cell in cells { regrown.grow(owner, cell) }
+  }
+
+  regrown
+}
+
+pub fn Journal.trail_canopy(self, index: StopIndex) -> Canopy {
+  set = trail.stops[index].grove
+  if @canopy_at(:trail(index)) is some(saved) and saved.grove() == set {
+    saved
+  } else {
+    Canopy(set)
+  }
+}

@@ -1,0 +1,30 @@
+type Coordinate = Int where 0 <= it < 4
+type Owner = Int where 0 <= it < 3
+type Move = grow(Owner, Coordinate, Coordinate) | prune(Owner, Coordinate, Coordinate)
+
+test "any shading comes back from a save just as it was" (moves: List<Move>) {
+  var notes = Journal()
+  var shaded = notes.trail_canopy(0)
+  for move in moves {
+    match move {
+      :grow(owner, x, y) => shaded.grow(owner, Cell(x, y))
+      :prune(owner, x, y) => shaded.prune(owner, Cell(x, y))
+    }
+  }
+
+  notes.note(:trail(0), shaded)
+  expect json.decode<Journal>(json.encode(notes)).trail_canopy(0) == shaded
+}
+
+test "cells that break a rule are dropped from a damaged save" {
+  var notes = Journal()
+  crowns: List<List<Cell>> = [[Cell(0, 0), Cell(Int.max_value(), 1)], [], [], [Cell(1, 1)]]
+  notes.entries["First Light"] = Entry { grove: trail.stops[0].grove, crowns, was_solved: false }
+  expect notes.trail_canopy(0).is_bare()
+}
+
+test "a save of a grove that has since been changed is left aside" {
+  var notes = Journal()
+  notes.note(:trail(0), Canopy(trail.stops[1].grove))
+  expect notes.trail_canopy(0) == Canopy(trail.stops[0].grove)
+}
