@@ -138,3 +138,8 @@ dialog h2 { font: 400 1.65rem var(--font-heading); color: var(--sunlight); }
   background: var(--sunlight);
   color: #23200e;
 }
+
+.wilds { display: grid; grid-template-columns: repeat(auto-fit, minmax(8rem, 1fr)); gap: 0.5rem; }
+.wilds button { height: 2.7rem; border: 0; background: #20392f; }
+.wilds button:hover { background: #2a4a3b; }
+.wilds [aria-current="true"] { box-shadow: 0 0 0 2px var(--sunlight); }

@@ -6,6 +6,7 @@ import ./game
 import ./picture/species
 import ./rules/canopy { Canopy }
 import ./rules/journal { Place, StopIndex }
+import ./rules/planting { Spread }
 import ./rules/trail
 
 fn choose(place: Place) {
@@ -24,6 +25,14 @@ pub view Chooser() {
     </header>
     <div class="stops">
       for index in 0..trail.stops.size { <StopButton index={index}/> }
+    </div>
+    <header><h2>"Off the trail"</h2><p>"New groves, without end"</p></header>
+    <div class="wilds">
+      for spread in Spread.all {
+        <button aria-current={game.place == :wild(spread)} on.click={choose(:wild(spread))}>
+          "{spread.title} "<small>"{spread.side}×{spread.side}"</small>
+        </button>
+      }
     </div>
   </dialog.Dialog>
 }

@@ -1,6 +1,7 @@
 // The game that's being played.
 import storage
 import extra/undo
+import ./rules/planting { Spread }
 import ./rules/canopy { Canopy }
 import ./rules/grid { Cell }
 import ./rules/stroke { Stroke }
@@ -38,7 +39,16 @@ live is_locked = wind.is_blowing or @is_solved
 fn canopy_for(destination: Place) -> Canopy {
   match destination {
     :trail(index) => @notes.trail_canopy(index)
+    :wild(spread) => @notes.canopy_at(destination) else wild_canopy(spread)
   }
+}
+
+fn wild_canopy(spread: Spread) -> Canopy { Canopy(planting.plant(spread, Random.below(1 << 32))) }
+
+pub fn plant_another() {
+  :wild(spread) = @place else return
+  start_from(wild_canopy(spread))
+  save()
 }
 
 pub fn visit(destination: Place) {

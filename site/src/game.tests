@@ -65,3 +65,16 @@ test "the game goes on if its save is unreadable, or can't be written" {
   you.tap(0, 0)
   expect you.news() == ["5 cells left to shade."]
 }
+
+test "a wild grove waits for the player to come back to it" {
+  you = start()
+  you.go_to("Wildwood 8×8")
+  planted = you.tally()
+  expect you.tab.count(css(".tally li")) == 8
+  you.tab.reload()
+  expect you.tally() == planted
+  you.go_to("Copse 5×5")
+  expect you.tab.count(css(".tally li")) == 4
+  you.go_to("Wildwood 8×8")
+  expect you.tally() == planted
+}

@@ -15,6 +15,12 @@ pub view About() {
         </hgroup>
         <p class="advice">{trail.stops[index].advice}</p>
       }
+      :wild(_) => {
+        <hgroup><p>"Off the trail"</p><h2>{game.place.title()}</h2></hgroup>
+        <p class="advice">
+          "This grove was planted just for you. It has one solution, and needs no guessing."
+        </p>
+      }
     }
   </section>
 }
@@ -55,9 +61,16 @@ pub view News() {
 }
 
 view Onward() {
-  if game.place is :trail(index) and StopIndex.of(index + 1) is some(next) {
-    <button class="primary onward" on.click={game.visit(:trail(next))}>
-      "Next grove"<Icon name={icons.arrow_right}/>
-    </button>
+  match game.place {
+    :trail(index) => if StopIndex.of(index + 1) is some(next) {
+      <OnwardButton label="Next grove" on.click={game.visit(:trail(next))}/>
+    } else {
+      <OnwardButton label="Leave the trail" on.click={game.visit(:wild(:wildwood))}/>
+    }
+    :wild(_) => <OnwardButton label="Plant another" on.click={game.plant_another()}/>
   }
+}
+
+view OnwardButton(label: Str, ...button) {
+  <button class="primary onward" ...>{label}<Icon name={icons.arrow_right}/></button>
 }

@@ -3,16 +3,19 @@ import json { Json }
 import ./canopy { Canopy }
 import ./grid { Cell }
 import ./grove { Grove }
+import ./planting { Spread }
 import ./trail
 
 pub type StopIndex = Int where 0 <= it < trail.stops.size
 
-pub type Place = trail(StopIndex)
+// There's one wild grove of each spread at a time.
+pub type Place = trail(StopIndex) | wild(Spread)
 pub Place is Json
 
 pub fn Place.title(self) -> Text {
   match self {
     :trail(index) => trail.stops[index].name
+    :wild(spread) => "An Unmapped {spread.title}"
   }
 }
 

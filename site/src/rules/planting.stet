@@ -1,5 +1,6 @@
 // Makes new puzzles. It lets trees grow until they hem each other in, and then replants them one or
 // two at a time until reasoning alone can find the crowns again.
+import json { Json }
 import random { Rng }
 import ./canopy { Canopy }
 import ./crown { Crown, CrownSize, Tree }
@@ -14,6 +15,8 @@ pub table Spread | title: Str | side: Side | tree_count: Int | largest: CrownSiz
   forest         | "Forest"   | 7          | 6               | 9
   wildwood       | "Wildwood" | 8          | 8               | 9
 }
+
+pub Spread is Json
 
 // A layout that's still no good after this many changes is given up for a fresh one.
 const changes_per_try = 400
