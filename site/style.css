@@ -77,6 +77,7 @@ canvas {
 .news p { margin: 0; }
 .triumph { font: italic 1.35rem/1.3 var(--font-heading); color: var(--sunlight); }
 .onward { justify-self: start; height: 2.7rem; padding-inline: 1.2rem; background: var(--sunlight); color: #23200e; }
+.hint { color: var(--sunlight); }
 .collision { font-size: 0.875rem; }
 .collision strong { padding: 0.15em 0.55em; border-radius: 1em; color: white; }
 .in-calm strong { background: #d62839; }
@@ -111,6 +112,7 @@ button.wind[aria-pressed="true"] { background: #6a3df0; }
 
 .tools button svg { width: 1.15rem; height: 1.15rem; }
 .tools button:enabled:hover { background: #264436; }
+.tools button[aria-pressed="true"] { box-shadow: inset 0 0 0 1px; color: var(--sunlight); }
 
 dialog { background: #13271f; }
 dialog h2 { font: 400 1.65rem var(--font-heading); color: var(--sunlight); }

@@ -16,6 +16,8 @@ live shown = Scene {
   warnings: game.current_warnings,
   is_windy: wind.is_blowing,
   is_solved: game.is_solved,
+  hint: game.hint,
+  room: game.room,
 }
 
 fn animate(canvas: HTMLCanvasElement) {

@@ -3,7 +3,7 @@ import widgets/shortcuts { Command }
 import ./game
 import ./wind
 
-pub type Action = undo | redo | clear | groves | help
+pub type Action = undo | redo | clear | hint | room | groves | help
 
 pub type Overlay = groves | help
 
@@ -14,6 +14,8 @@ var listener = shortcuts.Listener()
 pub const all: List<Command<Action>> = [
   Command { id: :undo, label: "Undo", keys: "mod+z" },
   Command { id: :redo, label: "Redo", keys: "mod+shift+z" },
+  Command { id: :hint, label: "Hint", keys: "h" },
+  Command { id: :room, label: "Show where a tree has room", keys: "r" },
   Command { id: :groves, label: "Choose a grove", keys: "g" },
   Command { id: :help, label: "How to play", keys: "?" },
 ]
@@ -23,6 +25,8 @@ pub fn run(action: Action) {
     :undo => game.undo_step()
     :redo => game.redo_step()
     :clear => game.clear()
+    :hint => game.give_hint()
+    :room => game.toggle_room()
     :groves => show(:groves)
     :help => show(:help)
   }

@@ -1,5 +1,5 @@
-import test_tabs { role }
-import ./player { start }
+import test_tabs { role, wait }
+import ./player { Player, start }
 
 with test_tabs
 
@@ -44,4 +44,46 @@ test "opening the help in a gust doesn't leave the wind blowing" {
   expect you.tab.is_visible(role(:dialog))
   you.tab.click("Back to the trees")
   expect you.sees() == "..../..o./g.../..p."
+}
+
+// The cells that have anything but sky at their middles: trunks, leaves, dots and crosses.
+fn marked(you: Player) -> Text {
+  wait(1s)
+  rows = List.filled_by(4, y => {
+    List.filled_by(4, x => if you.color(F64(x), F64(y)).b < 150 { "#" } else { "." }).join("")
+  })
+
+  rows.join("/")
+}
+
+test "Room dots the cells that a tree can reach in both weathers" {
+  you = start()
+  you.go_to("Headwind")
+  bare = marked(you)
+  you.tab.click("Room")
+  expect you.news() == ["The oak can reach 3 cells without a collision, and needs 3."]
+  expect marked(you) == "###./" + bare[5..]
+  you.tab.click("Room")
+  expect marked(you) == bare
+}
+
+test "a hint points out a wrong leaf first, and then a cell that's needed" {
+  you = start()
+  you.go_to("Headwind")
+  you.tap(0, 2)
+  you.tab.click("Hint")
+  expect you.news()[0] == "The oak can’t keep the ringed leaf. Tap it to prune it."
+
+  // The ginkgo has room for two cells and the oak for three, so the ginkgo is simpler.
+  you.tap(0, 2)
+  you.tab.press("h")
+  expect you.news() == [
+    "The ginkgo needs 2 more cells. It can only use dotted ones, so it can’t do without the ringed one.",
+  ]
+  wait(1s)
+  ring = you.color(3.33, 3.0)
+  expect (ring.r, ring.g, ring.b) == (0xff, 0xe2, 0x7a)
+
+  you.tap(3, 3)
+  expect you.news() == ["4 cells left to shade."]
 }

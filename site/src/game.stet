@@ -1,6 +1,8 @@
 // The game that's being played.
 import storage
 import extra/undo
+import ./rules/hints { Hint }
+import ./rules/reasoning
 import ./rules/planting { Spread }
 import ./rules/canopy { Canopy }
 import ./rules/grid { Cell }
@@ -22,6 +24,9 @@ pub var chosen: Int? = none
 // Why the last press did nothing.
 pub var refusal: Text? = none
 
+pub var hint: Hint? = none
+pub var shows_room = false
+
 var stroke: Stroke? = none
 var history = undo.History<Canopy>.new()
 
@@ -30,6 +35,13 @@ var is_step_recorded = false
 
 pub live can_undo = @history.can_undo()
 pub live can_redo = @history.can_redo()
+
+pub live room = if @shows_room {
+  @chosen.map(owner => (owner, reasoning.room_to_grow(@canopy, owner)))
+} else {
+  none
+}
+
 pub live is_solved = @canopy.is_solved()
 pub live current_warnings = warnings.find(@canopy.crowns)
 
@@ -118,10 +130,28 @@ pub fn clear() {
   shade(Canopy(@canopy.grove()))
 }
 
+pub fn give_hint() {
+  settle()
+  @hint = hints.next(@canopy)
+
+  // A tap on the ringed cell must grow this tree, even if another is beside it too.
+  if @hint is some(hint) { @chosen = hint.leaf().owner }
+}
+
+pub fn toggle_room() {
+  settle()
+  @shows_room = not @shows_room
+
+  // A full crown has no room, and the button would seem to have done nothing.
+  if @chosen is some(owner) and not @canopy.crowns[owner].is_full() { return }
+  @chosen = @canopy.crowns.find_where(crown => not crown.is_full())
+}
+
 // Drops whatever was under way, or was being said, before a new step.
 fn settle() {
   @stroke = none
   @refusal = none
+  @hint = none
   @is_step_recorded = false
 }
 

@@ -46,8 +46,12 @@ pub view News() {
     if game.is_solved {
       <p class="triumph">"Every crown keeps its distance, in calm and in wind."</p>
       <Onward/>
+    } else if game.hint is some(hint) {
+      <p class="hint">{words.hint(game.canopy, hint)}</p>
     } else if game.refusal is some(refusal) {
       <p>{refusal}</p>
+    } else if game.room is some((owner, cells)) {
+      <p>{words.room(game.canopy, owner, cells)}</p>
     } else if game.current_warnings.is_empty() {
       <p>{words.progress(game.canopy)}</p>
     }

@@ -1,6 +1,8 @@
 // The sentences that the page says about a canopy.
 import ./picture/species
 import ./rules/canopy { Canopy }
+import ./rules/hints { Hint }
+import ./rules/region { Region }
 import ./rules/warnings { Warning }
 import ./rules/grid { Cell }
 
@@ -21,4 +23,23 @@ pub fn progress(canopy: Canopy) -> Text {
 pub fn collision(warning: Warning) -> Text {
   verb = if warning.is_overlap { "overlap" } else { "share a side" }
   "the {name(warning.first)} and the {name(warning.second)} {verb}."
+}
+
+pub fn hint(canopy: Canopy, given: Hint) -> Text {
+  owner = given.leaf().owner
+  :grow(step) =
+    given else return "The {name(owner)} can’t keep the ringed leaf. Tap it to prune it."
+  need = canopy.crowns[owner].missing().with_noun("more cell", "more cells")
+  reason = if step.yielded.is_empty() {
+    ""
+  } else {
+    ", since a crossed one would crowd out a neighbor"
+  }
+
+  "The {name(owner)} needs {need}. It can only use dotted ones{reason}, so it can’t do without the ringed one."
+}
+
+pub fn room(canopy: Canopy, owner: Int, cells: Region) -> Text {
+  if canopy.crowns[owner].is_full() { return "Touch an unfinished tree to see its room." }
+  "The {name(owner)} can reach {cells.size().with_noun("cell", "cells")} without a collision, and needs {canopy.crowns[owner].missing()}."
 }

@@ -1,6 +1,7 @@
 // Puts a frame of the picture together, and keeps the parts that needn't be painted each time.
 import browser
 import ../rules/canopy { Canopy }
+import ./aids
 import ./backdrop
 import ./layout { Layout, middle_of }
 import ./marks
@@ -73,8 +74,17 @@ fn Painter.draw_crowns(self, shown: Scene, moving: Motion) {
 
 fn Painter.draw_marks(self, shown: Scene, moving: Motion) {
   flags.draw(@pen, shown, moving)
+  faded(@pen, 1.0 - moving.gust, () => @draw_aids(shown, moving))
   for crown in shown.canopy.crowns {
     marks.draw_trunk(@pen, crown, middle_of(crown.tree.trunk) + moving.shift(crown.tree))
+  }
+}
+
+fn Painter.draw_aids(self, shown: Scene, moving: Motion) {
+  if shown.hint is some(hint) {
+    aids.draw_hint(@pen, hint, moving.seconds)
+  } else if shown.room is some((owner, room)) {
+    aids.draw_room(@pen, owner, room)
   }
 }
 

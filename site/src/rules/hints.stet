@@ -1,0 +1,26 @@
+// Points out a leaf that's wrong, or else the simplest step that comes next.
+import ./canopy { Canopy }
+import ./collisions { Leaf }
+import ./reasoning { Deduction }
+
+pub type Hint = prune(Leaf) | grow(Deduction)
+
+// There's none once the grove is solved.
+pub fn next(canopy: Canopy) -> Hint? {
+  solution = reasoning.work_out(Canopy(canopy.grove())).canopy
+  for owner, crown in canopy.crowns {
+    cell = crown.cells.last_where(it => not solution.crowns[owner].cells.has(it)) else continue
+    return Hint.prune(Leaf { owner, cell })
+  }
+
+  steps = reasoning.deductions(canopy)
+  Hint.grow(try steps.min_by(step => step.room.size() + step.yielded.size()))
+}
+
+// The cell that the hint is about, and whose it is.
+pub fn Hint.leaf(self) -> Leaf {
+  match self {
+    :prune(leaf) => leaf
+    :grow(step) => Leaf { owner: step.owner, cell: step.cell }
+  }
+}
