@@ -1,4 +1,4 @@
-// The canvas, and the pointer on it.
+// The canvas, and the pointer and the keys that shade it.
 import browser
 import ./game
 import ./wind
@@ -6,10 +6,20 @@ import ./picture/scene { Scene }
 import ./picture/layout { Layout }
 import ./picture/motion { Motion }
 import ./picture/painter { Painter }
-import ./rules/grid { Cell }
+import ./rules/grid { Cell, Direction }
+import ./words
 
 // The pointer that's shading. Any other, such as a second finger, is ignored meanwhile.
 var pointer_id: Int? = none
+
+// The cell that the arrow keys have come to. There's none until one is pressed.
+var keyed_cell: Cell? = none
+
+live cursor = if @keyed_cell is some(cell) and cell.is_within(game.canopy.side) {
+  some(cell)
+} else {
+  none
+}
 
 live shown = Scene {
   canopy: game.canopy,
@@ -18,6 +28,7 @@ live shown = Scene {
   is_solved: game.is_solved,
   hint: game.hint,
   room: game.room,
+  cursor: @cursor,
 }
 
 fn animate(canvas: HTMLCanvasElement) {
@@ -42,6 +53,7 @@ fn cell_under(event: PointerEvent) -> Cell {
 fn pointer_down(event: PointerEvent) {
   if event.button != 0 or (@pointer_id is some(id) and id != event.id) { return }
   @pointer_id = event.id
+  @keyed_cell = none
   game.press(cell_under(event))
 }
 
@@ -55,15 +67,51 @@ fn pointer_end(event: PointerEvent, is_canceled: Bool = false) {
   if is_canceled { game.let_go() } else { game.release() }
 }
 
+table arrow_key(key: Str) -> Direction? {
+  "ArrowUp"    => :up
+  "ArrowRight" => :right
+  "ArrowDown"  => :down
+  "ArrowLeft"  => :left
+  else         => none
+}
+
+// The arrows work wherever the focus is, and bring it to the canvas so that Enter will too.
+pub fn move_cursor(event: KeyEvent) {
+  direction = arrow_key(event.key) else return
+  if event.alt or event.ctrl or event.meta { return }
+  event.prevent_default()
+  Window.focus("board")
+  from = @cursor else {
+    @keyed_cell = game.canopy.crowns.get(game.chosen else 0)?.tree.trunk
+    return
+  }
+
+  to = from.step(direction)
+  if not to.is_within(game.canopy.side) { return }
+  @keyed_cell = to
+  if event.shift { key_stroke(from, to) }
+}
+
+fn key_stroke(from: Cell, to: Cell) {
+  game.press(from)
+  game.drag(to)
+  game.release()
+}
+
 pub view Board() {
   <canvas
     id="board"
-    role="img"
-    aria-label="The canopy"
+    role="application"
+    tabindex="0"
+    aria-label="The canopy. Move with the arrow keys, and press Enter to grow or prune."
     on.mount={await animate(element)}
     on.pointerdown={pointer_down(event)}
     on.pointermove={pointer_move(event)}
     on.pointerup={pointer_end(event)}
     on.pointercancel={pointer_end(event, is_canceled: true)}
+    on.keydown.enter={if @cursor is some(cell) and not event.repeat { key_stroke(cell, cell) }}
   ></canvas>
+  <p id="cursor" class="sr-only" aria-live="polite">
+    if @cursor is some(cell) { {words.describe(game.canopy, cell)} }
+  </p>
 }

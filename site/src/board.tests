@@ -90,3 +90,18 @@ test "full crowns that collide aren't a win" {
   expect you.news()
     == ["In calm the oak and the pine share a side.", "In wind the oak and the pine share a side."]
 }
+
+test "a grove can be solved with the keys alone" {
+  you = start()
+  you.tab.press("up")
+  expect you.tab.texts(css("#cursor")) == ["Row 2, column 3: oak trunk, size 3, sways right."]
+  for key in "shift+up shift+up shift+right down enter enter".words() { you.tab.press(key) }
+
+  expect you.tab.texts(css("#cursor")) == ["Row 2, column 4: sky."]
+  expect you.sees() == "..oo/..o./g.../..p."
+  for key in "down down enter shift+up down left shift+left left up shift+up shift+up".words() {
+    you.tab.press(key)
+  }
+
+  expect you.tab.is_visible("Next grove")
+}

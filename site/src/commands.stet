@@ -1,5 +1,6 @@
 // What the buttons do, and the keys that work anywhere on the page.
 import widgets/shortcuts { Command }
+import ./board
 import ./game
 import ./wind
 
@@ -49,6 +50,8 @@ pub fn key_down(event: KeyEvent) {
     wind.hold(:key)
   } else if @listener.press(event, all) is some(action) {
     run(action)
+  } else {
+    board.move_cursor(event)
   }
 }
 

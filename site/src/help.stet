@@ -23,6 +23,9 @@ pub view Help() {
     <p>
       "Drag from a crown, or tap beside one, to grow it. Tap a leaf to prune it, along with any that hang from it. Hold Space to see the wind. Each grove has one solution."
     </p>
+    <p>
+      "On a keyboard, move with the arrows. Enter grows or prunes, and Shift with an arrow drags."
+    </p>
     <shortcuts.Sheet commands={commands.all}/>
     <footer>
       <button class="primary" on.click={commands.close_overlay()}>"Back to the trees"</button>

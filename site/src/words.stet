@@ -43,3 +43,12 @@ pub fn room(canopy: Canopy, owner: Int, cells: Region) -> Text {
   if canopy.crowns[owner].is_full() { return "Touch an unfinished tree to see its room." }
   "The {name(owner)} can reach {cells.size().with_noun("cell", "cells")} without a collision, and needs {canopy.crowns[owner].missing()}."
 }
+
+// What a screen reader says of the cell at the cursor.
+pub fn describe(canopy: Canopy, cell: Cell) -> Text {
+  place = "Row {cell.y + 1}, column {cell.x + 1}"
+  owner = canopy.owner_of(cell) else return "{place}: sky."
+  tree = canopy.crowns[owner].tree
+  if cell != tree.trunk { return "{place}: {name(owner)} leaves." }
+  "{place}: {name(owner)} trunk, size {tree.size}, sways {tree.sway.name}."
+}

@@ -17,6 +17,12 @@ pub fn draw_cells(pen: Pen, side: Side) {
   }
 }
 
+pub fn draw_cursor(pen: Pen, at: Point) {
+  square(pen, at, 0.93)
+  stroke(pen, cream, 0.1)
+  stroke(pen, bark, 0.05)
+}
+
 // A trunk is pale until its crown is full, and then turns dark.
 pub fn draw_trunk(pen: Pen, crown: Crown, at: Point) {
   (face, ink) = if crown.is_full() { (bark, cream) } else { (cream, bark) }
