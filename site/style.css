@@ -145,3 +145,56 @@ dialog h2 { font: 400 1.65rem var(--font-heading); color: var(--sunlight); }
 .wilds button { height: 2.7rem; border: 0; background: #20392f; }
 .wilds button:hover { background: #2a4a3b; }
 .wilds [aria-current="true"] { box-shadow: 0 0 0 2px var(--sunlight); }
+
+/* On a short window the panel scrolls past the picture, which stays in view. */
+@media (max-height: 44rem) and (min-aspect-ratio: 11/10) {
+  main {
+    grid-template-areas: ". header board" ". about board" ". news board" ". tally board" ". controls board";
+    grid-template-rows: auto auto minmax(6rem, 1fr) auto auto;
+    row-gap: 0.6rem;
+    height: auto;
+    min-height: 100dvh;
+  }
+
+  main > header { padding-top: 0.6rem; }
+  canvas { position: sticky; top: 0; height: 100dvh; }
+  .news { contain: size; }
+  .controls { position: sticky; bottom: 0; padding-bottom: 0.6rem; background: var(--background); }
+}
+
+/* On a phone the picture comes first, and nothing above the news changes height during play. */
+@media (max-aspect-ratio: 11/10) {
+  main {
+    grid-template:
+      ".     header   .    " auto
+      ".     about    .    " auto
+      "board board    board" auto
+      ".     controls .    " auto
+      ".     news     .    " minmax(3rem, auto)
+      ".     tally    .    " auto
+      / 0.9rem minmax(0, 1fr) 0.9rem;
+    row-gap: 0.6rem;
+    height: auto;
+    padding-bottom: 1rem;
+  }
+
+  main > header { padding-top: 0.5rem; }
+  h1 { font-size: 1.5rem; }
+  .about hgroup { display: flex; flex-direction: row-reverse; justify-content: space-between; align-items: baseline; }
+  .about h2 { margin-bottom: 0.1rem; font-size: 1.25rem; }
+  .about .advice { font-size: 0.82rem; line-height: 1.35; }
+
+  canvas {
+    height: min(106vw, 62svh);
+    mask-image: linear-gradient(transparent, black 4%, black 96%, transparent);
+  }
+
+  .controls { padding: 0; }
+  .tools button { height: 3rem; }
+  .triumph { font-size: 1.05rem; }
+  .news:has(.onward) { grid-template-columns: 1fr auto; align-items: center; }
+}
+
+@media (hover: none) {
+  .wind kbd { display: none; }
+}
