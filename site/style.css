@@ -4,15 +4,16 @@
 
 :root {
   color-scheme: dark;
-  --background: #0e1f19;
-  --foreground: #f3efdc;
-  --muted-foreground: #a9bfae;
+  --shade: #0e1f19;
+  --lichen: #a9bfae;
   --font-heading: "Iowan Old Style", Palatino, Georgia, "Liberation Serif", serif;
   --font-size: 15px;
   --radius: 10px;
   --moss: #1a3027;
   --sunlight: #f4dc8e;
 }
+
+html, body { background: var(--shade); color: #f3efdc; }
 
 main {
   display: grid;
@@ -37,6 +38,7 @@ canvas {
   width: 100%;
   height: 100%;
   contain: size;
+  cursor: pointer;
   touch-action: none;
   user-select: none;
   -webkit-tap-highlight-color: transparent;
@@ -45,7 +47,7 @@ canvas {
 
 .about { grid-area: about; }
 .about h2 { margin: 0 0 0.4rem; font: 400 1.65rem/1.2 var(--font-heading); }
-.about p { margin: 0; color: var(--muted-foreground); }
+.about p { margin: 0; color: var(--lichen); }
 .about hgroup p { font-size: 0.72rem; letter-spacing: 0.12em; text-transform: uppercase; }
 
 .tally {
@@ -67,16 +69,16 @@ canvas {
   background: var(--moss);
 }
 
-.tally .chosen { box-shadow: inset 0 0 0 1px var(--muted-foreground); }
+.tally .chosen { box-shadow: inset 0 0 0 1px var(--lichen); }
 .tally .swatch { flex: none; width: 1em; height: 1em; border-radius: 80% 0; }
 .tally .name { flex: 1; text-transform: capitalize; }
-.tally .count { font-variant-numeric: tabular-nums; color: var(--muted-foreground); }
+.tally .count { font-variant-numeric: tabular-nums; color: var(--lichen); }
 .tally .full .count { color: var(--sunlight); font-weight: 700; }
 
 .news { grid-area: news; display: grid; align-content: start; gap: 0.5rem; overflow-y: auto; }
 .news p { margin: 0; }
 .triumph { font: italic 1.35rem/1.3 var(--font-heading); color: var(--sunlight); }
-.onward { justify-self: start; height: 2.7rem; padding-inline: 1.2rem; background: var(--sunlight); color: #23200e; }
+.onward { justify-self: start; margin: 0.25rem; height: 2.7rem; padding-inline: 1.2rem; }
 .hint { color: var(--sunlight); }
 .collision { font-size: 0.875rem; }
 .collision strong { padding: 0.15em 0.55em; border-radius: 1em; color: white; }
@@ -97,6 +99,8 @@ button.wind {
 }
 
 button.wind[aria-pressed="true"] { background: #6a3df0; }
+.wind kbd { border-color: #ffffff55; background: none; color: #e3dbff; font-size: 0.75rem; }
+button.primary { background: var(--sunlight); color: #23200e; }
 
 .tools { display: grid; grid-auto-flow: column; grid-auto-columns: 1fr; gap: 0.35rem; }
 
@@ -115,14 +119,14 @@ button.wind[aria-pressed="true"] { background: #6a3df0; }
 .tools button[aria-pressed="true"] { box-shadow: inset 0 0 0 1px; color: var(--sunlight); }
 
 dialog { background: #13271f; }
-dialog h2 { font: 400 1.65rem var(--font-heading); color: var(--sunlight); }
+dialog h2 { outline: none; font: 400 1.65rem var(--font-heading); color: var(--sunlight); }
 .help li + li { margin-top: 0.4rem; }
 .help b { color: var(--sunlight); }
 
 .chooser { width: 50rem; max-width: calc(100vw - 1.5rem); }
 .chooser header { display: flex; align-items: center; gap: 1rem; }
-.chooser header h2 { margin: 0; }
-.chooser header p { flex: 1; margin: 0; color: var(--muted-foreground); }
+.chooser header h2 { flex: none; margin: 0; }
+.chooser header p { flex: 1; margin: 0; color: var(--lichen); }
 
 .stops { display: grid; grid-template-columns: repeat(auto-fill, minmax(min(7rem, 28%), 1fr)); gap: 0.8rem; }
 .stop { position: relative; display: grid; align-content: start; gap: 0.3rem; font-size: 0.75rem; text-align: center; }
@@ -159,7 +163,7 @@ dialog h2 { font: 400 1.65rem var(--font-heading); color: var(--sunlight); }
   main > header { padding-top: 0.6rem; }
   canvas { position: sticky; top: 0; height: 100dvh; }
   .news { contain: size; }
-  .controls { position: sticky; bottom: 0; padding-bottom: 0.6rem; background: var(--background); }
+  .controls { position: sticky; bottom: 0; padding-bottom: 0.6rem; background: var(--shade); }
 }
 
 /* On a phone the picture comes first, and nothing above the news changes height during play. */

@@ -4,7 +4,8 @@ import ./commands
 
 pub view Help() {
   <dialog.Dialog class="help" aria-label="How to play" on.close={commands.close_overlay()}>
-    <h2>"How to play"</h2>
+    // Otherwise the button would get the focus, and a small screen would open at the bottom.
+    <h2 tabindex="-1" autofocus>"How to play"</h2>
     <p>"You’re lying on the forest floor, looking up. Shade a crown around every trunk."</p>
     <ol>
       <li>
@@ -17,7 +18,7 @@ pub view Help() {
       </li>
       <li>
         <b>"Wind. "</b>
-        "A gust moves every crown one cell along its own arrow, even out of the frame. They must keep the same gaps where they land."
+        "A gust moves every crown one cell along its own arrow, even out of the frame. Where they land, they still may not overlap or share a side."
       </li>
     </ol>
     <p>

@@ -53,7 +53,7 @@ pub fn draw_forest(pen: Pen, layout: Layout) {
     tint = Tint { hue: 160.0 - lightness, saturation: 36.0, lightness }
     tuft = foliage.tuft(tint, 0.5, ring)
     edge = clearing_edge(layout, 0.72 + radius * (1.0 + F64(ring) * 0.5))
-    if ring == 3 { shade_beyond(pen, layout, edge) }
+    if ring == 2 { shade_beyond(pen, layout, edge) }
     for point in edge {
       middle = point + polar(rng.float() * tau, radius * 0.35)
       stamp(pen, tuft, middle, rng.float() * tau, radius * (0.75 + rng.float() * 0.5))
@@ -65,7 +65,7 @@ pub fn draw_forest(pen: Pen, layout: Layout) {
 fn clearing_edge(layout: Layout, distance: F64) -> List<Point> {
   List.filled_by(72, i => {
     way = polar(F64(i) / 72.0 * tau, 1.0)
-    stretch = (way.x.powi(4) + way.y.powi(4)).pow(-0.25)
+    stretch = (way.x.powi(6) + way.y.powi(6)).pow(-1.0 / 6.0)
     layout.middle() + way * (stretch * (layout.middle().x + distance))
   })
 }

@@ -13,7 +13,7 @@ pub fn draw_cells(pen: Pen, side: Side) {
   for cell in Region.frame(side).cells() {
     square(pen, middle_of(cell), 0.95)
     fill(pen, "rgb(255 255 255 / 0.22)")
-    stroke(pen, "rgb(45 100 140 / 0.28)", 0.012)
+    stroke(pen, "rgb(45 100 140 / 0.34)", F64(side + 2) * 0.002)
   }
 }
 

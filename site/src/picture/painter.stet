@@ -43,18 +43,20 @@ pub fn Painter.draw(edit self, shown: Scene, moving: Motion) {
   faded(@pen, moving.bloom, () => finale.draw_birds(@pen, layout, moving.seconds))
 
   // Until the grove is solved its trunks are faint and behind everything, so as to hide no cell.
-  faded(@pen, 0.13, () => {
+  faded(@pen, 0.1, () => {
     for crown in shown.canopy.crowns { trunks.draw(@pen, layout, crown.tree, moving) }
   })
 
   (corner, extent) = (layout.corner(), layout.extent())
   @pen.draw_image(forest, corner.x, corner.y, extent.x, extent.y)
 
-  faded(@pen, 1.0 - moving.bloom, () => marks.draw_cells(@pen, shown.canopy.side))
+  // A solved grove loses its cells and numbers, but a gust brings them back for a look.
+  marking = max(1.0 - moving.bloom, moving.gust)
+  faded(@pen, marking, () => marks.draw_cells(@pen, shown.canopy.side))
   faded(@pen, moving.gust, () => backdrop.draw_gust(@pen, layout, moving.seconds))
   @draw_crowns(shown, moving)
   faded(@pen, moving.bloom, () => @draw_finale(layout, shown, moving))
-  faded(@pen, 1.0 - moving.bloom, () => @draw_marks(shown, moving))
+  faded(@pen, marking, () => @draw_marks(shown, moving))
 }
 
 fn Painter.draw_finale(self, layout: Layout, shown: Scene, moving: Motion) {

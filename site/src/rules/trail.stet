@@ -215,7 +215,7 @@ pub const stops: List<Stop> = [
       """,
   ),
   stop(
-    "Heart of the Wood",
+    "Heartwood",
     "This is the last grove on the trail. Like the others, it needs no guessing.",
     """
       .  4↑ .  .  .  .  5← .
