@@ -19,3 +19,11 @@ test "on a phone, the picture and the wind's button fit on the screen together" 
     expect box.width > 300.0 and box.y + box.height <= F64(height)
   }
 }
+
+test "random clicks and keys don't break the page" with test_tabs {
+  set_time_limit(120s)
+  tab = open_tab("/")
+  tab.set_frame_rate(1)
+  tab.run_random_steps(40)
+  expect tab.count(css("canvas")) == 1
+}

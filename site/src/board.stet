@@ -44,6 +44,14 @@ fn animate(canvas: HTMLCanvasElement) {
   }
 }
 
+// A button that's let go over another window may never be reported.
+task let_go_on_blur {
+  loop {
+    await Window.wait_for(["blur"])
+    game.let_go()
+  }
+}
+
 fn cell_under(event: PointerEvent) -> Cell {
   Layout { width: event.width, height: event.height, side: game.canopy.side }.cell_at(
     event.x, event.y,
@@ -51,7 +59,7 @@ fn cell_under(event: PointerEvent) -> Cell {
 }
 
 fn pointer_down(event: PointerEvent) {
-  if event.button != 0 or (@pointer_id is some(id) and id != event.id) { return }
+  if event.button != 0 or (game.is_shading and @pointer_id != event.id) { return }
   @pointer_id = event.id
   @keyed_cell = none
   game.press(cell_under(event))
@@ -109,6 +117,7 @@ pub view Board() {
     on.pointermove={pointer_move(event)}
     on.pointerup={pointer_end(event)}
     on.pointercancel={pointer_end(event, is_canceled: true)}
+    on.contextmenu.prevent={}
     on.keydown.enter={if @cursor is some(cell) and not event.repeat { key_stroke(cell, cell) }}
   ></canvas>
   <p id="cursor" class="sr-only" aria-live="polite">

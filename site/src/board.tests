@@ -56,6 +56,14 @@ test "a second finger doesn't take over a stroke" {
   expect you.sees() == "..../g.o./g.../..p."
 }
 
+test "a thumb that rests on the edge of the picture doesn't block another finger" {
+  you = start()
+  you.touch(-1, 3)
+  you.touch(3, 3, finger: 2)
+  you.tab.finger_up(finger: 2)
+  expect you.news() == ["6 cells left to shade."]
+}
+
 // The colors along a line through the first column of crowns, where no cloud shows.
 fn ginkgo_colors(you: Player) -> List<TestColor> {
   List.filled_by(6, i => you.color(0.15, F64(i) * 0.3))

@@ -33,6 +33,7 @@ var history = undo.History<Canopy>.new()
 // A stroke is one step for Undo, however many cells it changes.
 var is_step_recorded = false
 
+pub live is_shading = @stroke is not none
 pub live can_undo = @history.can_undo()
 pub live can_redo = @history.can_redo()
 
