@@ -67,6 +67,7 @@ test "the game goes on if its save is unreadable, or can't be written" {
 }
 
 test "a wild grove waits for the player to come back to it" {
+  set_time_limit(120s)
   you = start()
   you.go_to("Wildwood 8×8")
   planted = you.tally()

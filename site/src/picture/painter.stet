@@ -18,10 +18,11 @@ pub type Painter {
   pen: Pen,
   cloud: HTMLCanvasElement,
   leafage: List<Leafage>,
-  forest: Forest? = none,
+  scenery: Scenery? = none,
 }
 
-type Forest { layout: Layout, pixel_ratio: F64, picture: HTMLCanvasElement }
+// The two layers that change only with the size of the canvas or of the grove.
+type Scenery { layout: Layout, pixel_ratio: F64, sky: Pen, forest: Pen }
 
 pub fn Painter.new(pen: Pen) -> Painter {
   Painter { pen, cloud: backdrop.cloud(), leafage: Species.all.map(kind => Leafage(kind)) }
@@ -36,19 +37,8 @@ pub fn Painter.draw(edit self, shown: Scene, moving: Motion) {
   }
 
   if layout.cell_pixels() <= 0.0 { return }
-  forest = @fit(layout, window.device_pixel_ratio)
-
-  backdrop.draw_sky(@pen, layout)
-  backdrop.draw_clouds(@pen, layout, @cloud, moving.seconds)
-  faded(@pen, moving.bloom, () => finale.draw_birds(@pen, layout, moving.seconds))
-
-  // Until the grove is solved its trunks are faint and behind everything, so as to hide no cell.
-  faded(@pen, 0.1, () => {
-    for crown in shown.canopy.crowns { trunks.draw(@pen, layout, crown.tree, moving) }
-  })
-
-  (corner, extent) = (layout.corner(), layout.extent())
-  @pen.draw_image(forest, corner.x, corner.y, extent.x, extent.y)
+  scenery = @fit(layout, window.device_pixel_ratio)
+  @draw_distance(scenery, shown, moving)
 
   // A solved grove loses its cells and numbers, but a gust brings them back for a look.
   marking = max(1.0 - moving.bloom, moving.gust)
@@ -57,6 +47,21 @@ pub fn Painter.draw(edit self, shown: Scene, moving: Motion) {
   @draw_crowns(shown, moving)
   faded(@pen, moving.bloom, () => @draw_finale(layout, shown, moving))
   faded(@pen, marking, () => @draw_marks(shown, moving))
+}
+
+fn Painter.draw_distance(self, scenery: Scenery, shown: Scene, moving: Motion) {
+  layout = scenery.layout
+  (corner, extent) = (layout.corner(), layout.extent())
+  @pen.draw_image(scenery.sky.canvas, corner.x, corner.y, extent.x, extent.y)
+  backdrop.draw_clouds(@pen, layout, @cloud, moving.seconds)
+  faded(@pen, moving.bloom, () => finale.draw_birds(@pen, layout, moving.seconds))
+
+  // Until the grove is solved its trunks are faint and behind everything, so as to hide no cell.
+  faded(@pen, 0.1 * (1.0 - moving.bloom), () => {
+    for crown in shown.canopy.crowns { trunks.draw(@pen, layout, crown.tree, moving) }
+  })
+
+  @pen.draw_image(scenery.forest.canvas, corner.x, corner.y, extent.x, extent.y)
 }
 
 fn Painter.draw_finale(self, layout: Layout, shown: Scene, moving: Motion) {
@@ -91,22 +96,24 @@ fn Painter.draw_aids(self, shown: Scene, moving: Motion) {
   }
 }
 
-// Sizes the canvas to the screen's pixels, and returns a forest that fits it.
-fn Painter.fit(edit self, layout: Layout, pixel_ratio: F64) -> HTMLCanvasElement {
-  if @forest is some(forest) and forest.layout == layout and forest.pixel_ratio == pixel_ratio {
-    return forest.picture
+// Sizes the canvas to the screen's pixels, and returns scenery that fits it.
+fn Painter.fit(edit self, layout: Layout, pixel_ratio: F64) -> Scenery {
+  if @scenery is some(kept) and kept.layout == layout and kept.pixel_ratio == pixel_ratio {
+    return kept
   }
 
-  sheet = new_sheet(layout.width * pixel_ratio, layout.height * pixel_ratio)
-  @pen.canvas.width = sheet.canvas.width
-  @pen.canvas.height = sheet.canvas.height
-  for pen in [@pen, sheet] {
-    scale = layout.cell_pixels() * pixel_ratio
-    pen.scale(scale, scale)
+  (width, height) = (layout.width * pixel_ratio, layout.height * pixel_ratio)
+  (sky, forest) = (new_sheet(width, height), new_sheet(width, height))
+  @pen.canvas.width = sky.canvas.width
+  @pen.canvas.height = sky.canvas.height
+  for pen in [@pen, sky, forest] {
+    pen.scale(width.ceil() / layout.extent().x, height.ceil() / layout.extent().y)
     pen.translate(-layout.corner().x, -layout.corner().y)
   }
 
-  backdrop.draw_forest(sheet, layout)
-  @forest = Forest { layout, pixel_ratio, picture: sheet.canvas }
-  sheet.canvas
+  backdrop.draw_sky(sky, layout)
+  backdrop.draw_forest(forest, layout)
+  painted = Scenery { layout, pixel_ratio, sky, forest }
+  @scenery = painted
+  painted
 }
