@@ -1,5 +1,6 @@
+import json
 import test_tabs { css, wait }
-import ./player { start }
+import ./player { Player, start }
 
 with test_tabs
 
@@ -78,4 +79,23 @@ test "a wild grove waits for the player to come back to it" {
   expect you.tab.count(css(".tally li")) == 4
   you.go_to("Wildwood 8×8")
   expect you.tally() == planted
+}
+
+test "a solved wild grove gives way to a new one" {
+  set_time_limit(120s)
+  you = Player { ..start(), side: 5 }
+  you.go_to("Copse 5×5")
+  first = saved_copse(you)
+  for crown in reasoning.work_out(first).canopy.crowns {
+    for cell in crown.cells { you.tap(cell.x, cell.y) }
+  }
+
+  you.tab.click("Plant another")
+  expect saved_copse(you).is_bare() and saved_copse(you) != first
+  expect you.tab.is_disabled("Undo") and you.tab.is_disabled("Clear")
+}
+
+fn saved_copse(you: Player) -> Canopy {
+  text = you.tab.stored(:local, "shy-treetops") else panic("nothing is saved")
+  json.decode<Journal>(text).canopy_at(:wild(:copse)) else panic("no copse is saved")
 }

@@ -9,11 +9,13 @@ import ./grove { Grove, Side }
 import ./reasoning
 import ./region { Region }
 
-pub table Spread | title: Str | side: Side | tree_count: Int | largest: CrownSize {
-  copse          | "Copse"    | 5          | 4               | 6
-  wood           | "Wood"     | 6          | 5               | 8
-  forest         | "Forest"   | 7          | 6               | 9
-  wildwood       | "Wildwood" | 8          | 8               | 9
+// `hard_rounds` is the fewest times that the player has to see one tree yield to another.
+pub table Spread | title: Str | side: Side | tree_count: Int | largest: CrownSize
+    | hard_rounds: Int {
+  copse    | "Copse"    | 5 | 4 | 6 | 0
+  wood     | "Wood"     | 6 | 5 | 8 | 1
+  forest   | "Forest"   | 7 | 6 | 9 | 1
+  wildwood | "Wildwood" | 8 | 8 | 9 | 2
 }
 
 pub Spread is Json
@@ -26,9 +28,9 @@ pub fn plant(spread: Spread, seed: Int) -> Grove {
   var rng = random.new(seed)
   loop {
     grove = grove_of(spread, refined_layout(spread, edit rng))
-    if dullness(spread, grove) == 0 and reasoning.work_out(Canopy(grove)).canopy.is_solved() {
-      return grove
-    }
+    if dullness(spread, grove) > 0 { continue }
+    outcome = reasoning.work_out(Canopy(grove))
+    if outcome.canopy.is_solved() and outcome.hard_rounds >= spread.hard_rounds { return grove }
   }
 }
 

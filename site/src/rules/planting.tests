@@ -2,7 +2,7 @@ import ../exhaustive
 
 test "a planted grove has exactly one solution, which reasoning finds" {
   spread = each(Spread.all)
-  grove = plant(spread, each(1..=3))
+  grove = plant(spread, each(1..=12))
   expect grove.side == spread.side and grove.trees.size == spread.tree_count
 
   found = reasoning.work_out(Canopy(grove)).canopy
