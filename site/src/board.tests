@@ -113,3 +113,15 @@ test "a grove can be solved with the keys alone" {
 
   expect you.tab.is_visible("Next grove")
 }
+
+test "each trunk's arrow points the way that it sways" {
+  you = start()
+  you.go_to("Over the Edge")
+  wait(1s)
+  for (x, y, arrow) in [(1.0, 0.0, "←"), (3.0, 2.0, "↓"), (0.0, 3.0, "↑")] {
+    for (dx, dy, way) in [(0.0, -0.4, "↑"), (0.4, 0.0, "→"), (0.0, 0.4, "↓"), (-0.4, 0.0, "←")] {
+      seen = you.color(x + dx, y + dy)
+      expect ((seen.r, seen.g, seen.b) == (0xff, 0xf8, 0xe4)) == (way == arrow)
+    }
+  }
+}

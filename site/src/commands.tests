@@ -1,4 +1,4 @@
-import test_tabs { role, wait }
+import test_tabs { css, role, wait }
 import ./player { Player, start }
 
 with test_tabs
@@ -14,6 +14,14 @@ test "Undo takes back a whole stroke, and a press that changed nothing isn't a s
   expect you.news() == ["7 cells left to shade."] and you.tab.is_disabled("Undo")
   you.tab.press("ctrl+shift+z")
   expect you.sees() == "g.../g.o./g.../..p."
+}
+
+test "what was undone stays undone after a reload" {
+  you = start()
+  you.tap(0, 1)
+  you.tab.click("Undo")
+  you.tab.reload()
+  expect you.news() == ["7 cells left to shade."]
 }
 
 test "Undo in the middle of a stroke ends it" {
@@ -46,11 +54,13 @@ test "opening the help in a gust doesn't leave the wind blowing" {
   expect you.sees() == "..../..o./g.../..p."
 }
 
-// The cells that have anything but sky at their middles: trunks, leaves, dots and crosses.
+// The cells that have something dark at their middles, such as a dot or a cross.
 fn marked(you: Player) -> Text {
   wait(1s)
-  rows = List.filled_by(4, y => {
-    List.filled_by(4, x => if you.color(F64(x), F64(y)).b < 150 { "#" } else { "." }).join("")
+  rows = List.filled_by(you.side, y => {
+    List
+      .filled_by(you.side, x => if you.color(F64(x), F64(y)).b < 150 { "#" } else { "." })
+      .join("")
   })
 
   rows.join("/")
@@ -86,4 +96,19 @@ test "a hint points out a wrong leaf first, and then a cell that's needed" {
 
   you.tap(3, 3)
   expect you.news() == ["4 cells left to shade."]
+}
+
+test "a hint crosses out a cell that a neighbor needs kept clear" {
+  you = Player { ..start(), side: 5 }
+  you.go_to("After You")
+  you.tap(3, 0)
+  you.tap(2, 2)
+  you.tab.click("Hint")
+  expect you.news()[0].contains("a crossed one would crowd out a neighbor")
+  expect you.tab.texts(css(".tally .chosen")) == ["oak 2/4 ←"]
+
+  wait(1s)
+  (cross, dot) = (you.color(4.0, 1.0), you.color(3.0, 1.0))
+  expect (cross.r, cross.g, cross.b) == (0x35, 0x52, 0x6b)
+  expect dot.g > dot.r > dot.b
 }

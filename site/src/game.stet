@@ -135,7 +135,6 @@ pub fn give_hint() {
   settle()
   @hint = hints.next(@canopy)
 
-  // A tap on the ringed cell must grow this tree, even if another is beside it too.
   if @hint is some(hint) { @chosen = hint.leaf().owner }
 }
 
