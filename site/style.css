@@ -166,15 +166,15 @@ dialog h2 { outline: none; font: 400 1.65rem var(--font-heading); color: var(--s
   .controls { position: sticky; bottom: 0; padding-bottom: 0.6rem; background: var(--shade); }
 }
 
-/* On a phone the picture comes first, and nothing above the news changes height during play. */
+/* On a phone the news has a fixed height, so that a warning never moves the buttons. */
 @media (max-aspect-ratio: 11/10) {
   main {
     grid-template:
       ".     header   .    " auto
       ".     about    .    " auto
       "board board    board" auto
+      ".     news     .    " 3.8rem
       ".     controls .    " auto
-      ".     news     .    " minmax(3rem, auto)
       ".     tally    .    " auto
       / 0.9rem minmax(0, 1fr) 0.9rem;
     row-gap: 0.6rem;
@@ -189,13 +189,15 @@ dialog h2 { outline: none; font: 400 1.65rem var(--font-heading); color: var(--s
   .about .advice { font-size: 0.82rem; line-height: 1.35; }
 
   canvas {
-    height: min(106vw, 62svh);
+    height: min(106vw, max(100svh - 20.5rem, 21rem));
     mask-image: linear-gradient(transparent, black 4%, black 96%, transparent);
   }
 
+  .news { gap: 0.3rem; font-size: 0.875rem; line-height: 1.4; }
   .controls { padding: 0; }
+  button.wind { height: 2.75rem; }
   .tools button { height: 3rem; }
-  .triumph { font-size: 1.05rem; }
+  .triumph { font-size: 0.95rem; }
   .news:has(.onward) { grid-template-columns: 1fr auto; align-items: center; }
 }
 

@@ -9,12 +9,13 @@ test "the first grove is drawn against the sky" with test_tabs {
   expect sky.b > 200 and sky.b > sky.r
 }
 
-test "on a phone, the picture and the wind's button fit on the screen together" with test_tabs {
+test "on a phone, the picture, the news and the wind's button all fit on the screen"
+    with test_tabs {
   tab = open_tab("/")
   (width, height) = each((360, 700), (800, 380))
   tab.resize(width, height)
   expect not tab.overflows_horizontally(css("html"))
-  for target in [css("canvas"), css("button.wind")] {
+  for target in [css("canvas"), css(".news"), css("button.wind")] {
     box = tab.bounding_box(target)
     expect box.width > 300.0 and box.y + box.height <= F64(height)
   }
