@@ -1,10 +1,10 @@
 import icons { Icon }
 import ./board { Board }
-import ./panel { About, News, Tally }
 import ./chooser { Chooser }
 import ./commands
 import ./controls { Controls, Tool }
 import ./help { Help }
+import ./panel { About, News, Tally }
 import ./wind { WindButton }
 
 view Page() {

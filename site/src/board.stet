@@ -1,12 +1,12 @@
 // The canvas, and the pointer and the keys that shade it.
 import browser
 import ./game
-import ./wind
-import ./picture/scene { Scene }
 import ./picture/layout { Layout }
 import ./picture/motion { Motion }
 import ./picture/painter { Painter }
+import ./picture/scene { Scene }
 import ./rules/grid { Cell, Direction }
+import ./wind
 import ./words
 
 // The pointer that's shading. Any other, such as a second finger, is ignored meanwhile.

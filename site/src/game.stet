@@ -1,16 +1,16 @@
 // The game that's being played.
 import storage
 import extra/undo
-import ./rules/hints { Hint }
-import ./rules/reasoning
-import ./rules/planting { Spread }
 import ./rules/canopy { Canopy }
 import ./rules/grid { Cell }
-import ./rules/stroke { Stroke }
+import ./rules/hints { Hint }
 import ./rules/journal { Journal, Place }
-import ./words
-import ./wind
+import ./rules/planting { Spread }
+import ./rules/reasoning
+import ./rules/stroke { Stroke }
 import ./rules/warnings
+import ./wind
+import ./words
 
 live saved = storage.slot("shy-treetops", Journal(), on.outside_change: follow_other_tab())
 pub live notes = @saved.value
@@ -134,7 +134,6 @@ pub fn clear() {
 pub fn give_hint() {
   settle()
   @hint = hints.next(@canopy)
-
   if @hint is some(hint) { @chosen = hint.leaf().owner }
 }
 

@@ -1,10 +1,10 @@
 // The sentences that the page says about a canopy.
 import ./picture/species
 import ./rules/canopy { Canopy }
+import ./rules/grid { Cell }
 import ./rules/hints { Hint }
 import ./rules/region { Region }
 import ./rules/warnings { Warning }
-import ./rules/grid { Cell }
 
 fn name(owner: Int) -> Text { species.of(owner).name }
 

@@ -2,9 +2,9 @@
 import browser
 import math { tau }
 import random
+import ./drawing { Pen, faded, glow, new_sheet, path, stamp, stroke }
 import ./foliage { Tint }
 import ./layout { Layout, Point, polar }
-import ./drawing { Pen, faded, glow, new_sheet, path, stamp, stroke }
 
 // This is also the page's background, in style.css, so that the forest runs on behind the controls.
 const deep_shade = "#0e1f19"

@@ -2,8 +2,8 @@
 import browser
 import math { tau }
 import random
-import ./layout { Point, polar }
 import ./drawing { Pen, circle, fill, new_sheet }
+import ./layout { Point, polar }
 
 pub data Tint { hue: F64, saturation: F64, lightness: F64 }
 

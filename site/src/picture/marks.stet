@@ -3,8 +3,8 @@ import browser
 import ../rules/crown { Crown }
 import ../rules/grove { Side }
 import ../rules/region { Region }
-import ./layout { Layout, Point, heading, middle_of }
 import ./drawing { Pen, circle, fill, path, placed, square, stroke, write }
+import ./layout { Layout, Point, heading, middle_of }
 
 const bark = "#33241a"
 const cream = "#fff8e4"

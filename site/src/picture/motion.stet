@@ -1,9 +1,9 @@
 // What the picture shows lags a little behind the game, so that leaves unfold and crowns glide.
 import ../rules/canopy { Canopy }
-import ./scene { Scene }
-import ./layout { Point, heading }
 import ../rules/crown { Tree }
 import ../rules/grid { Cell }
+import ./layout { Point, heading }
+import ./scene { Scene }
 
 // One cell's foliage. Its twig comes from `parent`, and `growth` goes from 0 to 1.
 pub data Sprig { owner: Int, cell: Cell, parent: Cell, growth: F64 = 0.0 }

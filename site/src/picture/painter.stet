@@ -3,16 +3,16 @@ import browser
 import ../rules/canopy { Canopy }
 import ./aids
 import ./backdrop
-import ./layout { Layout, middle_of }
-import ./marks
+import ./crowns { Leafage }
+import ./drawing { Pen, faded, new_sheet, placed }
 import ./finale
 import ./flags
-import ./trunks
-import ./scene { Scene }
-import ./crowns { Leafage }
+import ./layout { Layout, middle_of }
+import ./marks
 import ./motion { Motion }
+import ./scene { Scene }
 import ./species { Species }
-import ./drawing { Pen, faded, new_sheet, placed }
+import ./trunks
 
 pub type Painter {
   pen: Pen,
