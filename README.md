@@ -57,8 +57,7 @@ The brief leaves these open, so the page decides them:
 - All that's drawn and said, including a warning's choice between "overlap" and "share a side", the
   wind's preview and the final sway. The page tests read pixels back from the canvas.
 - The pointer, touch, keys, Undo and saving.
-
-Letting go of the wind and the pointer when the window loses the focus is neither proved nor tested.
+- Letting go of the wind and the pointer when the window loses the focus.
 
 ## The code
 

@@ -45,6 +45,25 @@ test "an interrupted touch prunes nothing, and the next one works" {
   expect you.tally() == "oak 1/3 →, ginkgo 2/3 →, pine 2/4 →"
 }
 
+test "losing the focus ends a stroke, which keeps what it grew and prunes nothing" {
+  you = start()
+  you.point_at(0, 1)
+  you.tab.pointer_down()
+  you.look_away()
+  you.point_at(0, 0)
+  you.tab.pointer_up()
+  expect you.sees() == "..../g.o./g.../..p."
+
+  you.point_at(0, 1)
+  you.tab.pointer_down()
+  you.look_away()
+  you.tab.pointer_up()
+  expect you.sees() == "..../g.o./g.../..p."
+
+  you.tap(0, 1)
+  expect you.sees() == "..../..o./g.../..p."
+}
+
 test "a second finger doesn't take over a stroke" {
   you = start()
   you.touch(0, 2)

@@ -55,6 +55,13 @@ pub fn Player.go_to(self, grove: Str) {
   @tab.click(grove)
 }
 
+// Goes to another window and back, so that this one loses the focus. Whatever was held is never
+// reported to have been let go.
+pub fn Player.look_away(self) {
+  @tab.hide()
+  @tab.show()
+}
+
 pub fn Player.tally(self) -> Text { @tab.texts(css(".tally li")).join(", ") }
 
 pub fn Player.news(self) -> List<Text> { @tab.texts(css(".news p")) }

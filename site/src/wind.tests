@@ -23,6 +23,20 @@ test "the wind's button blows until it's let go, even if the pointer has slid of
   expect you.sees() == "..../..o./g.../..p."
 }
 
+test "the wind drops each time that the window loses the focus, however it was held" {
+  you = start()
+  you.tab.key_down("space")
+  expect you.sees() == "..../...o/.g../...p"
+  you.look_away()
+  expect you.sees() == "..../..o./g.../..p."
+
+  you.tab.hover("Hold for wind")
+  you.tab.pointer_down()
+  expect you.sees() == "..../...o/.g../...p"
+  you.look_away()
+  expect you.sees() == "..../..o./g.../..p."
+}
+
 test "nothing is shaded while the crowns are blown out of place" {
   you = start()
   you.point_at(0, 2)
