@@ -1,6 +1,7 @@
 import json
 import test_tabs { css, wait }
 import ./player { Player, start }
+import ./saves
 
 with test_tabs
 
@@ -55,6 +56,16 @@ test "two tabs share a grove's shading, and neither drags the other to its grove
   one.go_to("Headwind")
   one.tap(0, 0)
   expect other.tally() == "oak 1/3 →, ginkgo 2/3 →, pine 2/4 →" and other.tab.is_enabled("Undo")
+}
+
+test "another tab's save can't put a different puzzle on the trail" {
+  you = start()
+  you.tap(0, 1)
+  other_puzzle = saves.entry("First Light", 4, [(0, 1, 4, "right"), (3, 2, 3, "left")])
+  you.tab.store(:local, "shy-treetops", saves.at_first_light([other_puzzle]))
+  expect you.tally() == "oak 1/3 →, ginkgo 2/3 →, pine 1/4 →" and you.tab.is_enabled("Undo")
+  you.tab.reload()
+  expect you.tally() == "oak 1/3 →, ginkgo 1/3 →, pine 1/4 →"
 }
 
 test "the game goes on if its save is unreadable, or can't be written" {

@@ -11,13 +11,21 @@ pub type Canopy { pub readonly side: Side, pub readonly crowns: List<Crown> }
   }
 
 pub fn Canopy.new(grove: Grove) -> Canopy {
-  claim result.side == grove.side and result.crowns.size == grove.trees.size
-  claim every i, tree in grove.trees { result.crowns[i].tree == tree }
+  claim result.is_of(grove)
 
   Canopy { side: grove.side, crowns: grove.trees.map(tree => Crown(tree)) }
 }
 
+// Whether it's a shading of this puzzle.
+pub spec fn Canopy.is_of(self, grove: Grove) -> Bool {
+  @side == grove.side
+    and @crowns.size == grove.trees.size
+    and every i, tree in grove.trees { @crowns[i].tree == tree }
+}
+
 pub fn Canopy.grove(self) -> Grove {
+  claim @is_of(result)
+
   Grove { side: @side, trees: @crowns.map(crown => crown.tree) }
 }
 

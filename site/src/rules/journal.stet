@@ -19,6 +19,14 @@ pub fn Place.title(self) -> Text {
   }
 }
 
+// Whether this grove may be played here.
+fn Place.admits(self, grove: Grove) -> Bool {
+  match self {
+    :trail(index) => grove == trail.stops[index].grove
+    :wild(_) => true
+  }
+}
+
 data Entry { grove: Grove, crowns: List<List<Cell>>, was_solved: Bool }
 Entry is Json
 
@@ -44,8 +52,14 @@ pub fn Journal.note(edit self, place: Place, canopy: Canopy) {
 }
 
 // The canopy as it was left. It's grown again move by move, so a damaged save can't break a rule.
+// There's none if the saved grove doesn't belong in that place.
 pub fn Journal.canopy_at(self, place: Place) -> Canopy? {
+  claim if result is some(canopy) and place is :trail(index) {
+    canopy.is_of(trail.stops[index].grove)
+  }
+
   entry = try @entries.get(place.title())
+  if not place.admits(entry.grove) { return none }
   var regrown = Canopy(entry.grove)
   for owner, cells in entry.crowns.first_items(entry.grove.trees.size) {
     for cell in cells { regrown.grow(owner, cell) }
@@ -55,10 +69,7 @@ pub fn Journal.canopy_at(self, place: Place) -> Canopy? {
 }
 
 pub fn Journal.trail_canopy(self, index: StopIndex) -> Canopy {
-  set = trail.stops[index].grove
-  if @canopy_at(:trail(index)) is some(saved) and saved.grove() == set {
-    saved
-  } else {
-    Canopy(set)
-  }
+  claim result.is_of(trail.stops[index].grove)
+
+  @canopy_at(:trail(index)) else Canopy(trail.stops[index].grove)
 }
