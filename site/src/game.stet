@@ -18,6 +18,8 @@ pub live notes = @saved.value
 pub var place = @notes.place
 pub var canopy = canopy_for(@place)
 
+tested claim @place.admits(@canopy.grove())
+
 // The tree that was touched last.
 pub var chosen: Int? = none
 
@@ -57,6 +59,11 @@ fn canopy_for(destination: Place) -> Canopy {
 }
 
 fn wild_canopy(spread: Spread) -> Canopy { Canopy(planting.plant(spread, Random.below(1 << 32))) }
+
+// If the page opened on a wild grove that had to be replanted, the next visit should find this one.
+task save_replanted {
+  if @place is :wild(_) and @notes.canopy_at(@place) is none { save() }
+}
 
 pub fn plant_another() {
   :wild(spread) = @place else return

@@ -1,5 +1,6 @@
 import json
 import test_tabs { css, wait }
+import ./exhaustive
 import ./player { Player, start }
 import ./saves
 
@@ -104,6 +105,35 @@ test "a solved wild grove gives way to a new one" {
   you.tab.click("Plant another")
   expect saved_copse(you).is_bare() and saved_copse(you) != first
   expect you.tab.is_disabled("Undo") and you.tab.is_disabled("Clear")
+}
+
+test "a saved wild grove that can't be solved is replanted, and the new one is kept" {
+  set_time_limit(120s)
+  you = start()
+  flawed = saves.flawed_copse(each(saves.Flaw.shared_trunk, :no_trees, :lone_giant))
+  you.tab.store(:local, "shy-treetops", saves.at_copse([flawed]))
+  you.tab.reload()
+  expect you.tab.texts(css("h2")) == ["An Unmapped Copse"] and you.tab.count(css(".tally li")) == 4
+  expect exhaustive.solutions(saved_copse(you).grove()).size == 1
+
+  replanted = you.tally()
+  you.tab.reload()
+  expect you.tally() == replanted
+}
+
+test "another tab's wild grove is taken, unless it's flawed" {
+  set_time_limit(120s)
+  you = start()
+  you.go_to("Copse 5×5")
+  planted = you.tally()
+  for flaw in saves.Flaw.all {
+    you.tab.store(:local, "shy-treetops", saves.at_copse([saves.flawed_copse(flaw)]))
+    expect you.tally() == planted
+  }
+
+  you.tab.store(:local, "shy-treetops", saves.at_copse([saves.sound_copse]))
+  expect you.tally() != planted
+  expect you.tally() == "oak 1/2 →, ginkgo 1/6 ↑, pine 1/3 ←, maple 1/3 →"
 }
 
 fn saved_copse(you: Player) -> Canopy {

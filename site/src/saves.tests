@@ -14,3 +14,46 @@ pub fn entry(title: Str, side: Int, trees: [(Int, Int, Int, Text)]) -> Text {
 pub fn at_first_light(entries: [Text]) -> Text {
   `{"place":{"trail":0},"entries":{` + entries.join(",") + `}}`
 }
+
+pub fn at_copse(entries: [Text]) -> Text {
+  `{"place":{"wild":"copse"},"entries":{` + entries.join(",") + `}}`
+}
+
+fn copse(trees: [(Int, Int, Int, Text)], side: Int = 5) -> Text {
+  entry("An Unmapped Copse", side, trees)
+}
+
+pub const sound_copse =
+  copse([(3, 0, 2, "right"), (2, 1, 6, "up"), (4, 3, 3, "left"), (0, 4, 3, "right")])
+
+pub type Flaw =
+  | shared_trunk
+  | no_trees
+  | lone_giant
+  | no_solution
+  | many_solutions
+  | nothing_to_shade
+  | vast_tree
+  | wrong_side
+  | too_few_trees
+
+pub fn flawed_copse(flaw: Flaw) -> Text {
+  match flaw {
+    :shared_trunk =>
+      copse([(1, 0, 2, "left"), (1, 0, 6, "up"), (0, 3, 3, "right"), (4, 4, 3, "left")])
+    :no_trees => copse([])
+    :lone_giant => copse([(2, 2, 99, "up")])
+    :no_solution => in_corners(6)
+    :many_solutions => in_corners(2)
+    :nothing_to_shade => in_corners(1)
+    :vast_tree => in_corners(Int.max_value())
+    // Each of these two has one solution, but isn't a Copse.
+    :wrong_side =>
+      copse([(1, 0, 2, "up"), (3, 0, 2, "up"), (0, 3, 3, "left"), (3, 3, 2, "left")], side: 4)
+    :too_few_trees => copse([(4, 0, 6, "right"), (0, 2, 5, "right"), (3, 2, 6, "down")])
+  }
+}
+
+fn in_corners(size: Int) -> Text {
+  copse([(0, 0, size, "up"), (4, 0, size, "up"), (0, 4, size, "up"), (4, 4, size, "up")])
+}

@@ -20,10 +20,10 @@ pub fn Place.title(self) -> Text {
 }
 
 // Whether this grove may be played here.
-fn Place.admits(self, grove: Grove) -> Bool {
+pub fn Place.admits(self, grove: Grove) -> Bool {
   match self {
     :trail(index) => grove == trail.stops[index].grove
-    :wild(_) => true
+    :wild(spread) => spread.admits(grove)
   }
 }
 
@@ -56,6 +56,10 @@ pub fn Journal.note(edit self, place: Place, canopy: Canopy) {
 pub fn Journal.canopy_at(self, place: Place) -> Canopy? {
   claim if result is some(canopy) and place is :trail(index) {
     canopy.is_of(trail.stops[index].grove)
+  }
+
+  claim if result is some(canopy) and place is :wild(spread) {
+    any grove: Grove { canopy.is_of(grove) and spread.admits(grove) }
   }
 
   entry = try @entries.get(place.title())

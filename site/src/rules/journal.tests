@@ -1,3 +1,6 @@
+import ../saves
+import ./reasoning
+
 type Coordinate = Int where 0 <= it < 4
 type Owner = Int where 0 <= it < 3
 type Move = grow(Owner, Coordinate, Coordinate) | prune(Owner, Coordinate, Coordinate)
@@ -27,4 +30,27 @@ test "a save of a grove that has since been changed is left aside" {
   var notes = Journal()
   notes.note(:trail(0), Canopy(trail.stops[1].grove))
   expect notes.trail_canopy(0) == Canopy(trail.stops[0].grove)
+}
+
+test "a flawed wild grove is left aside, and the rest of its save is kept" {
+  headwind = saves.entry("Headwind", 4, [(0, 1, 4, "right"), (3, 2, 3, "left")])
+  notes = json.decode<Journal>(saves.at_copse([saves.flawed_copse(each(saves.Flaw.all)), headwind]))
+  expect notes.canopy_at(:wild(:copse)) is none
+  expect notes.canopy_at(:trail(1)) == Canopy(trail.stops[1].grove)
+}
+
+test "a planted grove comes back from a save, solved or not, but only as its own spread" {
+  (spread, saved_as) = (each(Spread.all), each(Spread.all))
+  bare = Canopy(planting.plant(spread, 1))
+  for shaded in [bare, reasoning.work_out(bare).canopy] {
+    var notes = Journal()
+    notes.note(:wild(saved_as), shaded)
+    restored = json.decode<Journal>(json.encode(notes)).canopy_at(:wild(saved_as))
+    expect restored == if saved_as == spread { some(shaded) } else { none }
+  }
+}
+
+test "no two places are saved under one title" {
+  titles = trail.stops.map(stop => stop.name) + Spread.all.map(it => Place.wild(it).title())
+  expect Set.of(titles).size == titles.size
 }

@@ -20,17 +20,27 @@ pub table Spread | title: Str | side: Side | tree_count: Int | largest: CrownSiz
 
 pub Spread is Json
 
+// Whether the grove is a fair puzzle of this spread, with one solution that needs no guessing. It
+// needn't be as lively or as hard as a new one, so tuning those doesn't cost anyone a saved game.
+pub fn Spread.admits(self, grove: Grove) -> Bool {
+  grove.side == @side
+    and grove.trees.size == @tree_count
+    and grove.trees.all(tree => 2 <= tree.size <= @largest)
+    and reasoning.work_out(Canopy(grove)).canopy.is_solved()
+}
+
 // A layout that's still no good after this many changes is given up for a fresh one.
 const changes_per_try = 400
 
 // The same seed always gives the same grove.
 pub fn plant(spread: Spread, seed: Int) -> Grove {
+  claim spread.admits(result)
+
   var rng = random.new(seed)
   loop {
     grove = grove_of(spread, refined_layout(spread, edit rng))
-    if dullness(spread, grove) > 0 { continue }
-    outcome = reasoning.work_out(Canopy(grove))
-    if outcome.canopy.is_solved() and outcome.hard_rounds >= spread.hard_rounds { return grove }
+    if dullness(spread, grove) > 0 or not spread.admits(grove) { continue }
+    if reasoning.work_out(Canopy(grove)).hard_rounds >= spread.hard_rounds { return grove }
   }
 }
 
