@@ -28,6 +28,8 @@ pub const sound_copse =
 
 pub type Flaw =
   | shared_trunk
+  | stray_trunk
+  | vast_frame
   | no_trees
   | lone_giant
   | no_solution
@@ -41,6 +43,9 @@ pub fn flawed_copse(flaw: Flaw) -> Text {
   match flaw {
     :shared_trunk =>
       copse([(1, 0, 2, "left"), (1, 0, 6, "up"), (0, 3, 3, "right"), (4, 4, 3, "left")])
+    :stray_trunk =>
+      copse([(5, 0, 2, "left"), (2, 1, 6, "up"), (0, 3, 3, "right"), (4, 4, 3, "left")])
+    :vast_frame => copse([(2, 2, 3, "up")], side: 99)
     :no_trees => copse([])
     :lone_giant => copse([(2, 2, 99, "up")])
     :no_solution => in_corners(6)

@@ -9,9 +9,16 @@ pub type Canopy { pub readonly side: Side, pub readonly crowns: List<Crown> }
   claim every crown in @crowns {
     every cell in crown.cells { cell.is_within(@side) }
   }
+  // No two crowns have a cell in common.
+  claim every later, crown in @crowns {
+    every earlier in 0..later {
+      every cell in crown.cells { not @crowns[earlier].cells.has(cell) }
+    }
+  }
 
 pub fn Canopy.new(grove: Grove) -> Canopy {
   claim result.is_of(grove)
+  claim every i, tree in grove.trees { result.crowns[i].cells == [tree.trunk] }
 
   Canopy { side: grove.side, crowns: grove.trees.map(tree => Crown(tree)) }
 }
@@ -26,16 +33,26 @@ pub spec fn Canopy.is_of(self, grove: Grove) -> Bool {
 pub fn Canopy.grove(self) -> Grove {
   claim @is_of(result)
 
-  Grove { side: @side, trees: @crowns.map(crown => crown.tree) }
+  Grove.of(@side, @crowns.map(crown => crown.tree)) else never
 }
 
 pub fn Canopy.owner_of(self, cell: Cell) -> Int? {
+  claim every owner: Int {
+    (result == owner) == (0 <= owner < @crowns.size and @crowns[owner].cells.has(cell))
+  }
+
   @crowns.find_where(crown => crown.cells.has(cell))
 }
 
 // Shading may make crowns collide, since that's for the player to notice and mend. But it can't
 // take a cell from another crown.
 pub fn Canopy.can_grow(self, owner: Int, cell: Cell) -> Bool {
+  require 0 <= owner < @crowns.size
+  spec is_sky = cell.is_within(@side) and every other in @crowns { not other.cells.has(cell) }
+  spec is_short = @crowns[owner].cells.size < @crowns[owner].tree.size
+  claim result
+    == (is_sky and is_short and any own in @crowns[owner].cells { own.shares_side(cell) })
+
   crown = @crowns[owner]
   cell.is_within(@side) and @owner_of(cell) is none and crown.borders(cell) and not crown.is_full()
 }
@@ -68,7 +85,11 @@ spec fn changes_only(owner: Int, before: Canopy, after: Canopy) -> Bool {
     }
 }
 
-pub fn Canopy.is_bare(self) -> Bool { @crowns.all(crown => crown.cells.size == 1) }
+pub fn Canopy.is_bare(self) -> Bool {
+  claim result == every crown in @crowns { crown.cells == [crown.tree.trunk] }
+
+  @crowns.all(crown => crown.cells.size == 1)
+}
 
 pub fn Canopy.is_solved(self) -> Bool {
   spec has_exact_sizes = every crown in @crowns { crown.cells.size == crown.tree.size }

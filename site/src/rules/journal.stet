@@ -1,8 +1,9 @@
 // What's remembered between visits: where the player is, and how each grove was left.
 import json { Json }
 import ./canopy { Canopy }
+import ./crown { Tree }
 import ./grid { Cell }
-import ./grove { Grove }
+import ./grove { Grove, Side }
 import ./planting { Spread }
 import ./trail
 
@@ -27,7 +28,12 @@ pub fn Place.admits(self, grove: Grove) -> Bool {
   }
 }
 
-data Entry { grove: Grove, crowns: List<List<Cell>>, was_solved: Bool }
+// A grove as a save has it. If this had to keep a Grove's rules, one damaged entry would make the
+// whole journal unreadable.
+data SavedGrove { side: Int, trees: List<Tree> }
+SavedGrove is Json
+
+data Entry { grove: SavedGrove, crowns: List<List<Cell>>, was_solved: Bool }
 Entry is Json
 
 pub type Journal { pub readonly place: Place = :trail(0), entries: Map<Text, Entry> = Map() }
@@ -47,7 +53,8 @@ pub fn Journal.stops_solved(self) -> Int {
 pub fn Journal.note(edit self, place: Place, canopy: Canopy) {
   was_solved = @was_solved(place) or canopy.is_solved()
   crowns = canopy.crowns.map(crown => crown.cells)
-  @entries[place.title()] = Entry { grove: canopy.grove(), crowns, was_solved }
+  grove = SavedGrove { side: canopy.side, trees: canopy.crowns.map(crown => crown.tree) }
+  @entries[place.title()] = Entry { grove, crowns, was_solved }
   @place = place
 }
 
@@ -63,9 +70,10 @@ pub fn Journal.canopy_at(self, place: Place) -> Canopy? {
   }
 
   entry = try @entries.get(place.title())
-  if not place.admits(entry.grove) { return none }
-  var regrown = Canopy(entry.grove)
-  for owner, cells in entry.crowns.first_items(entry.grove.trees.size) {
+  set = try Grove.of(try Side.of(entry.grove.side), entry.grove.trees)
+  if not place.admits(set) { return none }
+  var regrown = Canopy(set)
+  for owner, cells in entry.crowns.first_items(set.trees.size) {
     for cell in cells { regrown.grow(owner, cell) }
   }
 

@@ -22,7 +22,8 @@ test "any shading comes back from a save just as it was" (moves: List<Move>) {
 test "cells that break a rule are dropped from a damaged save" {
   var notes = Journal()
   crowns: List<List<Cell>> = [[Cell(0, 0), Cell(Int.max_value(), 1)], [], [], [Cell(1, 1)]]
-  notes.entries["First Light"] = Entry { grove: trail.stops[0].grove, crowns, was_solved: false }
+  grove = SavedGrove { side: 4, trees: trail.stops[0].grove.trees }
+  notes.entries["First Light"] = Entry { grove, crowns, was_solved: false }
   expect notes.trail_canopy(0).is_bare()
 }
 

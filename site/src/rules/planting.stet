@@ -112,5 +112,6 @@ fn grow_all(spread: Spread, edit crowns: List<Crown>, edit rng: Rng) {
 
 fn grove_of(spread: Spread, crowns: [Crown]) -> Grove {
   trees = crowns.map(crown => Tree { ..crown.tree, size: crown.cells.size })
-  Grove { side: spread.side, trees: trees.sorted_by(tree => (tree.trunk.y, tree.trunk.x)) }
+  Grove.of(spread.side, trees.sorted_by(tree => (tree.trunk.y, tree.trunk.x)))
+    else panic("a tree was planted outside the open sky")
 }

@@ -19,7 +19,7 @@ test "whatever is deduced holds in every solution that an exhaustive search find
       Tree { trunk, size: rng.between(2, 5), sway: Direction.all[rng.below(4)] }
     })
 
-    grove = Grove { side: 4, trees }
+    grove = Grove.of(4, trees) else panic("a sample repeats a cell")
     canopy = work_out(Canopy(grove)).canopy
     for solution in exhaustive.solutions(grove) {
       for owner, crown in canopy.crowns {
