@@ -1,6 +1,6 @@
 // A grove with the player's shading on it, and the moves that change the shading.
 import ./collisions { Collision, Leaf, Weather, is_real, meet }
-import ./crown { Crown }
+import ./crown { Crown, is_pruned }
 import ./grid { Cell }
 import ./grove { Grove, Side }
 
@@ -50,8 +50,7 @@ pub fn Canopy.can_grow(self, owner: Int, cell: Cell) -> Bool {
   require 0 <= owner < @crowns.size
   spec is_sky = cell.is_within(@side) and every other in @crowns { not other.cells.has(cell) }
   spec is_short = @crowns[owner].cells.size < @crowns[owner].tree.size
-  claim result
-    == (is_sky and is_short and any own in @crowns[owner].cells { own.shares_side(cell) })
+  claim result == (is_sky and is_short and @crowns[owner].is_beside(cell))
 
   crown = @crowns[owner]
   cell.is_within(@side) and @owner_of(cell) is none and crown.borders(cell) and not crown.is_full()
@@ -71,6 +70,7 @@ pub fn Canopy.grow(edit self, owner: Int, cell: Cell) -> ignorable Bool {
 }
 
 pub fn Canopy.prune(edit self, owner: Int, cell: Cell) {
+  claim is_pruned(old @crowns[owner], cell, @crowns[owner])
   claim changes_only(owner, old self, self)
 
   @crowns[owner] = @crowns[owner].without(cell)

@@ -30,7 +30,13 @@ pub fn Cell.step(self, direction: Direction) -> Cell {
 // How many steps it takes to get to the other cell, where no step is diagonal.
 pub fn Cell.distance(self, other: Cell) -> Int { (@x - other.x).abs() + (@y - other.y).abs() }
 
+// What it is to share a side. Claims use this, since it can't overflow.
+pub spec fn Cell.is_beside(self, other: Cell) -> Bool {
+  (@x == other.x and (@y - other.y).abs() == 1) or (@y == other.y and (@x - other.x).abs() == 1)
+}
+
 pub fn Cell.shares_side(self, other: Cell) -> Bool {
+  claim result == @is_beside(other)
   claim result == any direction: Direction { @step(direction) == other }
 
   @distance(other) == 1
