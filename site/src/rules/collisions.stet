@@ -39,6 +39,20 @@ pub spec fn is_real(crowns: [Crown], collision: Collision) -> Bool {
     and meet(weather, crowns[first.owner].tree, first.cell, crowns[second.owner].tree, second.cell)
 }
 
+// The two crowns have some cell in common, in this weather.
+pub spec fn overlap(weather: Weather, one: Crown, other: Crown) -> Bool {
+  any a in one.cells {
+    any b in other.cells { coincide(weather, one.tree, a, other.tree, b) }
+  }
+}
+
+pub spec fn coincide(weather: Weather, one: Tree, a: Cell, other: Tree, b: Cell) -> Bool {
+  match weather {
+    :calm => a == b
+    :wind => a.step(one.sway) == b.step(other.sway)
+  }
+}
+
 pub fn find(crowns: [Crown]) -> List<Collision> {
   // There's no false alarm, and nothing is missed.
   claim every collision: Collision { result.has(collision) == is_real(crowns, collision) }
@@ -98,5 +112,14 @@ fn distance(crowns: [Crown], first: Leaf, second: Leaf, weather: Weather) -> Int
 
 // Whether the two leaves land on the same cell. Otherwise they share a side.
 pub fn Collision.is_overlap(self, crowns: [Crown]) -> Bool {
+  require 0 <= @first.owner < crowns.size and 0 <= @second.owner < crowns.size
+  claim result == coincide(
+    @weather,
+    crowns[@first.owner].tree,
+    @first.cell,
+    crowns[@second.owner].tree,
+    @second.cell,
+  )
+
   distance(crowns, @first, @second, @weather) == 0
 }

@@ -1,5 +1,5 @@
 // Gathers collisions into the warnings that the page gives.
-import ./collisions { Collision, Weather, is_real }
+import ./collisions { Collision, Leaf, Weather, coincide, is_real, overlap }
 import ./crown { Crown }
 
 // All that's wrong between two crowns in one weather.
@@ -28,9 +28,31 @@ pub fn find(crowns: [Crown]) -> List<Warning> {
     }
   }
 
+  // Two crowns get just one warning in each weather.
+  claim result.all_distinct(warning => (warning.weather, warning.first, warning.second))
+
+  // It says "overlap" if they overlap anywhere, even if they also share a side elsewhere.
+  claim every warning in result {
+    0 <= warning.first < warning.second < crowns.size
+      and warning.is_overlap
+        == overlap(warning.weather, crowns[warning.first], crowns[warning.second])
+  }
+
   groups = collisions.find(crowns).group_by(it => (it.weather, it.first.owner, it.second.owner))
   groups.map((key, group) => {
     (weather, first, second) = key
+    prove every a in crowns[first].cells {
+      every b in crowns[second].cells {
+        if coincide(weather, crowns[first].tree, a, crowns[second].tree, b) {
+          group.has(Collision {
+            weather,
+            first: Leaf { owner: first, cell: a },
+            second: Leaf { owner: second, cell: b },
+          })
+        }
+      }
+    }
+
     Warning {
       weather,
       first,
