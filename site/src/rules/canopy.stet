@@ -104,7 +104,13 @@ pub proof fn solved_crowns_never_meet(canopy: Canopy, weather: Weather, a: Leaf,
   require canopy.is_solved() and a.owner != b.owner
   require 0 <= a.owner < canopy.crowns.size and canopy.crowns[a.owner].cells.has(a.cell)
   require 0 <= b.owner < canopy.crowns.size and canopy.crowns[b.owner].cells.has(b.cell)
-  claim not meet(weather, canopy.crowns[a.owner].tree, a.cell, canopy.crowns[b.owner].tree, b.cell)
+  claim not meet(
+    weather,
+    canopy.crowns[a.owner].tree.sway,
+    a.cell,
+    canopy.crowns[b.owner].tree.sway,
+    b.cell,
+  )
 
   prove not is_real(canopy.crowns, Collision { weather, first: a, second: b })
   prove not is_real(canopy.crowns, Collision { weather, first: b, second: a })

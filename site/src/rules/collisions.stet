@@ -1,6 +1,6 @@
 // Finds where crowns fail to keep their gap, in still air and in a gust.
 import ./crown { Crown, Tree }
-import ./grid { Cell }
+import ./grid { Cell, Direction }
 
 pub type Weather = calm | wind
 
@@ -19,15 +19,33 @@ pub fn position(tree: Tree, cell: Cell, weather: Weather) -> Cell {
 }
 
 // The brief's rule, which is written apart from the code that applies it.
-pub spec fn meet(weather: Weather, one: Tree, a: Cell, other: Tree, b: Cell) -> Bool {
+pub spec fn meet(
+  weather: Weather,
+  sway: Direction,
+  a: Cell,
+  other_sway: Direction,
+  b: Cell,
+) -> Bool {
   match weather {
     :calm => overlap_or_share_side(a, b)
-    :wind => overlap_or_share_side(a.step(one.sway), b.step(other.sway))
+    :wind => overlap_or_share_side(a.step(sway), b.step(other_sway))
   }
 }
 
 spec fn overlap_or_share_side(a: Cell, b: Cell) -> Bool {
   (a.x == b.x and -1 <= a.y - b.y <= 1) or (a.y == b.y and -1 <= a.x - b.x <= 1)
+}
+
+pub spec fn clash(sway: Direction, a: Cell, other_sway: Direction, b: Cell) -> Bool {
+  opaque
+  meet(:calm, sway, a, other_sway, b) or meet(:wind, sway, a, other_sway, b)
+}
+
+// A leaf here that sways this way would collide with no crown but the owner's.
+pub spec fn is_clear(crowns: [Crown], owner: Int, sway: Direction, cell: Cell) -> Bool {
+  every other, crown in crowns {
+    other == owner or every leaf in crown.cells { not clash(crown.tree.sway, leaf, sway, cell) }
+  }
 }
 
 // A collision names its two crowns in order, so that it isn't reported once for each.
@@ -36,7 +54,13 @@ pub spec fn is_real(crowns: [Crown], collision: Collision) -> Bool {
   0 <= first.owner < second.owner < crowns.size
     and crowns[first.owner].cells.has(first.cell)
     and crowns[second.owner].cells.has(second.cell)
-    and meet(weather, crowns[first.owner].tree, first.cell, crowns[second.owner].tree, second.cell)
+    and meet(
+      weather,
+      crowns[first.owner].tree.sway,
+      first.cell,
+      crowns[second.owner].tree.sway,
+      second.cell,
+    )
 }
 
 // The two crowns have some cell in common, in this weather.
@@ -122,4 +146,17 @@ pub fn Collision.is_overlap(self, crowns: [Crown]) -> Bool {
   )
 
   distance(crowns, @first, @second, @weather) == 0
+}
+
+// Room, hints and planting keep two leaves apart just when they'd be warned of.
+pub proof fn clashes_are_collisions(crowns: [Crown], first: Leaf, second: Leaf) {
+  require 0 <= first.owner < second.owner < crowns.size
+  require crowns[first.owner].cells.has(first.cell) and crowns[second.owner].cells.has(second.cell)
+
+  spec one = crowns[first.owner].tree.sway
+  spec other = crowns[second.owner].tree.sway
+  spec collide = is_real(crowns, Collision { weather: :calm, first, second })
+    or is_real(crowns, Collision { weather: :wind, first, second })
+  claim clash(one, first.cell, other, second.cell) == collide
+  claim clash(other, second.cell, one, first.cell) == collide
 }

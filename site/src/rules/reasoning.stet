@@ -1,8 +1,10 @@
 // Solves a grove as a person would, by steps that need no guessing. A grove that can be finished
 // this way has just one solution, since each step holds in every solution.
 import ./canopy { Canopy }
-import ./crown { Crown }
+import ./collisions { clash, is_clear }
+import ./crown { Crown, Tree }
 import ./grid { Cell, Direction }
+import ./grove { longest_side }
 import ./region { Region }
 
 // The crown can't reach its size without `cell`. `room` has the cells that it could still take, and
@@ -11,6 +13,12 @@ pub data Deduction { owner: Int, cell: Cell, room: Region, yielded: Region }
 
 // The cells that a leaf forbids to another tree, in one weather or the other.
 fn shadow(cell: Cell, sway: Direction, other_sway: Direction) -> Region {
+  claim if cell.is_within(longest_side) {
+    every it: Cell {
+      result.holds(it) == (it.is_within(longest_side) and clash(sway, cell, other_sway, it))
+    }
+  }
+
   // A leaf of the other tree that rests here lands just where this one does.
   upwind = Cell(cell.x + sway.dx - other_sway.dx, cell.y + sway.dy - other_sway.dy)
   var region = Region.at(cell).widened().union(Region.at(upwind))
@@ -23,6 +31,12 @@ fn shadow(cell: Cell, sway: Direction, other_sway: Direction) -> Region {
 
 // Where a tree that sways this way could have a leaf, given all the crowns but the owner's.
 pub fn open_sky(frame: Region, crowns: [Crown], owner: Int, sway: Direction) -> Region {
+  claim if are_in_range(crowns) {
+    every it: Cell {
+      result.holds(it) == (frame.holds(it) and is_clear(crowns, owner, sway, it))
+    }
+  }
+
   var open = frame
   for other, crown in crowns {
     if other == owner { continue }
@@ -30,6 +44,13 @@ pub fn open_sky(frame: Region, crowns: [Crown], owner: Int, sway: Direction) -> 
   }
 
   open
+}
+
+// A Region can hold all of their cells.
+spec fn are_in_range(crowns: [Crown]) -> Bool {
+  every crown in crowns {
+    every cell in crown.cells { cell.is_within(longest_side) }
+  }
 }
 
 // What's known of one crown: the cells that it has, and those that it has or may yet take.

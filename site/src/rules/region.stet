@@ -3,6 +3,8 @@
 import ./grid { Cell }
 import ./grove { Side, longest_side }
 
+part proofs/region
+
 // Each row is a byte. `top` has the first four rows and `bottom` the rest, since a browser is far
 // quicker with 32 bits than with 64.
 pub type Region { top: u32, bottom: u32 }
@@ -12,16 +14,37 @@ const right_column: u32 = 0x80808080
 
 claim longest_side == 8
 
-pub fn Region.new() -> Region { Region { top: 0, bottom: 0 } }
+// What the bits mean. Other claims are about cells, and go through this.
+pub spec fn Region.holds(self, cell: Cell) -> Bool {
+  opaque
+
+  claim if result { cell.is_within(longest_side) }
+
+  has_bit_for(self, cell.x, cell.y)
+}
+
+pub fn Region.new() -> Region {
+  claim every cell: Cell { not result.holds(cell) }
+
+  Region { top: 0, bottom: 0 }
+}
 
 // It's empty if the cell is outside even the largest frame.
 pub fn Region.at(cell: Cell) -> Region {
+  claim every it: Cell {
+    result.holds(it) == (it == cell and cell.is_within(longest_side))
+  }
+
   if not cell.is_within(longest_side) { return Region() }
   bit = u32(1) << (cell.y % 4 * 8 + cell.x)
   if cell.y < 4 { Region { top: bit, bottom: 0 } } else { Region { top: 0, bottom: bit } }
 }
 
 pub fn Region.of(cells: [Cell]) -> Region {
+  claim every it: Cell {
+    result.holds(it) == (cells.has(it) and it.is_within(longest_side))
+  }
+
   var region = Region()
   for cell in cells { region = region.union(Region.at(cell)) }
 
@@ -29,6 +52,8 @@ pub fn Region.of(cells: [Cell]) -> Region {
 }
 
 pub fn Region.frame(side: Side) -> Region {
+  claim every cell: Cell { result.holds(cell) == cell.is_within(side) }
+
   var region = Region()
   for y in 0..side {
     for x in 0..side { region = region.union(Region.at(Cell(x, y))) }
@@ -38,14 +63,22 @@ pub fn Region.frame(side: Side) -> Region {
 }
 
 pub fn Region.union(self, other: Region) -> Region {
+  claim every cell: Cell { result.holds(cell) == (@holds(cell) or other.holds(cell)) }
+
   Region { top: @top | other.top, bottom: @bottom | other.bottom }
 }
 
 pub fn Region.within(self, other: Region) -> Region {
+  claim every cell: Cell { result.holds(cell) == (@holds(cell) and other.holds(cell)) }
+
   Region { top: @top & other.top, bottom: @bottom & other.bottom }
 }
 
 pub fn Region.without(self, other: Region) -> Region {
+  claim every cell: Cell {
+    result.holds(cell) == (@holds(cell) and not other.holds(cell))
+  }
+
   Region { top: @top & ~other.top, bottom: @bottom & ~other.bottom }
 }
 
@@ -71,7 +104,31 @@ fn cells_of(bits: u32, first_row: Int) -> List<Cell> {
 
 // The region, and every cell that shares a side with it.
 pub fn Region.widened(self) -> Region {
-  Region { top: widen(@top) | (@bottom <<% 24), bottom: widen(@bottom) | (@top >> 24) }
+  claim every cell: Cell {
+    result.holds(cell) == (cell.is_within(longest_side) and @touches(cell))
+  }
+
+  wider = Region { top: widen(@top) | (@bottom <<% 24), bottom: widen(@bottom) | (@top >> 24) }
+  prove every y in 0..8 {
+    every x in 0..8 { is_widened_at(self, wider, x, y) }
+  } by bits
+
+  prove every cell: Cell {
+    if cell.is_within(8) { is_widened_at(self, wider, cell.x, cell.y) }
+  }
+
+  wider
+}
+
+pub spec fn Region.touches(self, cell: Cell) -> Bool {
+  require cell.is_within(longest_side)
+
+  Cell { x, y } = cell
+  @holds(cell)
+    or @holds(Cell(x - 1, y))
+    or @holds(Cell(x + 1, y))
+    or @holds(Cell(x, y - 1))
+    or @holds(Cell(x, y + 1))
 }
 
 fn widen(bits: u32) -> u32 {
