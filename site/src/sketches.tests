@@ -1,9 +1,21 @@
-// Helpers that let a test write a canopy as a picture.
+// Helpers that let a test make a canopy, and write one as a picture.
+import random { Rng }
 import ./rules/canopy { Canopy }
 import ./rules/grid { Cell }
 import ./rules/grove { Grove }
+import ./rules/stroke { Stroke }
 
 pub fn planted(sketch: Str) -> Canopy { Canopy(Grove.read(sketch) else panic("a bad sketch")) }
+
+// The grove after so many presses at random, which may well leave collisions.
+pub fn muddled(grove: Grove, presses: Int, edit rng: Rng) -> Canopy {
+  var shaded = Canopy(grove)
+  for _ in 0..presses {
+    _ = Stroke.begin(edit shaded, none, Cell(rng.below(grove.side), rng.below(grove.side)))
+  }
+
+  shaded
+}
 
 // The rows with slashes between them, where the first tree's cells are "a", the next's "b" and so
 // on.

@@ -1,5 +1,5 @@
 // A grove with the player's shading on it, and the moves that change the shading.
-import ./collisions { Collision, Leaf, Weather, is_real, meet }
+import ./collisions { Collision, Leaf, Weather, is_clear, is_real, meet }
 import ./crown { Crown, is_pruned }
 import ./grid { Cell }
 import ./grove { Grove, Side }
@@ -83,6 +83,20 @@ spec fn changes_only(owner: Int, before: Canopy, after: Canopy) -> Bool {
     and every i, crown in before.crowns {
       after.crowns[i].tree == crown.tree and (i == owner or after.crowns[i] == crown)
     }
+}
+
+// The owner could have a leaf here, inside the frame and with no collision.
+pub spec fn Canopy.is_open_to(self, owner: Int, cell: Cell) -> Bool {
+  require 0 <= owner < @crowns.size
+
+  cell.is_within(@side) and is_clear(@crowns, owner, @crowns[owner].tree.sway, cell)
+}
+
+pub spec fn Canopy.could_grow_to(self, owner: Int, crown: Crown) -> Bool {
+  require 0 <= owner < @crowns.size
+
+  @crowns[owner].is_part_of(crown)
+    and every cell in crown.cells { @crowns[owner].cells.has(cell) or @is_open_to(owner, cell) }
 }
 
 pub fn Canopy.is_bare(self) -> Bool {

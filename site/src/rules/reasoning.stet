@@ -5,7 +5,7 @@ import ./collisions { clash, is_clear }
 import ./crown { Crown, Tree }
 import ./grid { Cell, Direction }
 import ./grove { longest_side }
-import ./region { Region }
+import ./region { Region, size_counts_cells }
 
 // The crown can't reach its size without `cell`. `room` has the cells that it could still take, and
 // `yielded` those that it can't take only because a neighbor would then have too few.
@@ -56,14 +56,54 @@ spec fn are_in_range(crowns: [Crown]) -> Bool {
 // What's known of one crown: the cells that it has, and those that it has or may yet take.
 type Prospect { size: Int, sway: Direction, shaded: Region, room: Region }
 
+// This crown is still a way for the tree to grow.
+spec fn Prospect.allows(self, crown: Crown) -> Bool {
+  @size == crown.tree.size
+    and @sway == crown.tree.sway
+    and @shaded.holds(crown.tree.trunk)
+    and @shaded.share_of(crown.cells) == @shaded.size()
+    and @room.covers(crown)
+}
+
 fn prospects(canopy: Canopy) -> List<Prospect> {
+  claim result.size == canopy.crowns.size
+  claim every owner, prospect in result { prospect.describes(canopy, owner) }
+
   frame = Region.frame(canopy.side)
-  List.filled_by(canopy.crowns.size, owner => {
-    tree = canopy.crowns[owner].tree
-    shaded = Region.of(canopy.crowns[owner].cells)
-    open = open_sky(frame, canopy.crowns, owner, tree.sway)
-    Prospect { size: tree.size, sway: tree.sway, shaded, room: open }.denied(Region())
-  })
+  List.filled_by(canopy.crowns.size, owner => prospect_of(canopy, frame, owner))
+}
+
+fn prospect_of(canopy: Canopy, frame: Region, owner: Int) -> Prospect {
+  require 0 <= owner < canopy.crowns.size
+  proved require frame == Region.frame(canopy.side)
+  claim result.describes(canopy, owner)
+
+  tree = canopy.crowns[owner].tree
+  shaded = Region.of(canopy.crowns[owner].cells)
+  open = open_sky(frame, canopy.crowns, owner, tree.sway)
+  prove every crown: Crown {
+    if canopy.could_grow_to(owner, crown) {
+      shaded.share_of(crown.cells) == shaded.size() and shaded.is_rooted(crown, open)
+    }
+  } by {
+    size_counts_cells(shaded, crown.cells)
+  }
+
+  Prospect { size: tree.size, sway: tree.sway, shaded, room: open }.denied(Region())
+}
+
+spec fn Prospect.describes(self, canopy: Canopy, owner: Int) -> Bool {
+  opaque
+
+  require 0 <= owner < canopy.crowns.size
+
+  (every cell: Cell { @shaded.holds(cell) == canopy.crowns[owner].cells.has(cell) })
+    and (every cell: Cell {
+      if @room.holds(cell) { @shaded.holds(cell) or canopy.is_open_to(owner, cell) }
+    })
+    and every crown: Crown {
+      if canopy.could_grow_to(owner, crown) { @allows(crown) }
+    }
 }
 
 // Takes cells out of the room, along with any that are then too far away to reach.
@@ -78,7 +118,21 @@ fn Prospect.can_spare(self, cells: Region) -> Bool {
 fn Prospect.unshaded(self) -> Region { @room.without(@shaded) }
 
 // The cells that this crown could still grow to without hitting what's shaded now.
-pub fn room_to_grow(canopy: Canopy, owner: Int) -> Region { prospects(canopy)[owner].unshaded() }
+pub fn room_to_grow(canopy: Canopy, owner: Int) -> Region {
+  require 0 <= owner < canopy.crowns.size
+  spec shaded = canopy.crowns[owner].cells
+  claim every cell: Cell {
+    if result.holds(cell) { canopy.is_open_to(owner, cell) and not shaded.has(cell) }
+  }
+
+  claim every crown: Crown {
+    if canopy.could_grow_to(owner, crown) {
+      every cell in crown.cells { shaded.has(cell) or result.holds(cell) }
+    }
+  }
+
+  prospects(canopy)[owner].unshaded()
+}
 
 // Has each tree give up the cells that would leave another with too little room. Returns whether
 // any did.

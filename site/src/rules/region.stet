@@ -1,5 +1,6 @@
 // A set of a frame's cells, with a bit for each. Planting a grove tries thousands of layouts, and a
 // Set would be too slow for that.
+import ./crown { Crown }
 import ./grid { Cell }
 import ./grove { Side, longest_side }
 
@@ -84,18 +85,48 @@ pub fn Region.without(self, other: Region) -> Region {
 
 pub fn Region.size(self) -> Int { Int(@top.count_ones()) + Int(@bottom.count_ones()) }
 
-pub fn Region.is_empty(self) -> Bool { @top == 0 and @bottom == 0 }
+pub fn Region.is_empty(self) -> Bool {
+  claim result == every cell: Cell { not @holds(cell) }
 
-pub fn Region.has(self, cell: Cell) -> Bool { not @within(Region.at(cell)).is_empty() }
+  prove if @top != 0 {
+    @holds(Cell(@top.trailing_zeros() % 8, @top.trailing_zeros() / 8))
+  }
+
+  prove if @bottom != 0 {
+    @holds(Cell(@bottom.trailing_zeros() % 8, 4 + @bottom.trailing_zeros() / 8))
+  }
+
+  @top == 0 and @bottom == 0
+}
+
+pub fn Region.has(self, cell: Cell) -> Bool {
+  claim result == @holds(cell)
+
+  not @within(Region.at(cell)).is_empty()
+}
 
 // In reading order.
-pub fn Region.cells(self) -> List<Cell> { cells_of(@top, 0) + cells_of(@bottom, 4) }
+pub fn Region.cells(self) -> List<Cell> {
+  claim every cell: Cell { result.has(cell) == @holds(cell) }
+
+  cells_of(@top, 0) + cells_of(@bottom, 4)
+}
 
 fn cells_of(bits: u32, first_row: Int) -> List<Cell> {
+  claim every cell: Cell { result.has(cell) == is_in_word(bits, first_row, cell) }
+
   var cells = List<Cell>(), rest = bits
   while rest != 0 {
+    invariant every cell: Cell {
+      (cells.has(cell) or is_in_word(rest, first_row, cell)) == is_in_word(bits, first_row, cell)
+    }
+
     index = Int(rest.trailing_zeros())
     cells.push(Cell(index % 8, first_row + index / 8))
+    prove every k in 0..32 {
+      has_bit32(rest, k) == (k == index or has_bit32(rest & (rest - 1), k))
+    }
+
     rest &= rest - 1
   }
 
@@ -137,12 +168,59 @@ fn widen(bits: u32) -> u32 {
 
 // The region, and all that can be reached from it in so many steps over open cells.
 pub fn Region.spread(self, open: Region, steps: Int) -> Region {
+  claim every cell: Cell {
+    if result.holds(cell) { @holds(cell) or open.holds(cell) }
+  }
+
+  claim every crown: Crown {
+    if @is_rooted(crown, open) and crown.cells.size - @share_of(crown.cells) <= steps {
+      result.covers(crown)
+    }
+  }
+
   var reached = self
-  for _ in 0..steps {
+  for taken in 0..steps {
+    invariant every cell: Cell {
+      if @holds(cell) { reached.holds(cell) }
+    }
+
+    invariant every cell: Cell {
+      if reached.holds(cell) { @holds(cell) or open.holds(cell) }
+    }
+
+    invariant every crown: Crown {
+      if @is_rooted(crown, open) {
+        reached.share_of(crown.cells) >= min(crown.cells.size, @share_of(crown.cells) + taken)
+      }
+    }
+
     further = reached.union(reached.widened().within(open))
+    prove every crown: Crown {
+      if @is_rooted(crown, open) {
+        further.share_of(crown.cells) >= min(crown.cells.size, reached.share_of(crown.cells) + 1)
+      }
+    } by {
+      step_gains(reached, open, further, crown)
+    }
+
     if further == reached { break }
     reached = further
   }
 
   reached
+}
+
+// The region has the crown's trunk, and the rest of the crown is in it or in the open.
+pub spec fn Region.is_rooted(self, crown: Crown, open: Region) -> Bool {
+  @holds(crown.tree.trunk) and every cell in crown.cells { @holds(cell) or open.holds(cell) }
+}
+
+pub spec fn Region.covers(self, crown: Crown) -> Bool {
+  every cell in crown.cells { @holds(cell) }
+}
+
+pub spec fn Region.share_of(self, cells: [Cell]) -> Int {
+  claim 0 <= result <= cells.size and (result == cells.size) == every cell in cells { @holds(cell) }
+
+  cells.count(cell => @holds(cell))
 }
