@@ -1,5 +1,7 @@
 // A grove with the player's shading on it, and the moves that change the shading.
-import ./collisions { Collision, Leaf, Weather, is_clear, is_real, meet }
+import ./collisions {
+  Collision, Leaf, Weather, clash, clashes_are_collisions, is_clear, is_real, meet,
+}
 import ./crown { Crown, is_pruned }
 import ./grid { Cell }
 import ./grove { Grove, Side }
@@ -36,10 +38,12 @@ pub fn Canopy.grove(self) -> Grove {
   Grove.of(@side, @crowns.map(crown => crown.tree)) else never
 }
 
+pub spec fn Canopy.has_leaf(self, owner: Int, cell: Cell) -> Bool {
+  0 <= owner < @crowns.size and @crowns[owner].cells.has(cell)
+}
+
 pub fn Canopy.owner_of(self, cell: Cell) -> Int? {
-  claim every owner: Int {
-    (result == owner) == (0 <= owner < @crowns.size and @crowns[owner].cells.has(cell))
-  }
+  claim every owner: Int { (result == owner) == @has_leaf(owner, cell) }
 
   @crowns.find_where(crown => crown.cells.has(cell))
 }
@@ -105,10 +109,14 @@ pub fn Canopy.is_bare(self) -> Bool {
   @crowns.all(crown => crown.cells.size == 1)
 }
 
+pub spec fn Canopy.is_solution(self) -> Bool {
+  has_exact_sizes = every crown in @crowns { crown.cells.size == crown.tree.size }
+  keeps_gaps = every collision: Collision { not is_real(@crowns, collision) }
+  has_exact_sizes and keeps_gaps
+}
+
 pub fn Canopy.is_solved(self) -> Bool {
-  spec has_exact_sizes = every crown in @crowns { crown.cells.size == crown.tree.size }
-  spec keeps_gaps = every collision: Collision { not is_real(@crowns, collision) }
-  claim result == (has_exact_sizes and keeps_gaps)
+  claim result == @is_solution()
 
   @crowns.all(crown => crown.is_full()) and collisions.find(@crowns).is_empty()
 }
@@ -128,4 +136,19 @@ pub proof fn solved_crowns_never_meet(canopy: Canopy, weather: Weather, a: Leaf,
 
   prove not is_real(canopy.crowns, Collision { weather, first: a, second: b })
   prove not is_real(canopy.crowns, Collision { weather, first: b, second: a })
+}
+
+pub proof fn solution_leaves_are_clear(solution: Canopy, owner: Int, cell: Cell) {
+  require solution.is_solution() and solution.has_leaf(owner, cell)
+  claim solution.is_open_to(owner, cell)
+
+  prove every other, crown in solution.crowns {
+    every it in crown.cells {
+      other == owner or not clash(crown.tree.sway, it, solution.crowns[owner].tree.sway, cell)
+    }
+  } by {
+    (own, theirs) = (Leaf { owner, cell }, Leaf { owner: other, cell: it })
+    if owner < other { clashes_are_collisions(solution.crowns, own, theirs) }
+    if other < owner { clashes_are_collisions(solution.crowns, theirs, own) }
+  }
 }

@@ -1,11 +1,14 @@
 // Solves a grove as a person would, by steps that need no guessing. A grove that can be finished
 // this way has just one solution, since each step holds in every solution.
-import ./canopy { Canopy }
+import ./canopy { Canopy, solution_leaves_are_clear }
 import ./collisions { clash, is_clear }
 import ./crown { Crown, Tree }
 import ./grid { Cell, Direction }
-import ./grove { longest_side }
+import ./grove { Grove, longest_side }
 import ./region { Region, size_counts_cells }
+import ./solutions { leads_to }
+
+part proofs/reasoning
 
 // The crown can't reach its size without `cell`. `room` has the cells that it could still take, and
 // `yielded` those that it can't take only because a neighbor would then have too few.
@@ -56,15 +59,6 @@ spec fn are_in_range(crowns: [Crown]) -> Bool {
 // What's known of one crown: the cells that it has, and those that it has or may yet take.
 type Prospect { size: Int, sway: Direction, shaded: Region, room: Region }
 
-// This crown is still a way for the tree to grow.
-spec fn Prospect.allows(self, crown: Crown) -> Bool {
-  @size == crown.tree.size
-    and @sway == crown.tree.sway
-    and @shaded.holds(crown.tree.trunk)
-    and @shaded.share_of(crown.cells) == @shaded.size()
-    and @room.covers(crown)
-}
-
 fn prospects(canopy: Canopy) -> List<Prospect> {
   claim result.size == canopy.crowns.size
   claim every owner, prospect in result { prospect.describes(canopy, owner) }
@@ -92,27 +86,35 @@ fn prospect_of(canopy: Canopy, frame: Region, owner: Int) -> Prospect {
   Prospect { size: tree.size, sway: tree.sway, shaded, room: open }.denied(Region())
 }
 
-spec fn Prospect.describes(self, canopy: Canopy, owner: Int) -> Bool {
-  opaque
-
-  require 0 <= owner < canopy.crowns.size
-
-  (every cell: Cell { @shaded.holds(cell) == canopy.crowns[owner].cells.has(cell) })
-    and (every cell: Cell {
-      if @room.holds(cell) { @shaded.holds(cell) or canopy.is_open_to(owner, cell) }
-    })
-    and every crown: Crown {
-      if canopy.could_grow_to(owner, crown) { @allows(crown) }
-    }
-}
-
 // Takes cells out of the room, along with any that are then too far away to reach.
 fn Prospect.denied(self, cells: Region) -> Prospect {
+  claim every crown: Crown {
+    if @allows(crown) and avoids(crown, cells) { result.allows(crown) }
+  }
+
   Prospect { ..self, room: @shaded.spread(@room.without(cells), @size - @shaded.size()) }
 }
 
 fn Prospect.can_spare(self, cells: Region) -> Bool {
-  @room.within(cells).is_empty() or @denied(cells).room.size() >= @size
+  claim every crown: Crown {
+    if @allows(crown) and avoids(crown, cells) and crown.cells.size == @size { result }
+  }
+
+  @room.within(cells).is_empty() or @denied(cells).has_enough_room()
+}
+
+fn Prospect.has_enough_room(self) -> Bool {
+  claim every crown: Crown {
+    if @allows(crown) and crown.cells.size == @size { result }
+  }
+
+  prove every crown: Crown {
+    if @allows(crown) { crown.cells.size <= @room.size() }
+  } by {
+    size_counts_cells(@room, crown.cells)
+  }
+
+  @room.size() >= @size
 }
 
 fn Prospect.unshaded(self) -> Region { @room.without(@shaded) }
@@ -137,8 +139,17 @@ pub fn room_to_grow(canopy: Canopy, owner: Int) -> Region {
 // Has each tree give up the cells that would leave another with too little room. Returns whether
 // any did.
 fn yield_to_neighbors(edit all: List<Prospect>) -> Bool {
+  claim every solution: Canopy {
+    if all_allow(old all, solution) { all_allow(all, solution) }
+  }
+
   before = copy all
   for owner, prospect in before {
+    invariant all.size == before.size
+    invariant every solution: Canopy {
+      if all_allow(before, solution) { all_allow(all, solution) }
+    }
+
     greedy = prospect.unshaded().cells().filter(cell => starves_another(before, owner, cell))
     all[owner] = prospect.denied(Region.of(greedy))
   }
@@ -147,9 +158,22 @@ fn yield_to_neighbors(edit all: List<Prospect>) -> Bool {
 }
 
 fn starves_another(all: [Prospect], owner: Int, cell: Cell) -> Bool {
+  claim every solution: Canopy {
+    if result and all_allow(all, solution) { not solution.has_leaf(owner, cell) }
+  }
+
   for other, prospect in all {
     if other == owner { continue }
-    if not prospect.can_spare(shadow(cell, all[owner].sway, prospect.sway)) { return true }
+    forbidden = shadow(cell, all[owner].sway, prospect.sway)
+    prove every solution: Canopy {
+      if all_allow(all, solution) and solution.has_leaf(owner, cell) {
+        avoids(solution.crowns[other], forbidden)
+      }
+    } by {
+      solution_avoids_shadow(solution, owner, cell, other, forbidden)
+    }
+
+    if not prospect.can_spare(forbidden) { return true }
   }
 
   false
@@ -157,15 +181,37 @@ fn starves_another(all: [Prospect], owner: Int, cell: Cell) -> Bool {
 
 // The simplest steps that can be taken now. They mean nothing if the shading has a mistake in it.
 pub fn deductions(canopy: Canopy) -> List<Deduction> {
+  claim every solution: Canopy {
+    if leads_to(canopy, solution) {
+      every step in result { solution.has_leaf(step.owner, step.cell) }
+    }
+  }
+
   at_first = prospects(canopy)
+  prove every solution: Canopy {
+    if leads_to(canopy, solution) { all_allow(at_first, solution) }
+  } by {
+    first_prospects_allow(canopy, at_first, solution)
+  }
+
   var narrowed = copy at_first
   loop {
+    invariant every solution: Canopy {
+      if leads_to(canopy, solution) { all_allow(narrowed, solution) }
+    }
+
     found = needed_cells(at_first, narrowed)
     if not found.is_empty() or not yield_to_neighbors(edit narrowed) { return found }
   }
 }
 
 fn needed_cells(at_first: [Prospect], narrowed: [Prospect]) -> List<Deduction> {
+  claim every solution: Canopy {
+    if all_allow(narrowed, solution) {
+      every step in result { solution.has_leaf(step.owner, step.cell) }
+    }
+  }
+
   var found = List<Deduction>()
   for owner, prospect in narrowed {
     room = prospect.unshaded()
@@ -185,6 +231,14 @@ fn needed_cells(at_first: [Prospect], narrowed: [Prospect]) -> List<Deduction> {
 pub data Outcome { canopy: Canopy, doubt: Int, hard_rounds: Int }
 
 pub fn work_out(take canopy: Canopy) -> Outcome {
+  claim every grove: Grove {
+    if (old canopy).is_of(grove) { result.canopy.is_of(grove) }
+  }
+
+  claim every solution: Canopy {
+    if leads_to(old canopy, solution) { leads_to(result.canopy, solution) }
+  }
+
   var hard_rounds = 0
   loop {
     steps = deductions(canopy)
