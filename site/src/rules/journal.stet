@@ -66,7 +66,9 @@ pub fn Journal.canopy_at(self, place: Place) -> Canopy? {
   }
 
   claim if result is some(canopy) and place is :wild(spread) {
-    any grove: Grove { canopy.is_of(grove) and spread.admits(grove) }
+    any grove: Grove {
+      canopy.is_of(grove) and spread.admits(grove) and spread.is_fair(grove)
+    }
   }
 
   entry = try @entries.get(place.title())

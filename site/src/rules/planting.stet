@@ -8,6 +8,7 @@ import ./grid { Direction }
 import ./grove { Grove, Side }
 import ./reasoning
 import ./region { Region }
+import ./solutions { has_one_solution }
 
 // `hard_rounds` is the fewest times that the player has to see one tree yield to another.
 pub table Spread | title: Str | side: Side | tree_count: Int | largest: CrownSize
@@ -20,13 +21,23 @@ pub table Spread | title: Str | side: Side | tree_count: Int | largest: CrownSiz
 
 pub Spread is Json
 
+// The player can finish the grove in just one way, and has something to shade for every tree.
+pub spec fn Spread.is_fair(self, grove: Grove) -> Bool {
+  has_one_solution(grove)
+    and grove.side == @side
+    and grove.trees.size == @tree_count
+    and every tree in grove.trees { tree.size > 1 }
+}
+
 // Whether the grove is a fair puzzle of this spread, with one solution that needs no guessing. It
 // needn't be as lively or as hard as a new one, so tuning those doesn't cost anyone a saved game.
 pub fn Spread.admits(self, grove: Grove) -> Bool {
+  claim if result { @is_fair(grove) }
+
   grove.side == @side
     and grove.trees.size == @tree_count
     and grove.trees.all(tree => 2 <= tree.size <= @largest)
-    and reasoning.work_out(Canopy(grove)).canopy.is_solved()
+    and reasoning.solve(grove) is not none
 }
 
 // A layout that's still no good after this many changes is given up for a fresh one.
@@ -34,7 +45,7 @@ const changes_per_try = 400
 
 // The same seed always gives the same grove.
 pub fn plant(spread: Spread, seed: Int) -> Grove {
-  claim spread.admits(result)
+  claim spread.admits(result) and spread.is_fair(result)
 
   var rng = random.new(seed)
   loop {

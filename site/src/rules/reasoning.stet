@@ -6,7 +6,9 @@ import ./crown { Crown, Tree }
 import ./grid { Cell, Direction }
 import ./grove { Grove, longest_side }
 import ./region { Region, size_counts_cells }
-import ./solutions { leads_to }
+import ./solutions {
+  has_one_solution, is_only_solution, leads_to, solution_leads_only_to_itself, solves,
+}
 
 part proofs/reasoning
 
@@ -253,4 +255,19 @@ pub fn work_out(take canopy: Canopy) -> Outcome {
 
   doubt = prospects(canopy).sum(prospect => prospect.room.size() - prospect.size)
   Outcome { canopy, doubt, hard_rounds }
+}
+
+// There's none unless reasoning alone can finish the grove.
+pub fn solve(grove: Grove) -> Canopy? {
+  claim if result is some(found) { is_only_solution(found, grove) and has_one_solution(grove) }
+
+  found = work_out(Canopy(grove)).canopy
+  if not found.is_solved() { return none }
+  prove every other: Canopy {
+    if solves(other, grove) { leads_to(found, other) and leads_to(other, found) }
+  } by {
+    solution_leads_only_to_itself(found, other)
+  }
+
+  found
 }

@@ -48,7 +48,9 @@ test "whatever is deduced holds in every solution that an exhaustive search find
 
     grove = Grove.of(4, trees) else panic("a sample repeats a cell")
     canopy = work_out(Canopy(grove)).canopy
-    for solution in exhaustive.solutions(grove) {
+    all = exhaustive.solutions(grove)
+    if solve(grove) is not none { expect all.size == 1 }
+    for solution in all {
       for owner, crown in canopy.crowns {
         expect crown.cells.all(cell => solution[owner].has(cell))
         deduced += crown.cells.size - 1

@@ -13,3 +13,24 @@ pub spec fn leads_to(canopy: Canopy, solution: Canopy) -> Bool {
     and solution.crowns.size == canopy.crowns.size
     and every i, crown in canopy.crowns { crown.is_part_of(solution.crowns[i]) }
 }
+
+pub spec fn has_one_solution(grove: Grove) -> Bool {
+  opaque
+  any solution: Canopy { is_only_solution(solution, grove) }
+}
+
+// Two solutions are the same if they differ only in the order in which their leaves grew.
+pub spec fn is_only_solution(solution: Canopy, grove: Grove) -> Bool {
+  solves(solution, grove) and every other: Canopy {
+    if solves(other, grove) { leads_to(solution, other) and leads_to(other, solution) }
+  }
+}
+
+pub proof fn solution_leads_only_to_itself(solution: Canopy, other: Canopy) {
+  require solution.is_solution() and leads_to(solution, other)
+  claim leads_to(other, solution)
+
+  prove every i, crown in other.crowns { crown.is_part_of(solution.crowns[i]) } by {
+    pigeonhole(solution.crowns[i].cells, cell => cell, crown.cells)
+  }
+}

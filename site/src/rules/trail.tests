@@ -1,10 +1,9 @@
 import ../exhaustive
-import ./canopy { Canopy }
 import ./reasoning
 
 test "each grove on the trail has exactly one solution, which reasoning finds" {
   grove = stops[each(0..stops.size)].grove
-  found = reasoning.work_out(Canopy(grove)).canopy
+  found = reasoning.solve(grove) else panic("reasoning can't solve it")
   expect found.is_solved()
   expect exhaustive.solutions(grove) == [found.crowns.map(it => exhaustive.in_order(it.cells))]
 }
