@@ -98,6 +98,32 @@ test "a hint points out a wrong leaf first, and then a cell that's needed" {
   expect you.news() == ["4 cells left to shade."]
 }
 
+fn ringed_cell(you: Player) -> (Int, Int) {
+  wait(1s)
+  for y in 0..you.side {
+    for x in 0..you.side {
+      seen = you.color(F64(x) + 0.33, F64(y))
+      if (seen.r, seen.g, seen.b) == (0xff, 0xe2, 0x7a) { return (x, y) }
+    }
+  }
+
+  panic("no cell is ringed")
+}
+
+test "tapping each ringed cell solves a wild grove" {
+  set_time_limit(120s)
+  you = Player { ..start(), side: 5 }
+  you.go_to("Copse 5×5")
+  for _ in 0..25 {
+    if you.tab.is_disabled("Hint") { break }
+    you.tab.click("Hint")
+    (x, y) = ringed_cell(you)
+    you.tap(x, y)
+  }
+
+  expect you.news() == ["Every crown keeps its distance, in calm and in wind."]
+}
+
 test "a hint crosses out a cell that a neighbor needs kept clear" {
   you = Player { ..start(), side: 5 }
   you.go_to("After You")

@@ -2,12 +2,24 @@
 import ./canopy { Canopy }
 import ./collisions { Leaf }
 import ./reasoning { Deduction }
+import ./solutions { leads_to, solves }
 
 pub type Hint = prune(Leaf) | grow(Deduction)
 
-// There's none once the grove is solved.
+// There's none once the grove is solved, or if reasoning can't solve it.
 pub fn next(canopy: Canopy) -> Hint? {
-  solution = reasoning.work_out(Canopy(canopy.grove())).canopy
+  // A hint never misleads.
+  claim every solution: Canopy {
+    if solves(solution, canopy.grove()) and result is some(hint) {
+      match hint {
+        :prune(leaf) =>
+          canopy.has_leaf(leaf.owner, leaf.cell) and not solution.has_leaf(leaf.owner, leaf.cell)
+        :grow(step) => leads_to(canopy, solution) and solution.has_leaf(step.owner, step.cell)
+      }
+    }
+  }
+
+  solution = try reasoning.solve(canopy.grove())
   for owner, crown in canopy.crowns {
     cell = crown.cells.last_where(it => not solution.crowns[owner].cells.has(it)) else continue
     return Hint.prune(Leaf { owner, cell })
