@@ -81,7 +81,7 @@ pub fn Canopy.prune(edit self, owner: Int, cell: Cell) {
 }
 
 // A move leaves the puzzle as it was set, and the other crowns as they were shaded.
-spec fn changes_only(owner: Int, before: Canopy, after: Canopy) -> Bool {
+pub spec fn changes_only(owner: Int, before: Canopy, after: Canopy) -> Bool {
   after.side == before.side
     and after.crowns.size == before.crowns.size
     and every i, crown in before.crowns {

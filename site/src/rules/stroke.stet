@@ -1,5 +1,6 @@
 // What a press, a drag and a release do to the canopy.
-import ./canopy { Canopy }
+import ./canopy { Canopy, changes_only }
+import ./crown { is_pruned }
 import ./grid { Cell, Direction }
 
 // `is_tap_on_leaf` is true while the pointer has stayed on a leaf that was there before the press.
@@ -8,6 +9,12 @@ pub type Stroke { pub readonly owner: Int, at: Cell, is_tap_on_leaf: Bool = fals
 // A press on a crown takes hold of it. One on open sky grows a crown that's beside it, and prefers
 // the chosen one. Returns none if no crown can use the cell.
 pub fn Stroke.begin(edit canopy: Canopy, chosen: Int?, cell: Cell) -> Stroke? {
+  claim if result is some(stroke) {
+    only_grows(stroke.owner, old canopy, canopy) and canopy.has_leaf(stroke.owner, cell)
+  } else {
+    canopy == old canopy
+  }
+
   if canopy.owner_of(cell) is some(owner) {
     return Stroke { owner, at: cell, is_tap_on_leaf: cell != canopy.crowns[owner].tree.trunk }
   }
@@ -20,7 +27,12 @@ pub fn Stroke.begin(edit canopy: Canopy, chosen: Int?, cell: Cell) -> Stroke? {
 
 // A quick hand skips cells between one event and the next, so this walks through them.
 pub fn Stroke.drag(edit self, edit canopy: Canopy, to: Cell) {
+  claim @owner == old @owner and only_grows(@owner, old canopy, canopy)
+  claim @is_tap_on_leaf == old (@is_tap_on_leaf and @at == to)
+
   while @at != to {
+    invariant if @is_tap_on_leaf { self == old self }
+
     @at = @at.step(way_toward(@at, to))
     @is_tap_on_leaf = false
     canopy.grow(@owner, @at)
@@ -36,5 +48,17 @@ fn way_toward(from: Cell, to: Cell) -> Direction {
 }
 
 pub fn Stroke.release(self, edit canopy: Canopy) {
+  claim changes_only(@owner, old canopy, canopy)
+  claim if @is_tap_on_leaf {
+    is_pruned(old canopy.crowns[@owner], @at, canopy.crowns[@owner])
+  } else {
+    canopy == old canopy
+  }
+
   if @is_tap_on_leaf { canopy.prune(@owner, @at) }
+}
+
+spec fn only_grows(owner: Int, before: Canopy, after: Canopy) -> Bool {
+  changes_only(owner, before, after)
+    and every i, shaded in before.crowns { shaded.is_part_of(after.crowns[i]) }
 }
