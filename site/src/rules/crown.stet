@@ -73,11 +73,8 @@ pub fn Crown.without(self, cut: Cell) -> Crown {
 
   // A cell may now hang on by one that comes after it, so one pass isn't always enough.
   loop {
-    invariant survives(kept, self, cut)
-
     size_before = kept.cells.size
     for at, cell in @cells {
-      invariant survives(kept, self, cut) and kept.cells.size >= size_before
       invariant if kept.cells.size == size_before { kept.takes_none_of(@cells[..at], cut) }
 
       if cell != cut { kept.grow(cell) }

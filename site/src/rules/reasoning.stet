@@ -147,7 +147,6 @@ fn yield_to_neighbors(edit all: List<Prospect>) -> Bool {
 
   before = copy all
   for owner, prospect in before {
-    invariant all.size == before.size
     invariant every solution: Canopy {
       if all_allow(before, solution) { all_allow(all, solution) }
     }
@@ -198,6 +197,7 @@ pub fn deductions(canopy: Canopy) -> List<Deduction> {
 
   var narrowed = copy at_first
   loop {
+    // Yielding never rules out a solution.
     invariant every solution: Canopy {
       if leads_to(canopy, solution) { all_allow(narrowed, solution) }
     }

@@ -123,10 +123,6 @@ fn cells_of(bits: u32, first_row: Int) -> List<Cell> {
 
     index = Int(rest.trailing_zeros())
     cells.push(Cell(index % 8, first_row + index / 8))
-    prove every k in 0..32 {
-      has_bit32(rest, k) == (k == index or has_bit32(rest & (rest - 1), k))
-    }
-
     rest &= rest - 1
   }
 
@@ -140,9 +136,6 @@ pub fn Region.widened(self) -> Region {
   }
 
   wider = Region { top: widen(@top) | (@bottom <<% 24), bottom: widen(@bottom) | (@top >> 24) }
-  prove every y in 0..8 {
-    every x in 0..8 { is_widened_at(self, wider, x, y) }
-  } by bits
 
   prove every cell: Cell {
     if cell.is_within(8) { is_widened_at(self, wider, cell.x, cell.y) }
@@ -180,14 +173,6 @@ pub fn Region.spread(self, open: Region, steps: Int) -> Region {
 
   var reached = self
   for taken in 0..steps {
-    invariant every cell: Cell {
-      if @holds(cell) { reached.holds(cell) }
-    }
-
-    invariant every cell: Cell {
-      if reached.holds(cell) { @holds(cell) or open.holds(cell) }
-    }
-
     invariant every crown: Crown {
       if @is_rooted(crown, open) {
         reached.share_of(crown.cells) >= min(crown.cells.size, @share_of(crown.cells) + taken)

@@ -26,11 +26,9 @@ proof fn size_without(region: Region, cell: Cell) {
   if not cell.is_within(longest_side) {
     prove smaller == region
   } else if cell.y < 4 {
-    prove region.holds(cell) == has_bit32(region.top, index)
     prove smaller.bottom == region.bottom
     count_without_bit(region.top, index, smaller.top)
   } else {
-    prove region.holds(cell) == has_bit32(region.bottom, index)
     prove smaller.top == region.top
     count_without_bit(region.bottom, index, smaller.bottom)
   }
@@ -62,19 +60,6 @@ pub proof fn size_counts_cells(region: Region, cells: [Cell]) {
   }
 }
 
-proof fn share_grows(before: Region, after: Region, cells: [Cell]) {
-  require every cell in cells {
-    if before.holds(cell) { after.holds(cell) }
-  }
-
-  claim after.share_of(cells) >= before.share_of(cells)
-  claim if any cell in cells { after.holds(cell) and not before.holds(cell) } {
-    after.share_of(cells) > before.share_of(cells)
-  }
-
-  if cells.size > 0 { share_grows(before, after, cells[..cells.size - 1]) }
-}
-
 // Each step takes in another of the crown's cells, since the first one that's missing hangs from
 // one that has been reached.
 proof fn step_gains(reached: Region, open: Region, further: Region, crown: Crown) {
@@ -84,8 +69,5 @@ proof fn step_gains(reached: Region, open: Region, further: Region, crown: Crown
 
   if crown.cells.find_where(cell => not reached.holds(cell)) is some(first) {
     prove reached.holds(crown.cells[crown.stem_of(first)])
-    prove further.holds(crown.cells[first])
   }
-
-  share_grows(reached, further, crown.cells)
 }
