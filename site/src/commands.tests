@@ -24,6 +24,26 @@ test "what was undone stays undone after a reload" {
   expect you.news() == ["7 cells left to shade."]
 }
 
+test "what was redone stays redone after a reload" {
+  you = start()
+  you.tap(0, 1)
+  you.tab.click("Undo")
+  you.tab.click("Redo")
+  you.tab.reload()
+  expect you.news() == ["6 cells left to shade."]
+}
+
+test "opening a dialog in the middle of a tap prunes nothing" {
+  you = start()
+  you.tap(0, 1)
+  you.tab.pointer_down()
+  you.tab.press("g")
+  expect you.tab.is_visible(role(:dialog))
+  you.tab.press("escape")
+  you.tab.pointer_up()
+  expect you.news() == ["6 cells left to shade."]
+}
+
 test "Undo in the middle of a stroke ends it" {
   you = start()
   you.point_at(0, 1)

@@ -1,5 +1,5 @@
-import test_tabs { wait }
-import ./player { start }
+import test_tabs { css, wait }
+import ./player { Player, start }
 
 with test_tabs
 
@@ -35,6 +35,46 @@ test "the wind drops each time that the window loses the focus, however it was h
   expect you.sees() == "..../...o/.g../...p"
   you.look_away()
   expect you.sees() == "..../..o./g.../..p."
+}
+
+fn feels_wind(you: Player) -> Bool {
+  you.tab.attribute(css("button.wind"), "aria-pressed") == "true"
+}
+
+test "Enter holds the wind's button until the key comes up or the focus moves on" {
+  you = start()
+  you.tab.focus("Hold for wind")
+  you.tab.key_down("enter")
+  expect feels_wind(you)
+  if each(true, false) { you.tab.key_up("enter") } else { you.tab.focus("Room") }
+  expect not feels_wind(you)
+}
+
+test "an interrupted touch lets go of the wind's button" {
+  you = start()
+  you.tab.finger_down(css("button.wind"), 20.0, 20.0)
+  expect feels_wind(you)
+  you.tab.cancel_touch()
+  expect not feels_wind(you)
+}
+
+test "the wind blows until both Space and the button are let go" {
+  you = start()
+  you.tab.hover("Hold for wind")
+  you.tab.pointer_down()
+  you.tab.press("space")
+  expect feels_wind(you)
+  you.tab.pointer_up()
+  expect not feels_wind(you)
+}
+
+test "a tap that ends in a gust prunes nothing" {
+  you = start()
+  you.tap(0, 1)
+  you.tab.pointer_down()
+  you.tab.key_down("space")
+  you.tab.pointer_up()
+  expect you.news() == ["6 cells left to shade."]
 }
 
 test "nothing is shaded while the crowns are blown out of place" {
