@@ -32,37 +32,68 @@ The brief leaves these open, so the page decides them:
 - You can shade a collision, and are warned of it. You can't shade a cell that another crown has.
 - Shading pauses while the wind blows, and once a grove is solved. Undo and Clear still work.
 - Outside the dialogs, Space always means wind, so press a button with Enter.
+- A saved grove is set aside if it isn't the trail's, or isn't a fair wild grove of its size. The
+  page then opens the trail's grove bare, or plants a new wild one, and keeps the rest of the save,
+  with its ticks. If another tab saves such a grove, this one goes on as it was.
 
 ## The rules that it keeps
 
-**Proved,** for every call that doesn't panic:
+**Proved,** for every call that returns. That the code doesn't panic or run forever is only tested.
 
 - A crown always holds its trunk, is connected side to side, counts no cell twice, has no more
   cells than its number, and rests inside the frame.
-- Growing or pruning one crown changes no other, and no trunk's place, number or arrow.
+- No two trunks are on one cell, and at rest no two crowns share a cell. A new canopy has only its
+  trunks.
+- A crown can take a cell exactly when it isn't full, and the cell is beside it, in the frame and
+  in no other crown.
+- Pruning drops the cut leaf and those that hung on by it alone, and keeps all the rest.
+- Growing or pruning one crown changes no other, and no trunk's place, number or arrow. A press or
+  a drag only adds to one crown, and a stroke that has left its first cell prunes nothing.
 - A collision is found exactly when cells of two different crowns overlap or share a side, in calm
   or after each has moved one cell along its arrow.
-- Every such collision is in a warning that has its weather and its two crowns, and there's no
-  warning without one.
+- Two crowns get one warning for each weather in which they collide, and no other. It's marked as
+  an overlap exactly when they have a cell in common in that weather.
 - A canopy is solved exactly when every crown has its number of cells and there's no collision in
   either weather.
+- The sky that Room, hints and planting take to be open is exactly where a leaf would have no
+  collision, by that same rule. For planting, this supposes that its trial crowns are in the frame.
+- Room has no cell that would collide, and misses none that the crown could grow to without a new
+  collision.
+- Each step of the page's reasoning holds in every solution, so a grove that it finishes has exactly
+  one.
+- A hint only says to prune a leaf that isn't in the solution, or to grow one that is. It doesn't
+  say to grow while there's a wrong leaf.
+- A canopy that's read from a save has the trail's own grove, or else a wild one of the right size
+  that has exactly one solution.
+
+**Checked as the page runs:**
+
+- Reasoning is run on each wild grove when it's planted or read from a save, and one that it can't
+  finish is thrown away. What's proved is that a grove which passes has one solution, and that
+  neither planting nor reading skips the check. That any grove passes is only tested.
+- Planting panics if it puts two trunks on a cell, or one outside the frame.
 
 **Only tested:**
 
-- Each grove has one solution, which needs no guessing. An exhaustive search agrees for all 18 on
-  the trail and for 48 planted ones. Any other planted grove is checked, as it's made, by solving it
-  with the page's own reasoning.
-- Hints lead to the solution from a muddled start, and Room shows the right cells.
-- Pruning keeps the leaves that still hang on by another way.
-- All that's drawn and said, including a warning's choice between "overlap" and "share a side", the
-  wind's preview and the final sway. The page tests read pixels back from the canvas.
-- The pointer, touch, keys, Undo and saving.
-- Letting go of the wind and the pointer when the window loses the focus.
+- Reasoning finishes all 18 groves of the trail, so by the proof each has one solution. An
+  exhaustive search agrees, for those and for 48 planted ones.
+- There's always a hint, and it can be followed, until the grove is solved. That's tried from
+  muddled starts on the trail and in 48 wild groves, and through the canvas in one.
+- Every cell in Room is near enough to reach, which is compared with a plain search. A hint's
+  reason, with its dots and crosses.
+- Shading comes back from a save as it was left, and a solved grove stays ticked. After each event
+  of a page test, the grove in play is one that belongs in its place.
+- All that's drawn and said, including a warning's sentence, the wind's preview and the final sway.
+  The page tests read pixels back from the canvas.
+- The pointer, touch, keys and Undo, including which crown a press picks and which cells a drag
+  fills.
+- Letting go of the wind and the pointer when the window loses the focus or a dialog opens.
 
 ## The code
 
 In site/src, rules/ has the puzzle, with no vars or views, and picture/ draws the canvas. game.stet
-has the state of play, and the files beside it have the views.
+has the state of play, and the files beside it have the views. The claims are beside the code in
+rules/, and their longer lemmas are in rules/proofs/.
 
 Of Stet's own parts, it uses the look, icons, dialog, shortcuts and extra/undo. It leaves out toasts,
 since a warning has to stay for as long as its collision does, and tooltips, since the buttons for

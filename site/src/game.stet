@@ -18,6 +18,7 @@ pub live notes = @saved.value
 pub var place = @notes.place
 pub var canopy = canopy_for(@place)
 
+// Whatever a save or another tab has said, the grove in play belongs in its place.
 tested claim @place.admits(@canopy.grove())
 
 // The tree that was touched last.

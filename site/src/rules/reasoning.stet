@@ -2,7 +2,7 @@
 // this way has just one solution, since each step holds in every solution.
 import ./canopy { Canopy, solution_leaves_are_clear }
 import ./collisions { clash, is_clear }
-import ./crown { Crown, Tree }
+import ./crown { Crown }
 import ./grid { Cell, Direction }
 import ./grove { Grove, longest_side }
 import ./region { Region, size_counts_cells }
@@ -125,10 +125,13 @@ fn Prospect.unshaded(self) -> Region { @room.without(@shaded) }
 pub fn room_to_grow(canopy: Canopy, owner: Int) -> Region {
   require 0 <= owner < canopy.crowns.size
   spec shaded = canopy.crowns[owner].cells
+
+  // No cell of the room would collide.
   claim every cell: Cell {
     if result.holds(cell) { canopy.is_open_to(owner, cell) and not shaded.has(cell) }
   }
 
+  // None that the crown could take is left out.
   claim every crown: Crown {
     if canopy.could_grow_to(owner, crown) {
       every cell in crown.cells { shaded.has(cell) or result.holds(cell) }
