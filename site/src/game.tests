@@ -79,6 +79,19 @@ test "the game goes on if its save is unreadable, or can't be written" {
   expect you.news() == ["5 cells left to shade."]
 }
 
+test "one bad value in a save doesn't cost the player another grove" {
+  you = start()
+  you.solve_first_grove()
+  you.go_to("Headwind")
+  (sound, damaged) = each((`"left"`, `"west"`), (`"trail":1`, `"trail":18`))
+  text = you.tab.stored(:local, "shy-treetops") else panic("nothing is saved")
+  expect text.contains(sound)
+  you.tab.store(:local, "shy-treetops", text.replace(sound, damaged))
+  you.tab.reload()
+  you.go_to("First Light, solved")
+  expect you.tally() == "oak 3/3 →, ginkgo 3/3 →, pine 4/4 →"
+}
+
 test "a wild grove waits for the player to come back to it" {
   set_time_limit(120s)
   you = start()
