@@ -12,7 +12,13 @@ import ./rules/warnings
 import ./wind
 import ./words
 
-live saved = storage.slot("shy-treetops", Journal(), on.outside_change: follow_other_tab())
+live saved = storage.slot(
+  "shy-treetops",
+  Journal(),
+  from_text: Journal.read,
+  on.outside_change: follow_other_tab(),
+)
+
 pub live notes = @saved.value
 
 pub var place = @notes.place

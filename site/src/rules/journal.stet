@@ -41,6 +41,8 @@ pub Journal is Json
 
 pub fn Journal.new() -> Journal { Journal {} }
 
+pub fn Journal.read(text: Str) -> Journal? { json.try_decode<Journal>(text) }
+
 // A grove that has been solved once still counts if it's cleared to be played again.
 pub fn Journal.was_solved(self, place: Place) -> Bool {
   @entries.get(place.title())?.was_solved else false

@@ -40,6 +40,69 @@ test "a flawed wild grove is left aside, and the rest of its save is kept" {
   expect notes.canopy_at(:trail(1)) == Canopy(trail.stops[1].grove)
 }
 
+// Each text that has one of this one's values, at any depth, replaced by the junk or left out.
+fn damaged(text: Str, junk: Str) -> List<Text> {
+  var texts: List<Text> = [junk]
+  if json.try_decode<Map<Text, json.RawJson>>(text) is some(members) {
+    for name, value in members {
+      var changed = copy members
+      for other in damaged(value.text(), junk) {
+        changed[name] = raw(other)
+        texts.push(json.encode(changed))
+      }
+
+      changed.swap_remove(name)
+      texts.push(json.encode(changed))
+    }
+  } else if json.try_decode<List<json.RawJson>>(text) is some(items) {
+    for at, value in items {
+      var changed = copy items
+      for other in damaged(value.text(), junk) {
+        changed[at] = raw(other)
+        texts.push(json.encode(changed))
+      }
+
+      changed.remove(at)
+      texts.push(json.encode(changed))
+    }
+  }
+
+  texts
+}
+
+fn raw(text: Str) -> json.RawJson { json.RawJson.read_json(text) else panic("it isn't JSON") }
+
+test "damage anywhere in one part of a save leaves every other part as it was" (
+  sample: json.Sample,
+) {
+  solved = reasoning.work_out(Canopy(trail.stops[0].grove)).canopy
+  var begun = Canopy(trail.stops[1].grove), notes = Journal()
+  begun.grow(0, Cell(0, 0))
+  notes.note(:trail(0), solved)
+  notes.note(:trail(1), begun)
+
+  text = json.encode(notes)
+  entry = notes.entries["First Light"]
+  (name, sound) = each(
+    ("place", json.encode(notes.place)),
+    ("First Light", json.encode(entry)),
+    ("grove", json.encode(entry.grove)),
+    ("crowns", json.encode(entry.crowns)),
+    ("was_solved", json.encode(true)),
+  )
+
+  expect text.contains("\"{name}\":{sound}")
+  for value in damaged(sound, sample.tree().json()) {
+    kept = Journal.read(text.replace("\"{name}\":{sound}", "\"{name}\":{value}"))
+      else panic("the whole save was lost")
+    expect kept.canopy_at(:trail(1)) == begun and not kept.was_solved(:trail(1))
+    if name != "place" { expect kept.place == :trail(1) }
+    if name is not ("First Light" | "was_solved") { expect kept.was_solved(:trail(0)) }
+    if name is "place" | "was_solved" { expect kept.canopy_at(:trail(0)) == solved }
+    expect kept.trail_canopy(0).grove() == trail.stops[0].grove
+  }
+}
+
 test "a planted grove comes back from a save, solved or not, but only as its own spread" {
   (spread, saved_as) = (each(Spread.all), each(Spread.all))
   bare = Canopy(planting.plant(spread, 1))
