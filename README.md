@@ -35,6 +35,8 @@ The brief leaves these open, so the page decides them:
 - A saved grove is set aside if it isn't the trail's, or isn't a fair wild grove of its size. The
   page then opens the trail's grove bare, or plants a new wild one, and keeps the rest of the save,
   with its ticks. If another tab saves such a grove, this one goes on as it was.
+- A value in a save that can't be read costs only the grove, shading or tick that it's in. If it's
+  the player's place, the page opens at the first grove. A save that isn't JSON is lost whole.
 
 ## The rules that it keeps
 
@@ -83,6 +85,7 @@ The brief leaves these open, so the page decides them:
   reason, with its dots and crosses.
 - Shading comes back from a save as it was left, and a solved grove stays ticked. After each event
   of a page test, the grove in play is one that belongs in its place.
+- Damage to any one value of a save leaves its other parts as they were.
 - All that's drawn and said, including a warning's sentence, the wind's preview and the final sway.
   The page tests read pixels back from the canvas.
 - The pointer, touch, keys and Undo, including which crown a press picks and which cells a drag

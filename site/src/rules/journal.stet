@@ -1,5 +1,5 @@
 // What's remembered between visits: where the player is, and how each grove was left.
-import json { Json }
+import json { Json, RawJson }
 import ./canopy { Canopy }
 import ./crown { Tree }
 import ./grid { Cell }
@@ -28,10 +28,12 @@ pub fn Place.admits(self, grove: Grove) -> Bool {
   }
 }
 
-// A grove as a save has it. If this had to keep a Grove's rules, one damaged entry would make the
-// whole journal unreadable.
+// A grove as a save has it, which may break a Grove's rules.
 data SavedGrove { side: Int, trees: List<Tree> }
 SavedGrove is Json
+
+// Stands in for a grove that can't be read. No place admits it.
+const lost_grove = SavedGrove { side: 0, trees: [] }
 
 data Entry { grove: SavedGrove, crowns: List<List<Cell>>, was_solved: Bool }
 Entry is Json
@@ -41,7 +43,27 @@ pub Journal is Json
 
 pub fn Journal.new() -> Journal { Journal {} }
 
-pub fn Journal.read(text: Str) -> Journal? { json.try_decode<Journal>(text) }
+pub fn Journal.read(text: Str) -> Journal? { json.try_decode<Journal>(text) else salvage(text) }
+
+// Reads a save a part at a time, so that one which is damaged doesn't take the others with it.
+fn salvage(text: Str) -> Journal? {
+  var notes = Journal { place: member<Place>(text, "place") else :trail(0) }
+  for title, entry in try member<Map<Text, RawJson>>(text, "entries") {
+    notes.entries[title] = Entry {
+      grove: member<SavedGrove>(entry.text(), "grove") else lost_grove,
+      crowns: member<List<List<Cell>>>(entry.text(), "crowns") else [],
+      was_solved: member<Bool>(entry.text(), "was_solved") else false,
+    }
+  }
+
+  notes
+}
+
+// There's none if the object lacks that member, or it's damaged.
+fn member<T: Json + Owned>(object: Str, name: Str) -> T? {
+  members = try json.try_decode<Map<Text, RawJson>>(object)
+  json.try_decode<T>((try members.get(name)).text())
+}
 
 // A grove that has been solved once still counts if it's cleared to be played again.
 pub fn Journal.was_solved(self, place: Place) -> Bool {

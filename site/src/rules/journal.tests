@@ -43,7 +43,7 @@ test "a flawed wild grove is left aside, and the rest of its save is kept" {
 // Each text that has one of this one's values, at any depth, replaced by the junk or left out.
 fn damaged(text: Str, junk: Str) -> List<Text> {
   var texts: List<Text> = [junk]
-  if json.try_decode<Map<Text, json.RawJson>>(text) is some(members) {
+  if json.try_decode<Map<Text, RawJson>>(text) is some(members) {
     for name, value in members {
       var changed = copy members
       for other in damaged(value.text(), junk) {
@@ -54,7 +54,7 @@ fn damaged(text: Str, junk: Str) -> List<Text> {
       changed.swap_remove(name)
       texts.push(json.encode(changed))
     }
-  } else if json.try_decode<List<json.RawJson>>(text) is some(items) {
+  } else if json.try_decode<List<RawJson>>(text) is some(items) {
     for at, value in items {
       var changed = copy items
       for other in damaged(value.text(), junk) {
@@ -70,7 +70,7 @@ fn damaged(text: Str, junk: Str) -> List<Text> {
   texts
 }
 
-fn raw(text: Str) -> json.RawJson { json.RawJson.read_json(text) else panic("it isn't JSON") }
+fn raw(text: Str) -> RawJson { RawJson.read_json(text) else panic("it isn't JSON") }
 
 test "damage anywhere in one part of a save leaves every other part as it was" (
   sample: json.Sample,
