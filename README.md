@@ -8,7 +8,7 @@ There's a trail of 18 groves, and new ones are planted on demand in four sizes. 
 saved in the browser.
 
     stet run --watch    # serves it at http://127.0.0.1:8080
-    stet test
+    stet test --scripts
     stet prove
 
 It's written in Stet, whose pages are experimental. It has been tried only in Chromium.
@@ -87,7 +87,8 @@ The brief leaves these open, so the page decides them:
   of a page test, the grove in play is one that belongs in its place.
 - Damage to any one value of a save leaves its other parts as they were.
 - All that's drawn and said, including a warning's sentence, the wind's preview and the final sway.
-  The page tests read pixels back from the canvas.
+  The page tests read pixels back from the canvas. A script in site/test, which needs Python, checks
+  that the picture comes back after the browser's graphics are reset.
 - The pointer, touch, keys and Undo, including which crown a press picks and which cells a drag
   fills.
 - Letting go of the wind and the pointer when the window loses the focus or a dialog opens.

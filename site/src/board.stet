@@ -31,8 +31,12 @@ live shown = Scene {
   cursor: @cursor,
 }
 
+// The browser wipes every canvas if its graphics are reset, including those that a Painter keeps.
+var was_wiped = false
+
 fn animate(canvas: HTMLCanvasElement) {
   pen = canvas.get_context("2d") else return
+  canvas.on_contextrestored(_ => @was_wiped = true)
   var artist = Painter(pen), moving = Motion {}
   var last_frame = await Window.next_frame()
   loop {
@@ -40,6 +44,7 @@ fn animate(canvas: HTMLCanvasElement) {
     is_reduced = Window.matches_media("(prefers-reduced-motion: reduce)")
     moving.advance(@shown, (now - last_frame) / 1000.0, is_reduced)
     last_frame = now
+    if @was_wiped { (artist, @was_wiped) = (Painter(pen), false) }
     artist.draw(@shown, moving)
   }
 }
