@@ -64,6 +64,15 @@ test "Clear can be undone, and Space doesn't press the button again" {
   expect you.tally() == "oak 3/3 →, ginkgo 3/3 →, pine 4/4 →"
 }
 
+test "Clear can still be undone after choosing the grove that's already open" {
+  you = start()
+  you.tap(0, 1)
+  you.tab.click("Clear")
+  you.go_to("First Light")
+  you.tab.press("ctrl+z")
+  expect you.news() == ["6 cells left to shade."]
+}
+
 test "opening the help in a gust doesn't leave the wind blowing" {
   you = start()
   you.tab.key_down("space")
