@@ -73,6 +73,56 @@ test "Clear can still be undone after choosing the grove that's already open" {
   expect you.news() == ["6 cells left to shade."]
 }
 
+// All that can happen without changing the shading or leaving the grove.
+type Aside =
+  | hint
+  | room
+  | wind
+  | cursor
+  | help
+  | groves
+  | same_grove
+  | trunk
+  | refused_tap
+  | other_window
+  | other_tab
+
+fn go_through(you: Player, aside: Aside) {
+  match aside {
+    :hint => you.tab.press("h")
+    :room => you.tab.press("r")
+    :wind => you.tab.press("space")
+    :cursor => you.tab.press("up")
+    :help => for key in ["?", "escape"] { you.tab.press(key) }
+    :groves => for key in ["g", "escape"] { you.tab.press(key) }
+    :same_grove => you.go_to("First Light")
+    :trunk => you.tap(2, 1)
+    :refused_tap => you.tap(3, 0)
+    :other_window => you.look_away()
+    :other_tab => {
+      other = start()
+      other.go_to("Headwind")
+      other.tap(0, 0)
+      other.tab.close()
+    }
+  }
+}
+
+test "Undo and Redo last for as long as the player stays in a grove" {
+  set_time_limit(120s)
+  you = start()
+  you.tap(0, 1)
+  you.tap(0, 0)
+  you.tab.press("ctrl+z")
+  for aside in Aside.all {
+    go_through(you, aside)
+    for (key, cells) in [("ctrl+shift+z", 3), ("ctrl+z", 2), ("ctrl+z", 1), ("ctrl+shift+z", 2)] {
+      you.tab.press(key)
+      expect (aside, you.tally()) == (aside, "oak 1/3 →, ginkgo {cells}/3 →, pine 1/4 →")
+    }
+  }
+}
+
 test "opening the help in a gust doesn't leave the wind blowing" {
   you = start()
   you.tab.key_down("space")
