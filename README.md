@@ -31,6 +31,7 @@ The brief leaves these open, so the page decides them:
   pass on the way.
 - You can shade a collision, and are warned of it. You can't shade a cell that another crown has.
 - Shading pauses while the wind blows, and once a grove is solved. Undo and Clear still work.
+- Undo lasts until you go to another grove or reload, or another tab changes this grove.
 - Outside the dialogs, Space always means wind, so press a button with Enter.
 - A saved grove is set aside if it isn't the trail's, or isn't a fair wild grove of its size. The
   page then opens the trail's grove bare, or plants a new wild one, and keeps the rest of the save,

@@ -79,8 +79,8 @@ pub fn plant_another() {
 }
 
 pub fn visit(destination: Place) {
+  if destination != @place { start_from(canopy_for(destination)) }
   @place = destination
-  start_from(canopy_for(destination))
   save()
 }
 
