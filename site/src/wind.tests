@@ -68,6 +68,14 @@ test "the wind blows until both Space and the button are let go" {
   expect not feels_wind(you)
 }
 
+test "the wind goes on while the mouse holds its button, even if the focus moves" {
+  you = start()
+  you.tab.hover("Hold for wind")
+  you.tab.pointer_down()
+  you.tab.press("up")
+  expect feels_wind(you)
+}
+
 test "a tap that ends in a gust prunes nothing" {
   you = start()
   you.tap(0, 1)
