@@ -1,3 +1,4 @@
+import random
 import test_tabs { css, wait }
 import ./player { Player, start }
 
@@ -74,6 +75,52 @@ test "the wind goes on while the mouse holds its button, even if the focus moves
   you.tab.pointer_down()
   you.tab.press("up")
   expect feels_wind(you)
+}
+
+type Holder = space | enter | mouse | thumb | finger
+
+fn put_down(you: Player, holder: Holder) {
+  match holder {
+    :space => you.tab.key_down("space")
+    :enter => {
+      you.tab.focus("Hold for wind")
+      you.tab.key_down("enter")
+    }
+    :mouse => {
+      you.tab.hover("Hold for wind")
+      you.tab.pointer_down()
+    }
+    :thumb => you.tab.finger_down(css("button.wind"), 20.0, 20.0, finger: 1)
+    :finger => you.tab.finger_down(css("button.wind"), 80.0, 20.0, finger: 2)
+  }
+}
+
+fn lift(you: Player, holder: Holder) {
+  match holder {
+    :space | :enter => you.tab.key_up(holder.name)
+    :mouse => you.tab.pointer_up()
+    :thumb => you.tab.finger_up(finger: 1)
+    :finger => you.tab.finger_up(finger: 2)
+  }
+}
+
+test "the wind blows just while something holds it, in whatever order they come and go" {
+  set_time_limit(120s)
+  you = start()
+  var rng = random.new(1)
+  for _ in 0..20 {
+    var holders = rng.sample(Holder.all, rng.between(2, 4))
+    for holder in holders {
+      put_down(you, holder)
+      expect feels_wind(you)
+    }
+
+    rng.shuffle(edit holders)
+    while holders.pop() is some(holder) {
+      lift(you, holder)
+      expect feels_wind(you) == not holders.is_empty()
+    }
+  }
 }
 
 test "a tap that ends in a gust prunes nothing" {
