@@ -47,7 +47,7 @@ pub fn close_overlay() { @overlay = none }
 pub fn key_down(event: KeyEvent) {
   if event.key == " " {
     event.prevent_default()
-    wind.hold(:key)
+    wind.hold(:space)
   } else if @listener.press(event, all) is some(action) {
     run(action)
   } else {
@@ -58,6 +58,6 @@ pub fn key_down(event: KeyEvent) {
 pub fn key_up(event: KeyEvent) {
   if event.key == " " and wind.is_blowing {
     event.prevent_default()
-    wind.release(:key)
+    wind.release(:space)
   }
 }

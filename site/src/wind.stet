@@ -1,7 +1,7 @@
 // The preview of the wind, which lasts for as long as a key or the button is held.
 import icons { Icon }
 
-pub type Hold = key | button
+pub type Hold = space | enter | pointer(id: Int)
 
 var holds = Set<Hold>()
 
@@ -26,14 +26,14 @@ pub view WindButton() {
   <button
     class="wind"
     aria-pressed={@is_blowing}
-    on.pointerdown={if event.button == 0 { hold(:button) }}
+    on.pointerdown={if event.button == 0 { hold(:pointer(event.id)) }}
     on.pointermove={}
-    on.pointerup={release(:button)}
-    on.pointercancel={release(:button)}
+    on.pointerup={release(:pointer(event.id))}
+    on.pointercancel={release(:pointer(event.id))}
     on.contextmenu.prevent={}
-    on.keydown.enter={hold(:button)}
-    on.keyup={if event.key == "Enter" { release(:button) }}
-    on.blur={release(:button)}
+    on.keydown.enter={hold(:enter)}
+    on.keyup={if event.key == "Enter" { release(:enter) }}
+    on.blur={release(:enter)}
   >
     <Icon name={icons.wind}/>
     "Hold for wind"
