@@ -133,6 +133,15 @@ test "opening the help in a gust doesn't leave the wind blowing" {
   expect you.sees() == "..../..o./g.../..p."
 }
 
+test "the groves stay open if they're opened while Space is held for the wind" {
+  you = start()
+  you.tab.key_down("space")
+  you.tab.click("Groves")
+  you.tab.key_repeat("space")
+  you.tab.key_up("space")
+  expect you.tab.is_visible(role(:dialog))
+}
+
 // The cells that have something dark at their middles, such as a dot or a cross.
 fn marked(you: Player) -> Text {
   wait(1s)
