@@ -142,6 +142,23 @@ test "the groves stay open if they're opened while Space is held for the wind" {
   expect you.tab.is_visible(role(:dialog))
 }
 
+test "a key that's held as a dialog opens presses nothing, but works when it's pressed again" {
+  set_time_limit(120s)
+  you = start()
+  for (opener, closer) in [("Groves", "Copse 5×5"), ("How to play", "Back to the trees")] {
+    for key in ["space", "enter"] {
+      you.tab.focus("Hold for wind")
+      you.tab.key_down(key)
+      you.tab.click(opener)
+      you.tab.key_repeat(key)
+      you.tab.key_up(key)
+      expect you.tab.is_visible(role(:dialog))
+      you.tab.press_in(closer, key)
+      expect not you.tab.is_visible(role(:dialog))
+    }
+  }
+}
+
 // The cells that have something dark at their middles, such as a dot or a cross.
 fn marked(you: Player) -> Text {
   wait(1s)
