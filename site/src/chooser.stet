@@ -14,8 +14,18 @@ fn choose(place: Place) {
   game.visit(place)
 }
 
+// A key that was held for the wind goes on repeating, and would press the button with the focus.
+fn ignore_held_key(event: KeyEvent) {
+  if event.repeat and event.key is " " | "Enter" { event.prevent_default() }
+}
+
 pub view Chooser() {
-  <dialog.Dialog class="chooser" aria-label="Choose a grove" on.close={commands.close_overlay()}>
+  <dialog.Dialog
+    class="chooser"
+    aria-label="Choose a grove"
+    on.close={commands.close_overlay()}
+    on.keydown={ignore_held_key(event)}
+  >
     <header>
       <h2>"The trail"</h2>
       <p>"{game.notes.stops_solved()} of {trail.stops.size} solved"</p>
