@@ -133,6 +133,13 @@ test "a grove can be solved with the keys alone" {
   expect you.tab.is_visible("Next grove")
 }
 
+test "Tab shows the cursor when it comes to the canvas" {
+  you = start()
+  you.tab.press_in("How to play", "tab")
+  expect you.tab.is_focused(css("canvas"))
+  expect you.tab.texts(css("#cursor")) == ["Row 2, column 3: oak trunk, size 3, sways right."]
+}
+
 test "each trunk's arrow points the way that it sways" {
   you = start()
   you.go_to("Over the Edge")
