@@ -1,3 +1,4 @@
+import random
 import test_tabs { TestColor, css, wait }
 import ./player { Player, start }
 
@@ -138,6 +139,32 @@ test "Tab shows the cursor when it comes to the canvas" {
   you.tab.press_in("How to play", "tab")
   expect you.tab.is_focused(css("canvas"))
   expect you.tab.texts(css("#cursor")) == ["Row 2, column 3: oak trunk, size 3, sways right."]
+}
+
+fn expect_cursor_with_focus(you: Player) {
+  expect you.tab.has_text(css("main"), ", column ") == you.tab.is_focused(css("canvas"))
+}
+
+test "with the keys, the cursor shows just while the canvas has the focus" {
+  set_time_limit(120s)
+  you = start()
+  you.solve_first_grove()
+  var rng = random.new(1)
+  keys = "tab shift+tab right down h r".words().list()
+  for key in ["up", "tab", "enter"] + List.filled_by(40, _ => keys[rng.below(keys.size)]) {
+    you.tab.press(key)
+    expect_cursor_with_focus(you)
+  }
+
+  // The last column of the larger grove is outside the smaller.
+  for grove in ["Heartwood", "Headwind"] {
+    for _ in 0..7 { you.tab.press("right") }
+
+    you.tab.press("g")
+    you.tab.press_in(grove, "enter")
+    expect you.tab.is_focused(css("canvas"))
+    expect_cursor_with_focus(you)
+  }
 }
 
 test "each trunk's arrow points the way that it sways" {
