@@ -12,14 +12,16 @@ import ./words
 // The pointer that's shading. Any other, such as a second finger, is ignored meanwhile.
 var pointer_id: Int? = none
 
-// The cell that the arrow keys have come to. There's none until one is pressed.
+// The cell that the keys have come to. There's none while the player uses a pointer.
 var keyed_cell: Cell? = none
+var has_focus = false
 
-live cursor = if @keyed_cell is some(cell) and cell.is_within(game.canopy.side) {
-  some(cell)
-} else {
-  none
-}
+// Where the cursor starts, and where it goes if a smaller grove lacks its cell.
+live home = game.canopy.crowns[game.chosen else 0].tree.trunk
+live position = @keyed_cell.map(cell => if cell.is_within(game.canopy.side) { cell } else { @home })
+
+// It shows just where Enter would act.
+live cursor = if @has_focus { @position } else { none }
 
 live shown = Scene {
   canopy: game.canopy,
@@ -94,8 +96,8 @@ pub fn move_cursor(event: KeyEvent) {
   if event.alt or event.ctrl or event.meta { return }
   event.prevent_default()
   Window.focus("board")
-  from = @cursor else {
-    @keyed_cell = game.canopy.crowns.get(game.chosen else 0)?.tree.trunk
+  from = @position else {
+    @keyed_cell = @home
     return
   }
 
@@ -123,6 +125,9 @@ pub view Board() {
     on.pointerup={pointer_end(event)}
     on.pointercancel={pointer_end(event, is_canceled: true)}
     on.contextmenu.prevent={}
+    on.focus={@has_focus = true}
+    on.blur={@has_focus = false}
+    on.keyup={if event.key == "Tab" and @keyed_cell is none { @keyed_cell = @home }}
     on.keydown.enter={if @cursor is some(cell) and not event.repeat { key_stroke(cell, cell) }}
   ></canvas>
   <p id="cursor" class="sr-only" aria-live="polite">
