@@ -182,6 +182,22 @@ test "Room dots the cells that a tree can reach in both weathers" {
   expect marked(you) == bare
 }
 
+test "Room stays on in the next grove" {
+  you = start()
+  you.tab.click("Room")
+  you.go_to("Headwind")
+  expect you.tab.attribute("Room", "aria-pressed") == "true"
+  expect you.news() == ["The oak can reach 3 cells without a collision, and needs 3."]
+}
+
+test "Room, if it was turned on when every crown was full, shows once one isn't" {
+  you = start()
+  you.solve_first_grove()
+  you.tab.click("Room")
+  you.tab.click("Undo")
+  expect you.news() == ["The pine can reach 3 cells without a collision, and needs 3."]
+}
+
 test "a hint points out a wrong leaf first, and then a cell that's needed" {
   you = start()
   you.go_to("Headwind")
