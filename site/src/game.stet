@@ -52,6 +52,9 @@ pub live room = if @shows_room {
   none
 }
 
+// Room's button is never lit for nothing while there's a tree to finish.
+tested claim if @shows_room and @room is none { @canopy.crowns.all(crown => crown.is_full()) }
+
 pub live is_solved = @canopy.is_solved()
 pub live current_warnings = warnings.find(@canopy.crowns)
 
