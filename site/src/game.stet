@@ -46,8 +46,10 @@ pub live is_shading = @stroke is not none
 pub live can_undo = @history.can_undo()
 pub live can_redo = @history.can_redo()
 
+live first_unfinished = @canopy.crowns.find_where(crown => not crown.is_full())
+
 pub live room = if @shows_room {
-  @chosen.map(owner => (owner, reasoning.room_to_grow(@canopy, owner)))
+  (@chosen else @first_unfinished).map(owner => (owner, reasoning.room_to_grow(@canopy, owner)))
 } else {
   none
 }
@@ -160,7 +162,7 @@ pub fn toggle_room() {
 
   // A full crown has no room, and the button would seem to have done nothing.
   if @chosen is some(owner) and not @canopy.crowns[owner].is_full() { return }
-  @chosen = @canopy.crowns.find_where(crown => not crown.is_full())
+  @chosen = @first_unfinished
 }
 
 // Drops whatever was under way, or was being said, before a new step.
