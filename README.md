@@ -52,6 +52,8 @@ The brief leaves these open, so the page decides them:
 - Pruning drops the cut leaf and those that hung on by it alone, and keeps all the rest.
 - Growing or pruning one crown changes no other, and no trunk's place, number or arrow. A press or
   a drag only adds to one crown, and a stroke that has left its first cell prunes nothing.
+- While shading isn't paused, a press is refused only if no crown has its cell or can take it. The
+  chosen crown gets the cell if it can take it, and a tap never prunes the leaf that it has grown.
 - A collision is found exactly when cells of two different crowns overlap or share a side, in calm
   or after each has moved one cell along its arrow.
 - Two crowns get one warning for each weather in which they collide, and no other. It's marked as
@@ -68,6 +70,8 @@ The brief leaves these open, so the page decides them:
   say to grow while there's a wrong leaf.
 - A canopy that's read from a save has the trail's own grove, or else a wild one of the right size
   that has exactly one solution.
+- Noting a grove in the journal changes no entry with another title. Only a solution earns a tick,
+  and no later shading takes it away.
 
 **Checked as the page runs:**
 
@@ -90,8 +94,8 @@ The brief leaves these open, so the page decides them:
 - All that's drawn and said, including a warning's sentence, the wind's preview and the final sway.
   The page tests read pixels back from the canvas. A script in site/test, which needs Python, checks
   that the picture comes back after the browser's graphics are reset.
-- The pointer, touch, keys and Undo, including which crown a press picks and which cells a drag
-  fills.
+- The pointer, touch, keys and Undo, including when shading pauses, which crown is the chosen one,
+  and which cells a drag fills.
 - Letting go of the wind and the pointer when the window loses the focus or a dialog opens.
 
 ## The code

@@ -75,6 +75,15 @@ pub fn Journal.stops_solved(self) -> Int {
 }
 
 pub fn Journal.note(edit self, place: Place, canopy: Canopy) {
+  // Playing one grove costs nothing in another.
+  claim every title: Text {
+    if title != place.title() { @entries.get(title) == old @entries.get(title) }
+  }
+
+  // Only a solution earns a tick, and nothing takes it away.
+  claim @was_solved(place) == (old @was_solved(place) or canopy.is_solution())
+  claim @place == place
+
   was_solved = @was_solved(place) or canopy.is_solved()
   crowns = canopy.crowns.map(crown => crown.cells)
   grove = SavedGrove { side: canopy.side, trees: canopy.crowns.map(crown => crown.tree) }

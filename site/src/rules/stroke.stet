@@ -15,11 +15,30 @@ pub fn Stroke.begin(edit canopy: Canopy, chosen: Int?, cell: Cell) -> Stroke? {
     canopy == old canopy
   }
 
+  claim (result is none) == every owner in 0..canopy.crowns.size {
+    not (old canopy).has_leaf(owner, cell) and not (old canopy).can_grow(owner, cell)
+  }
+
+  claim if chosen is some(owner)
+      and 0 <= owner < canopy.crowns.size
+      and (old canopy).can_grow(owner, cell) {
+    canopy.has_leaf(owner, cell)
+  }
+
+  // A tap never prunes the leaf that it has just grown.
+  claim if result is some(stroke) {
+    stroke.at == cell
+      and stroke.is_tap_on_leaf
+        == ((old canopy).has_leaf(stroke.owner, cell)
+          and cell != canopy.crowns[stroke.owner].tree.trunk)
+  }
+
   if canopy.owner_of(cell) is some(owner) {
     return Stroke { owner, at: cell, is_tap_on_leaf: cell != canopy.crowns[owner].tree.trunk }
   }
 
   able = List.filled_by(canopy.crowns.size, i => i).filter(i => canopy.can_grow(i, cell))
+  prove every i in 0..canopy.crowns.size { able.has(i) == canopy.can_grow(i, cell) }
   owner = able.first_where(i => i == chosen) else try able.first()
   canopy.grow(owner, cell)
   Stroke { owner, at: cell }
