@@ -70,8 +70,9 @@ The brief leaves these open, so the page decides them:
   say to grow while there's a wrong leaf.
 - A canopy that's read from a save has the trail's own grove, or else a wild one of the right size
   that has exactly one solution.
-- Noting a grove in the journal changes no entry with another title. Only a solution earns a tick,
-  and no later shading takes it away.
+- The journal gives back every leaf of a canopy that was noted in it, if its grove belongs in that
+  place. Noting one changes no entry with another title. Only a solution earns a tick, and no later
+  shading takes it away.
 
 **Checked as the page runs:**
 
@@ -88,8 +89,10 @@ The brief leaves these open, so the page decides them:
   muddled starts on the trail and in 48 wild groves, and through the canvas in one.
 - Every cell in Room is near enough to reach, which is compared with a plain search. A hint's
   reason, with its dots and crosses.
-- Shading comes back from a save as it was left, and a solved grove stays ticked. After each event
-  of a page test, the grove in play is one that belongs in its place.
+- Each change is noted in the journal, no two places share a title, and the journal comes back from
+  the browser's storage as it was.
+- After each event of a page test, the grove in play is one that belongs in its place, and Room, if
+  it's on and a crown is unfinished, has a tree to show.
 - Damage to any one value of a save leaves its other parts as they were.
 - All that's drawn and said, including a warning's sentence, the wind's preview and the final sway.
   The page tests read pixels back from the canvas. A script in site/test, which needs Python, checks

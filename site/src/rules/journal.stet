@@ -82,13 +82,24 @@ pub fn Journal.note(edit self, place: Place, canopy: Canopy) {
 
   // Only a solution earns a tick, and nothing takes it away.
   claim @was_solved(place) == (old @was_solved(place) or canopy.is_solution())
-  claim @place == place
+  claim @place == place and @remembers(place, canopy)
 
   was_solved = @was_solved(place) or canopy.is_solved()
   crowns = canopy.crowns.map(crown => crown.cells)
   grove = SavedGrove { side: canopy.side, trees: canopy.crowns.map(crown => crown.tree) }
   @entries[place.title()] = Entry { grove, crowns, was_solved }
   @place = place
+}
+
+pub spec fn Journal.remembers(self, place: Place, canopy: Canopy) -> Bool {
+  entry = @entries.get(place.title()) else return false
+  entry.grove.side == canopy.side
+    and entry.grove.trees == canopy.grove().trees
+    and are_cells_of(canopy, entry.crowns)
+}
+
+spec fn are_cells_of(canopy: Canopy, crowns: [List<Cell>]) -> Bool {
+  crowns.size == canopy.crowns.size and every i, crown in canopy.crowns { crowns[i] == crown.cells }
 }
 
 // The canopy as it was left. It's grown again move by move, so a damaged save can't break a rule.
@@ -104,15 +115,55 @@ pub fn Journal.canopy_at(self, place: Place) -> Canopy? {
     }
   }
 
+  // No leaf is lost.
+  claim every left: Canopy {
+    if @remembers(place, left) and place.admits(left.grove()) { result == left }
+  }
+
   entry = try @entries.get(place.title())
   set = try Grove.of(try Side.of(entry.grove.side), entry.grove.trees)
   if not place.admits(set) { return none }
-  var regrown = Canopy(set)
-  for owner, cells in entry.crowns.first_items(set.trees.size) {
-    for cell in cells { regrown.grow(owner, cell) }
+  regrow(set, entry.crowns)
+}
+
+fn regrow(grove: Grove, crowns: [List<Cell>]) -> Canopy {
+  claim result.is_of(grove)
+  claim every left: Canopy {
+    if left.is_of(grove) and are_cells_of(left, crowns) { result == left }
+  }
+
+  var regrown = Canopy(grove)
+  for owner, cells in crowns.first_items(grove.trees.size) {
+    invariant every left: Canopy {
+      if left.is_of(grove) and are_cells_of(left, crowns) { is_partway(regrown, left, owner, 1) }
+    }
+
+    for at, cell in cells {
+      invariant every left: Canopy {
+        if left.is_of(grove) and are_cells_of(left, crowns) {
+          is_partway(regrown, left, owner, max(at, 1))
+        }
+      }
+
+      regrown.grow(owner, cell)
+    }
   }
 
   regrown
+}
+
+// The crowns before the owner's are whole, it has `count` cells, and the rest are bare.
+spec fn is_partway(regrown: Canopy, left: Canopy, owner: Int, count: Int) -> Bool {
+  regrown.side == left.side
+    and regrown.crowns.size == left.crowns.size
+    and every i, crown in regrown.crowns {
+      whole = left.crowns[i]
+      size = if i < owner { whole.cells.size } else if i == owner { count } else { 1 }
+      crown.tree == whole.tree
+        and crown.cells.size == size
+        and size <= whole.cells.size
+        and every at, cell in crown.cells { cell == whole.cells[at] }
+    }
 }
 
 pub fn Journal.trail_canopy(self, index: StopIndex) -> Canopy {
