@@ -67,7 +67,8 @@ The brief leaves these open, so the page decides them:
 - Each step of the page's reasoning holds in every solution, so a grove that it finishes has exactly
   one.
 - A hint only says to prune a leaf that isn't in the solution, or to grow one that is. It doesn't
-  say to grow while there's a wrong leaf.
+  say to grow while there's a wrong leaf, to prune a trunk, or to grow a cell that the crown can't
+  take.
 - A canopy that's read from a save has the trail's own grove, or else a wild one of the right size
   that has exactly one solution.
 - The journal gives back every leaf of a canopy that was noted in it, if its grove belongs in that
@@ -85,8 +86,8 @@ The brief leaves these open, so the page decides them:
 
 - Reasoning finishes all 18 groves of the trail, so by the proof each has one solution. An
   exhaustive search agrees, for those and for 48 planted ones.
-- There's always a hint, and it can be followed, until the grove is solved. That's tried from
-  muddled starts on the trail and in 48 wild groves, and through the canvas in one.
+- There's always a hint until the grove is solved. That's tried from muddled starts on the trail
+  and in 48 wild groves, and through the canvas in one.
 - Every cell in Room is near enough to reach, which is compared with a plain search. A hint's
   reason, with its dots and crosses.
 - Each change is noted in the journal, no two places share a title, and the journal comes back from

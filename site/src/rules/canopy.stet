@@ -50,11 +50,17 @@ pub fn Canopy.owner_of(self, cell: Cell) -> Int? {
 
 // Shading may make crowns collide, since that's for the player to notice and mend. But it can't
 // take a cell from another crown.
+pub spec fn Canopy.may_take(self, owner: Int, cell: Cell) -> Bool {
+  require 0 <= owner < @crowns.size
+
+  is_sky = cell.is_within(@side) and every other in @crowns { not other.cells.has(cell) }
+  is_short = @crowns[owner].cells.size < @crowns[owner].tree.size
+  is_sky and is_short and @crowns[owner].is_beside(cell)
+}
+
 pub fn Canopy.can_grow(self, owner: Int, cell: Cell) -> Bool {
   require 0 <= owner < @crowns.size
-  spec is_sky = cell.is_within(@side) and every other in @crowns { not other.cells.has(cell) }
-  spec is_short = @crowns[owner].cells.size < @crowns[owner].tree.size
-  claim result == (is_sky and is_short and @crowns[owner].is_beside(cell))
+  claim result == @may_take(owner, cell)
 
   crown = @crowns[owner]
   cell.is_within(@side) and @owner_of(cell) is none and crown.borders(cell) and not crown.is_full()

@@ -2,7 +2,7 @@
 import ./canopy { Canopy }
 import ./collisions { Leaf }
 import ./reasoning { Deduction }
-import ./solutions { leads_to, solves }
+import ./solutions { leads_to, next_leaf_can_grow, solves }
 
 pub type Hint = prune(Leaf) | grow(Deduction)
 
@@ -19,6 +19,15 @@ pub fn next(canopy: Canopy) -> Hint? {
     }
   }
 
+  // Nor does it ask for a move that would be refused.
+  claim if result is some(:prune(leaf)) {
+    canopy.has_leaf(leaf.owner, leaf.cell) and leaf.cell != canopy.crowns[leaf.owner].tree.trunk
+  }
+
+  claim if result is some(:grow(step)) {
+    0 <= step.owner < canopy.crowns.size and canopy.may_take(step.owner, step.cell)
+  }
+
   solution = try reasoning.solve(canopy.grove())
   for owner, crown in canopy.crowns {
     cell = crown.cells.last_where(it => not solution.crowns[owner].cells.has(it)) else continue
@@ -26,6 +35,11 @@ pub fn next(canopy: Canopy) -> Hint? {
   }
 
   steps = reasoning.deductions(canopy)
+  prove leads_to(canopy, solution)
+  prove every step in steps { canopy.may_take(step.owner, step.cell) } by {
+    next_leaf_can_grow(canopy, solution, step.owner, step.cell)
+  }
+
   Hint.grow(try steps.min_by(step => step.room.size() + step.yielded.size()))
 }
 

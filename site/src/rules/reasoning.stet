@@ -148,6 +148,8 @@ fn yield_to_neighbors(edit all: List<Prospect>) -> Bool {
     if all_allow(old all, solution) { all_allow(all, solution) }
   }
 
+  claim are_shaded_alike(old all, all)
+
   before = copy all
   for owner, prospect in before {
     invariant every solution: Canopy {
@@ -191,6 +193,10 @@ pub fn deductions(canopy: Canopy) -> List<Deduction> {
     }
   }
 
+  claim every step in result {
+    0 <= step.owner < canopy.crowns.size and canopy.crowns[step.owner].is_beside(step.cell)
+  }
+
   at_first = prospects(canopy)
   prove every solution: Canopy {
     if leads_to(canopy, solution) { all_allow(at_first, solution) }
@@ -205,6 +211,8 @@ pub fn deductions(canopy: Canopy) -> List<Deduction> {
       if leads_to(canopy, solution) { all_allow(narrowed, solution) }
     }
 
+    invariant are_shaded_alike(at_first, narrowed)
+
     found = needed_cells(at_first, narrowed)
     if not found.is_empty() or not yield_to_neighbors(edit narrowed) { return found }
   }
@@ -215,6 +223,13 @@ fn needed_cells(at_first: [Prospect], narrowed: [Prospect]) -> List<Deduction> {
     if all_allow(narrowed, solution) {
       every step in result { solution.has_leaf(step.owner, step.cell) }
     }
+  }
+
+  claim every step in result {
+    0 <= step.owner < narrowed.size
+      and step.cell.is_within(longest_side)
+      and narrowed[step.owner].shaded.touches(step.cell)
+      and not narrowed[step.owner].shaded.holds(step.cell)
   }
 
   var found = List<Deduction>()

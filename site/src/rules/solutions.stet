@@ -1,5 +1,6 @@
 // What it is to solve a grove, and for a grove to have just one solution. Only claims use these.
 import ./canopy { Canopy }
+import ./grid { Cell }
 import ./grove { Grove }
 
 pub spec fn solves(solution: Canopy, grove: Grove) -> Bool {
@@ -33,4 +34,12 @@ pub proof fn solution_leads_only_to_itself(solution: Canopy, other: Canopy) {
   prove every i, crown in other.crowns { crown.is_part_of(solution.crowns[i]) } by {
     pigeonhole(solution.crowns[i].cells, cell => cell, crown.cells)
   }
+}
+
+pub proof fn next_leaf_can_grow(canopy: Canopy, solution: Canopy, owner: Int, cell: Cell) {
+  require leads_to(canopy, solution) and solution.has_leaf(owner, cell)
+  require canopy.crowns[owner].is_beside(cell)
+  claim canopy.may_take(owner, cell)
+
+  pigeonhole(canopy.crowns[owner].cells, it => it, solution.crowns[owner].cells)
 }

@@ -30,6 +30,10 @@ spec fn all_allow(all: [Prospect], solution: Canopy) -> Bool {
     and every i, prospect in all { prospect.allows(solution.crowns[i]) }
 }
 
+spec fn are_shaded_alike(before: [Prospect], after: [Prospect]) -> Bool {
+  after.size == before.size and every i, prospect in before { after[i].shaded == prospect.shaded }
+}
+
 spec fn avoids(crown: Crown, cells: Region) -> Bool {
   every cell in crown.cells { not cells.holds(cell) }
 }
