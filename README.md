@@ -13,6 +13,18 @@ saved in the browser.
 
 It's written in Stet, whose pages are experimental. It has been tried only in Chromium.
 
+## Questions for the owner
+
+- Should Undo outlast a visit to another grove? Clear doesn't ask first, so shading that's cleared
+  is gone once you leave. Each grove could keep its own history.
+- Should a wild grove be replaceable before it's solved? "Plant another" only shows afterward, so
+  the only way past a hard one is hints.
+- Must shading survive a browser that's killed, which can lose its last minute of saves? Stet has
+  storage that does, but today's saves would have to be moved to it.
+- If a grove on the trail is ever redrawn, should its tick go? It stays with the grove's name, so
+  the new puzzle would show as solved.
+- If planting is made harder, should saved wild groves be replanted? They're kept, however easy.
+
 ## How to play
 
 | To | Pointer | Keys |
@@ -37,7 +49,8 @@ The brief leaves these open, so the page decides them:
   page then opens the trail's grove bare, or plants a new wild one, and keeps the rest of the save,
   with its ticks. If another tab saves such a grove, this one goes on as it was.
 - A value in a save that can't be read costs only the grove, shading or tick that it's in. If it's
-  the player's place, the page opens at the first grove. A save that isn't JSON is lost whole.
+  the player's place, the page opens at the first grove. A save that isn't JSON, or has no table of
+  groves, is lost whole.
 
 ## The rules that it keeps
 
@@ -94,7 +107,7 @@ The brief leaves these open, so the page decides them:
   the browser's storage as it was.
 - After each event of a page test, the grove in play is one that belongs in its place, and Room, if
   it's on and a crown is unfinished, has a tree to show.
-- Damage to any one value of a save leaves its other parts as they were.
+- Damage to a saved place, grove, shading or tick leaves the rest of the save as it was.
 - All that's drawn and said, including a warning's sentence, the wind's preview and the final sway.
   The page tests read pixels back from the canvas. A script in site/test, which needs Python, checks
   that the picture comes back after the browser's graphics are reset.
