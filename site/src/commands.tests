@@ -219,6 +219,22 @@ test "a hint points out a wrong leaf first, and then a cell that's needed" {
   expect you.news() == ["4 cells left to shade."]
 }
 
+test "a hint to grow says where its ring is" {
+  you = start()
+  you.tab.click("Hint")
+  expect you.news() == [
+    "The pine needs 3 more cells. It can only use dotted ones, so it can’t do without the ringed one, at row 4, column 2.",
+  ]
+}
+
+test "a hint to prune says where its ring is" {
+  you = start()
+  you.drag([(2, 1), (3, 1)])
+  you.tab.click("Hint")
+  expect you.news()
+    == ["The oak can’t keep the ringed leaf, at row 2, column 4. Tap it to prune it."]
+}
+
 fn ringed_cell(you: Player) -> (Int, Int) {
   wait(1s)
   for y in 0..you.side {
