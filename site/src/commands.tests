@@ -261,6 +261,51 @@ test "tapping each ringed cell solves a wild grove" {
   expect you.news() == ["Every crown keeps its distance, in calm and in wind."]
 }
 
+// The cell that a sentence names, which may be a hint or the cursor's description.
+fn named_cell(sentence: Str) -> (Int, Int)? {
+  lowered = sentence.lower_ascii()
+  (row, rest) = (try lowered.cut_text("row ").1).cut_text(", column ")
+  (try (try rest).first_bytes(1).to_int() - 1, try row.to_int() - 1)
+}
+
+fn walk_by_ear(you: Player, x: Int, y: Int) {
+  you.tab.press("up")
+  for _ in 0..2 * you.side {
+    (at_x, at_y) = named_cell(you.tab.texts(css("#cursor"))[0]) else panic("the cursor is silent")
+    if (at_x, at_y) == (x, y) { return }
+    if at_x != x {
+      you.tab.press(if at_x < x { "right" } else { "left" })
+    }
+
+    if at_y != y {
+      you.tab.press(if at_y < y { "down" } else { "up" })
+    }
+  }
+
+  panic("the cursor never came to that cell")
+}
+
+test "every kind of hint names the cell that it rings, so a grove can be solved by ear" {
+  set_time_limit(120s)
+  you = Player { ..start(), side: 5 }
+  you.go_to("After You")
+  for (x, y) in [(3, 0), (2, 2), (4, 1)] { you.tap(x, y) }
+  var heard = ""
+  for _ in 0..25 {
+    if you.tab.is_disabled("Hint") { break }
+    you.tab.press("h")
+    sentence = you.news()[0]
+    (x, y) = named_cell(sentence) else panic("the hint names no cell")
+    expect (x, y) == ringed_cell(you)
+    walk_by_ear(you, x, y)
+    you.tab.press("enter")
+    heard.add(sentence)
+  }
+
+  expect you.news() == ["Every crown keeps its distance, in calm and in wind."]
+  for kind in ["can’t keep", "dotted ones, so", "a crossed one"] { expect heard.contains(kind) }
+}
+
 test "a hint crosses out a cell that a neighbor needs kept clear" {
   you = Player { ..start(), side: 5 }
   you.go_to("After You")

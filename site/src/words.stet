@@ -26,6 +26,10 @@ pub fn collision(warning: Warning) -> Text {
 }
 
 pub fn hint(canopy: Canopy, given: Hint) -> Text {
+  // Any hint can be followed without seeing its ring.
+  spec ringed = given.leaf().cell
+  claim result.contains("at row {ringed.y + 1}, column {ringed.x + 1}.")
+
   owner = given.leaf().owner
   :grow(step) =
     given else return "The {name(owner)} can’t keep the ringed leaf. Tap it to prune it."
