@@ -82,6 +82,7 @@ The brief leaves these open, so the page decides them:
 - A hint only says to prune a leaf that isn't in the solution, or to grow one that is. It doesn't
   say to grow while there's a wrong leaf, to prune a trunk, or to grow a cell that the crown can't
   take.
+- A hint's sentence has the row and column of the hint's cell, counted from 1 at the top left.
 - A canopy that's read from a save has the trail's own grove, or else a wild one of the right size
   that has exactly one solution.
 - The journal gives back every leaf of a canopy that was noted in it, if its grove belongs in that
@@ -103,6 +104,7 @@ The brief leaves these open, so the page decides them:
   and in 48 wild groves, and through the canvas in one.
 - Every cell in Room is near enough to reach, which is compared with a plain search. A hint's
   reason, with its dots and crosses.
+- A hint's ring is drawn on the cell that its sentence names, and a grove can be solved by ear.
 - Each change is noted in the journal, no two places share a title, and the journal comes back from
   the browser's storage as it was.
 - After each event of a page test, the grove in play is one that belongs in its place, and Room, if

@@ -203,13 +203,14 @@ test "a hint points out a wrong leaf first, and then a cell that's needed" {
   you.go_to("Headwind")
   you.tap(0, 2)
   you.tab.click("Hint")
-  expect you.news()[0] == "The oak can’t keep the ringed leaf. Tap it to prune it."
+  expect you.news()[0]
+    == "The oak can’t keep the ringed leaf, at row 3, column 1. Tap it to prune it."
 
   // The ginkgo has room for two cells and the oak for three, so the ginkgo is simpler.
   you.tap(0, 2)
   you.tab.press("h")
   expect you.news() == [
-    "The ginkgo needs 2 more cells. It can only use dotted ones, so it can’t do without the ringed one.",
+    "The ginkgo needs 2 more cells. It can only use dotted ones, so it can’t do without the ringed one, at row 4, column 4.",
   ]
   wait(1s)
   ring = you.color(3.33, 3.0)

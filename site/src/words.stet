@@ -30,9 +30,10 @@ pub fn hint(canopy: Canopy, given: Hint) -> Text {
   spec ringed = given.leaf().cell
   claim result.contains("at row {ringed.y + 1}, column {ringed.x + 1}.")
 
-  owner = given.leaf().owner
+  (owner, cell) = (given.leaf().owner, given.leaf().cell)
+  place = "at row {cell.y + 1}, column {cell.x + 1}"
   :grow(step) =
-    given else return "The {name(owner)} can’t keep the ringed leaf. Tap it to prune it."
+    given else return "The {name(owner)} can’t keep the ringed leaf, {place}. Tap it to prune it."
   need = canopy.crowns[owner].missing().with_noun("more cell", "more cells")
   reason = if step.yielded.is_empty() {
     ""
@@ -40,7 +41,7 @@ pub fn hint(canopy: Canopy, given: Hint) -> Text {
     ", since a crossed one would crowd out a neighbor"
   }
 
-  "The {name(owner)} needs {need}. It can only use dotted ones{reason}, so it can’t do without the ringed one."
+  "The {name(owner)} needs {need}. It can only use dotted ones{reason}, so it can’t do without the ringed one, {place}."
 }
 
 pub fn room(canopy: Canopy, owner: Int, cells: Region) -> Text {
