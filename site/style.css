@@ -173,7 +173,7 @@ dialog h2 { outline: none; font: 400 1.65rem var(--font-heading); color: var(--s
       ".     header   .    " auto
       ".     about    .    " auto
       "board board    board" auto
-      ".     news     .    " 3.8rem
+      ".     news     .    " 5rem
       ".     controls .    " auto
       ".     tally    .    " auto
       / 0.9rem minmax(0, 1fr) 0.9rem;
@@ -189,7 +189,7 @@ dialog h2 { outline: none; font: 400 1.65rem var(--font-heading); color: var(--s
   .about .advice { font-size: 0.82rem; line-height: 1.35; }
 
   canvas {
-    height: min(106vw, max(100svh - 20.5rem, 21rem));
+    height: min(106vw, max(100svh - 21.7rem, 21rem));
     mask-image: linear-gradient(transparent, black 4%, black 96%, transparent);
   }
 
