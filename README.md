@@ -13,18 +13,6 @@ saved in the browser.
 
 It's written in Stet, whose pages are experimental. It has been tried only in Chromium.
 
-## Questions for the owner
-
-- Should Undo outlast a visit to another grove? Clear doesn't ask first, so shading that's cleared
-  is gone once you leave. Each grove could keep its own history.
-- Should a wild grove be replaceable before it's solved? "Plant another" only shows afterward, so
-  the only way past a hard one is hints.
-- Must shading survive a browser that's killed, which can lose its last minute of saves? Stet has
-  storage that does, but today's saves would have to be moved to it.
-- If a grove on the trail is ever redrawn, should its tick go? It stays with the grove's name, so
-  the new puzzle would show as solved.
-- If planting is made harder, should saved wild groves be replanted? They're kept, however easy.
-
 ## How to play
 
 | To | Pointer | Keys |
@@ -35,6 +23,7 @@ It's written in Stet, whose pages are experimental. It has been tried only in Ch
 | See the cells that a tree can still reach | Room, and touch the tree | R |
 | Find a wrong leaf, or the next step and its reason | Hint | H |
 | Undo and redo | The buttons | Ctrl+Z, Ctrl+Shift+Z |
+| Replace a wild grove | Plant another | Tab to it, and Enter |
 
 The brief leaves these open, so the page decides them:
 
@@ -43,7 +32,15 @@ The brief leaves these open, so the page decides them:
   pass on the way.
 - You can shade a collision, and are warned of it. You can't shade a cell that another crown has.
 - Shading pauses while the wind blows, and once a grove is solved. Undo and Clear still work.
-- Undo lasts until you go to another grove or reload, or another tab changes this grove.
+- Each grove of the trail, and each size of wild grove, has its own Undo and Redo, which last until
+  a reload, however many steps they have. They act on the open grove alone, and going to another
+  isn't a step. What you've undone comes back by Redo, until you take a new step in that grove.
+- If another tab leaves a grove different from how this one left it, that grove's Undo and Redo go.
+  The open grove is compared at once, and any other when you come back to it.
+- Plant another is offered in every wild grove, and never on the trail. It plants and saves a
+  different grove of the same size. That's one step, so Undo brings back the old grove with its
+  shading. No hint, refusal, chosen tree or picture carries over from one to the other.
+- Neither Clear nor Plant another asks first. Undo, Redo and Plant another never take away a tick.
 - Outside the dialogs, Space always means wind, so press a button with Enter.
 - A saved grove is set aside if it isn't the trail's, or isn't a fair wild grove of its size. The
   page then opens the trail's grove bare, or plants a new wild one, and keeps the rest of the save,
@@ -51,6 +48,9 @@ The brief leaves these open, so the page decides them:
 - A value in a save that can't be read costs only the grove, shading or tick that it's in. If it's
   the player's place, the page opens at the first grove. A save that isn't JSON, or has no table of
   groves, is lost whole.
+- A browser that's killed may lose its last minute of shading.
+- A tick belongs to a grove's name, so a trail grove that's ever redrawn gets a new name.
+- A saved wild grove is kept, however easy.
 
 ## The rules that it keeps
 
