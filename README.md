@@ -88,6 +88,11 @@ The brief leaves these open, so the page decides them:
 - The journal gives back every leaf of a canopy that was noted in it, if its grove belongs in that
   place. Noting one changes no entry with another title. Only a solution earns a tick, and no later
   shading takes it away.
+- A step, Undo and Redo leave the same grove open, and change no other grove's shading or steps.
+- Opening a grove that's found as it was left changes no grove's steps. If it's found different, it
+  has no Undo or Redo, and the others keep theirs.
+- After a step, and a visit to another grove with an Undo there, Undo brings back just what was
+  there before the step, and Redo what was there after it.
 
 **Checked as the page runs:**
 
@@ -109,6 +114,8 @@ The brief leaves these open, so the page decides them:
   the browser's storage as it was.
 - After each event of a page test, the grove in play is one that belongs in its place, and Room, if
   it's on and a crown is unfinished, has a tree to show.
+- Longer runs of steps, Undo, Redo and visits agree with a plain model, and Undo reaches back 5,000
+  steps. Hearing of another tab's change, and passing it on to those rules.
 - Damage to a saved place, grove, shading or tick leaves the rest of the save as it was.
 - All that's drawn and said, including a warning's sentence, the wind's preview and the final sway.
   The page tests read pixels back from the canvas. A script in site/test, which needs Python, checks

@@ -1,13 +1,14 @@
 // The game that's being played.
 import storage
-import extra/undo
 import ./rules/canopy { Canopy }
 import ./rules/grid { Cell }
 import ./rules/hints { Hint }
 import ./rules/journal { Journal, Place }
 import ./rules/planting { Spread }
 import ./rules/reasoning
+import ./rules/session { Session }
 import ./rules/stroke { Stroke }
+import ./rules/trail
 import ./rules/warnings
 import ./wind
 import ./words
@@ -21,8 +22,10 @@ live saved = storage.slot(
 
 pub live notes = @saved.value
 
-pub var place = @notes.place
-pub var canopy = canopy_for(@place)
+var session = Session(@notes.place, @notes.canopy_at(@notes.place) else bare_canopy(@notes.place))
+
+pub live place = @session.place
+pub live canopy = @session.canopy()
 
 // Whatever a save or another tab has said, the grove in play belongs in its place.
 tested claim @place.admits(@canopy.grove())
@@ -37,14 +40,13 @@ pub var hint: Hint? = none
 pub var shows_room = false
 
 var stroke: Stroke? = none
-var history = undo.History<Canopy>.new()
 
 // A stroke is one step for Undo, however many cells it changes.
 var is_step_recorded = false
 
 pub live is_shading = @stroke is not none
-pub live can_undo = @history.can_undo()
-pub live can_redo = @history.can_redo()
+pub live can_undo = @session.can_undo()
+pub live can_redo = @session.can_redo()
 
 live first_unfinished = @canopy.crowns.find_where(crown => not crown.is_full())
 
@@ -64,9 +66,13 @@ pub live current_warnings = warnings.find(@canopy.crowns)
 live is_locked = wind.is_blowing or @is_solved
 
 fn canopy_for(destination: Place) -> Canopy {
+  @notes.canopy_at(destination) else @session.canopy_at(destination) else bare_canopy(destination)
+}
+
+fn bare_canopy(destination: Place) -> Canopy {
   match destination {
-    :trail(index) => @notes.trail_canopy(index)
-    :wild(spread) => @notes.canopy_at(destination) else wild_canopy(spread)
+    :trail(index) => Canopy(trail.stops[index].grove)
+    :wild(spread) => wild_canopy(spread)
   }
 }
 
@@ -79,25 +85,23 @@ task save_replanted {
 
 pub fn plant_another() {
   :wild(spread) = @place else return
-  start_from(wild_canopy(spread))
+  open(@place, wild_canopy(spread))
   save()
 }
 
 pub fn visit(destination: Place) {
-  if destination != @place { start_from(canopy_for(destination)) }
-  @place = destination
+  if destination != @place { open(destination, canopy_for(destination)) }
   save()
 }
 
 fn follow_other_tab() {
-  if @notes.canopy_at(@place) is some(theirs) and theirs != @canopy { start_from(theirs) }
+  if @notes.canopy_at(@place) is some(theirs) and theirs != @canopy { open(@place, theirs) }
 }
 
-fn start_from(take fresh: Canopy) {
+fn open(destination: Place, found: Canopy) {
   settle()
-  @history.clear()
   @chosen = none
-  @canopy = fresh
+  @session.open(destination, found)
 }
 
 fn save() {
@@ -137,12 +141,12 @@ pub fn let_go() { @stroke = none }
 
 pub fn undo_step() {
   settle()
-  if @history.undo(edit @canopy) { save() }
+  if @session.undo() { save() }
 }
 
 pub fn redo_step() {
   settle()
-  if @history.redo(edit @canopy) { save() }
+  if @session.redo() { save() }
 }
 
 pub fn clear() {
@@ -175,8 +179,7 @@ fn settle() {
 
 fn shade(take next: Canopy) {
   if next == @canopy { return }
-  if not @is_step_recorded { @history.record(@canopy) }
+  @session.change(next, is_new_step: not @is_step_recorded)
   @is_step_recorded = true
-  @canopy = next
   save()
 }
