@@ -93,6 +93,7 @@ The brief leaves these open, so the page decides them:
   has no Undo or Redo, and the others keep theirs.
 - After a step, and a visit to another grove with an Undo there, Undo brings back just what was
   there before the step, and Redo what was there after it.
+- Planting never gives back the grove that it's asked to replace.
 
 **Checked as the page runs:**
 

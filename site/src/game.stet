@@ -2,6 +2,7 @@
 import storage
 import ./rules/canopy { Canopy }
 import ./rules/grid { Cell }
+import ./rules/grove { Grove }
 import ./rules/hints { Hint }
 import ./rules/journal { Journal, Place }
 import ./rules/planting { Spread }
@@ -76,7 +77,9 @@ fn bare_canopy(destination: Place) -> Canopy {
   }
 }
 
-fn wild_canopy(spread: Spread) -> Canopy { Canopy(planting.plant(spread, Random.below(1 << 32))) }
+fn wild_canopy(spread: Spread, unlike: Grove? = none) -> Canopy {
+  Canopy(planting.plant(spread, Random.below(1 << 32), unlike: unlike))
+}
 
 // If the page opened on a wild grove that had to be replanted, the next visit should find this one.
 task save_replanted {
@@ -85,8 +88,9 @@ task save_replanted {
 
 pub fn plant_another() {
   :wild(spread) = @place else return
-  open(@place, wild_canopy(spread))
-  save()
+  settle()
+  @chosen = none
+  shade(wild_canopy(spread, unlike: @canopy.grove()))
 }
 
 pub fn visit(destination: Place) {
@@ -139,14 +143,18 @@ pub fn release() {
 // Ends a stroke that was interrupted. What it grew stays, and it prunes nothing.
 pub fn let_go() { @stroke = none }
 
-pub fn undo_step() {
-  settle()
-  if @session.undo() { save() }
-}
+pub fn undo_step() { retrace(() => @session.undo()) }
 
-pub fn redo_step() {
+pub fn redo_step() { retrace(() => @session.redo()) }
+
+fn retrace(take_step: fn() -> Bool) {
   settle()
-  if @session.redo() { save() }
+  before = @canopy.grove()
+  if not take_step() { return }
+
+  // If the step was Plant another, the chosen tree is in the grove that has gone.
+  if @canopy.grove() != before { @chosen = none }
+  save()
 }
 
 pub fn clear() {

@@ -1,5 +1,5 @@
 import json
-import test_tabs { css, wait }
+import test_tabs { css, role, wait }
 import ./exhaustive
 import ./player { Player, start }
 import ./saves
@@ -106,7 +106,7 @@ test "a wild grove waits for the player to come back to it" {
   expect you.tally() == planted
 }
 
-test "a solved wild grove gives way to a new one" {
+test "a solved wild grove gives way to a new one, and Undo brings it back swaying" {
   set_time_limit(120s)
   you = Player { ..start(), side: 5 }
   you.go_to("Copse 5×5")
@@ -115,9 +115,28 @@ test "a solved wild grove gives way to a new one" {
     for cell in crown.cells { you.tap(cell.x, cell.y) }
   }
 
+  solved = saved_copse(you)
+  expect you.tab.count(role(:button, "Plant another")) == 1
   you.tab.click("Plant another")
   expect saved_copse(you).is_bare() and saved_copse(you) != first
-  expect you.tab.is_disabled("Undo") and you.tab.is_disabled("Clear")
+  expect you.tab.is_disabled("Clear") and you.tab.count(css(".tally .chosen")) == 0
+  expect shows_numbers(you) and saved_notes(you).was_solved(:wild(:copse))
+
+  you.tab.click("Hint")
+  expect you.tab.count(css(".tally .chosen")) == 1
+  you.tab.click("Undo")
+  expect saved_copse(you) == solved and you.tab.count(css(".tally .chosen")) == 0
+  expect you.news() == ["Every crown keeps its distance, in calm and in wind."]
+  expect not shows_numbers(you)
+}
+
+// The trunks' pale badges fade out as the sway sets in.
+fn shows_numbers(you: Player) -> Bool {
+  wait(2s)
+  saved_copse(you).grove().trees.all(tree => {
+    seen = you.color(F64(tree.trunk.x) + 0.18, F64(tree.trunk.y))
+    seen.r > 240 and seen.g > 240
+  })
 }
 
 test "a saved wild grove that can't be solved is replanted, and the new one is kept" {
@@ -149,7 +168,10 @@ test "another tab's wild grove is taken, unless it's flawed" {
   expect you.tally() == "oak 1/2 →, ginkgo 1/6 ↑, pine 1/3 ←, maple 1/3 →"
 }
 
+fn saved_notes(you: Player) -> Journal {
+  json.decode<Journal>(you.tab.stored(:local, "shy-treetops") else panic("nothing is saved"))
+}
+
 fn saved_copse(you: Player) -> Canopy {
-  text = you.tab.stored(:local, "shy-treetops") else panic("nothing is saved")
-  json.decode<Journal>(text).canopy_at(:wild(:copse)) else panic("no copse is saved")
+  saved_notes(you).canopy_at(:wild(:copse)) else panic("no copse is saved")
 }

@@ -43,14 +43,15 @@ pub fn Spread.admits(self, grove: Grove) -> Bool {
 // A layout that's still no good after this many changes is given up for a fresh one.
 const changes_per_try = 400
 
-// The same seed always gives the same grove.
-pub fn plant(spread: Spread, seed: Int) -> Grove {
+// The same arguments always give the same grove.
+pub fn plant(spread: Spread, seed: Int, unlike: Grove? = none) -> Grove {
   claim spread.admits(result) and spread.is_fair(result)
+  claim unlike != result
 
   var rng = random.new(seed)
   loop {
     grove = grove_of(spread, refined_layout(spread, edit rng))
-    if dullness(spread, grove) > 0 or not spread.admits(grove) { continue }
+    if unlike == grove or dullness(spread, grove) > 0 or not spread.admits(grove) { continue }
     if reasoning.work_out(Canopy(grove)).hard_rounds >= spread.hard_rounds { return grove }
   }
 }

@@ -11,3 +11,10 @@ test "a planted grove has exactly one solution, which reasoning finds" {
 }
 
 expect plant(:copse, 1) != plant(:copse, 2)
+
+test "a seed that would plant the old grove again goes on to another" {
+  spread = each(Spread.all)
+  first = plant(spread, 1)
+  second = plant(spread, 1, unlike: first)
+  expect second != first and spread.admits(second)
+}
