@@ -117,6 +117,7 @@ The brief leaves these open, so the page decides them:
   it's on and a crown is unfinished, has a tree to show.
 - Longer runs of steps, Undo, Redo and visits agree with a plain model, and Undo reaches back 5,000
   steps. Hearing of another tab's change, and passing it on to those rules.
+- Where Plant another shows, that it's one step and is saved, and that nothing lingers after it.
 - Damage to a saved place, grove, shading or tick leaves the rest of the save as it was.
 - All that's drawn and said, including a warning's sentence, the wind's preview and the final sway.
   The page tests read pixels back from the canvas. A script in site/test, which needs Python, checks

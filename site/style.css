@@ -50,6 +50,10 @@ canvas {
 .about p { margin: 0; color: var(--lichen); }
 .about hgroup p { font-size: 0.72rem; letter-spacing: 0.12em; text-transform: uppercase; }
 
+/* The button's room is kept when it goes, so that solving a grove doesn't move the picture. */
+.wild { display: grid; grid-template: minmax(2.75rem, auto) / 1fr 7rem; align-items: center; gap: 0.5rem; font-size: 0.82rem; line-height: 1.35; }
+.wild button { height: 2.75rem; padding: 0; border: 1px solid #a9bfae55; color: var(--lichen); font-size: inherit; }
+
 .tally {
   grid-area: tally;
   display: grid;
@@ -162,7 +166,7 @@ dialog h2 { outline: none; font: 400 1.65rem var(--font-heading); color: var(--s
 
   main > header { padding-top: 0.6rem; }
   canvas { position: sticky; top: 0; height: 100dvh; }
-  .news { contain: size; }
+  .news { contain: size; line-height: 1.4; }
   .controls { position: sticky; bottom: 0; padding-bottom: 0.6rem; background: var(--shade); }
 }
 

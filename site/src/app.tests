@@ -21,6 +21,23 @@ test "on a phone, the picture, the news and the wind's button all fit on the scr
   }
 }
 
+test "on a phone, Plant another fits on the screen, well away from Undo and Hint" with test_tabs {
+  set_time_limit(120s)
+  tab = open_tab("/")
+  tab.click("Groves")
+  tab.click("Wildwood 8×8")
+  for (width, height) in [(360, 700), (800, 380)] {
+    tab.resize(width, height)
+    expect not tab.overflows_horizontally(css("html"))
+    plant = tab.bounding_box("Plant another")
+    expect plant.y >= 0.0 and plant.height >= 44.0
+    for tool in ["Undo", "Hint"] {
+      box = tab.bounding_box(tool)
+      expect plant.y + plant.height + 100.0 < box.y and box.y + box.height <= F64(height)
+    }
+  }
+}
+
 test "random clicks and keys don't break the page" with test_tabs {
   set_time_limit(120s)
   tab = open_tab("/")

@@ -139,6 +139,116 @@ fn shows_numbers(you: Player) -> Bool {
   })
 }
 
+test "an unsolved wild grove gives way to a new one, and Undo and Redo go between the two" {
+  set_time_limit(120s)
+  you = Player { ..start(), side: 5 }
+  you.go_to("Copse 5×5")
+  grow_a_leaf(you, saved_copse(you))
+  (first, first_tally, first_picture) = (saved_copse(you), you.tally(), you.sees())
+  you.tab.click("Hint")
+  expect you.tab.is_visible(css(".hint"))
+  you.tab.click("Plant another")
+  (second, second_picture) = (saved_copse(you), you.sees())
+  expect second.is_bare() and second.grove() != first.grove()
+  expect not you.tab.is_visible(css(".hint"))
+  for i, seen in second_picture.replace("/", "").bytes {
+    expect (seen == '.') == (second.owner_of(Cell(i % 5, i / 5)) is none)
+  }
+
+  you.tab.click("Undo")
+  expect saved_copse(you) == first and you.sees() == first_picture
+  you.tab.click("Redo")
+  expect saved_copse(you) == second and you.sees() == second_picture
+  you.tab.click("Undo")
+  you.tab.reload()
+  expect you.tally() == first_tally and saved_copse(you) == first
+}
+
+fn grow_a_leaf(you: Player, bare: Canopy) {
+  cell = reasoning.deductions(bare)[0].cell
+  you.tap(cell.x, cell.y)
+  expect you.tab.is_enabled("Clear")
+}
+
+test "Plant another isn't on the trail, and neither it nor its Undo touches another grove" {
+  set_time_limit(120s)
+  you = start()
+  expect not you.tab.is_visible("Plant another")
+  you.solve_first_grove()
+  expect you.tab.is_visible("Next grove") and not you.tab.is_visible("Plant another")
+  you.go_to("Wood 6×6")
+  wood = saved_notes(you).canopy_at(:wild(:wood)) else panic("no wood is saved")
+  grow_a_leaf(Player { ..you, side: 6 }, wood)
+  wood_tally = you.tally()
+
+  you.go_to("Copse 5×5")
+  (before, copse_tally) = (saved_notes(you), you.tally())
+  for _ in 0..3 { you.tab.click("Plant another") }
+  for _ in 0..3 { you.tab.click("Undo") }
+  expect you.tally() == copse_tally and you.tab.is_disabled("Undo") and saved_notes(you) == before
+  you.go_to("Wood 6×6")
+  expect you.tally() == wood_tally and you.tab.is_enabled("Undo") and you.tab.is_disabled("Redo")
+  you.tab.click("Groves")
+  expect you.tab.texts(css(".stop.solved")) == ["1. First Light"]
+}
+
+test "no refusal, hint or chosen tree is carried from one wild grove to another" {
+  set_time_limit(120s)
+  you = Player { ..start(), side: 5 }
+  you.go_to("Copse 5×5")
+  for is_refused in [false, true] {
+    for button in ["Plant another", "Undo", "Redo"] {
+      you.tab.click("Hint")
+      if is_refused { tap_far_sky(you) }
+      expect you.tab.count(css(".tally .chosen")) == 1
+      you.tab.click(button)
+      expect you.news() == [words.progress(saved_copse(you))]
+      expect you.tab.count(css(".tally .chosen")) == 0
+    }
+  }
+}
+
+fn tap_far_sky(you: Player) {
+  trees = saved_copse(you).grove().trees
+  cells = List.filled_by(25, i => Cell(i % 5, i / 5))
+  far = cells.filter(cell => trees.all(tree => tree.trunk.distance(cell) > 1))[0]
+  you.tap(far.x, far.y)
+  expect you.news()[0].starts_with("A crown is all in one piece.")
+}
+
+test "Undo within one grove keeps the chosen tree" {
+  you = start()
+  you.tap(0, 1)
+  you.tab.click("Undo")
+  expect you.tab.texts(css(".tally .chosen")) == ["ginkgo 1/3 →"]
+}
+
+test "the keys can plant another grove, and bring back the old one after a visit elsewhere" {
+  set_time_limit(120s)
+  you = start()
+  you.go_to("Copse 5×5")
+  first = saved_copse(you)
+  for key in ["up", "tab", "enter"] { you.tab.press(key) }
+  expect saved_copse(you) != first and you.tab.is_focused("Plant another")
+  you.go_to("Headwind")
+  you.go_to("Copse 5×5")
+  you.tab.press("ctrl+z")
+  expect saved_copse(you) == first
+}
+
+test "Undo can't uproot a grove that another tab has planted" {
+  set_time_limit(120s)
+  you = start()
+  you.go_to("Copse 5×5")
+  you.tab.click("Plant another")
+  other = start()
+  you.go_to(each("Copse 5×5", "Headwind"))
+  other.tab.click("Plant another")
+  theirs = other.tally()
+  you.go_to("Copse 5×5")
+  expect you.tally() == theirs and you.tab.is_disabled("Undo") and other.tab.is_enabled("Undo")
+}
+
 test "a saved wild grove that can't be solved is replanted, and the new one is kept" {
   set_time_limit(120s)
   you = start()

@@ -17,9 +17,15 @@ pub view About() {
       }
       :wild(_) => {
         <hgroup><p>"Off the trail"</p><h2>{game.place.title()}</h2></hgroup>
-        <p class="advice">
-          "This grove was planted just for you. It has one solution, and needs no guessing."
-        </p>
+        <div class="wild">
+          <p class="advice">
+            "This grove was planted just for you. It has one solution, and needs no guessing."
+          </p>
+          // Once the grove is solved, the news has this button instead.
+          if not game.is_solved {
+            <button class="ghost" on.click={game.plant_another()}>"Plant another"</button>
+          }
+        </div>
       }
     }
   </section>
