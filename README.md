@@ -36,7 +36,8 @@ The brief leaves these open, so the page decides them:
   a reload, however many steps they have. They act on the open grove alone, and going to another
   isn't a step. What you've undone comes back by Redo, until you take a new step in that grove.
 - If another tab leaves a grove different from how this one left it, that grove's Undo and Redo go.
-  The open grove is compared at once, and any other when you come back to it.
+  The open grove is compared at once, and any other when you come back to it. The same leaves grown
+  in another order count as different.
 - Plant another is offered in every wild grove, and never on the trail. It plants and saves a
   different grove of the same size. That's one step, so Undo brings back the old grove with its
   shading. No hint, refusal, chosen tree or picture carries over from one to the other.
@@ -117,7 +118,8 @@ The brief leaves these open, so the page decides them:
   it's on and a crown is unfinished, has a tree to show.
 - Longer runs of steps, Undo, Redo and visits agree with a plain model, and Undo reaches back 5,000
   steps. Hearing of another tab's change, and passing it on to those rules.
-- Where Plant another shows, that it's one step and is saved, and that nothing lingers after it.
+- Where Plant another shows, that it asks for a grove unlike the open one, that it's one step and is
+  saved, and that nothing lingers after it.
 - Damage to a saved place, grove, shading or tick leaves the rest of the save as it was.
 - All that's drawn and said, including a warning's sentence, the wind's preview and the final sway.
   The page tests read pixels back from the canvas. A script in site/test, which needs Python, checks
