@@ -142,7 +142,7 @@ test "Tab shows the cursor when it comes to the canvas" {
 }
 
 fn expect_cursor_with_focus(you: Player) {
-  expect you.tab.has_text(css("main"), ", column ") == you.tab.is_focused(css("canvas"))
+  expect you.tab.has_text(css("#cursor"), ", column ") == you.tab.is_focused(css("canvas"))
 }
 
 test "with the keys, the cursor shows just while the canvas has the focus" {
