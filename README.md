@@ -51,7 +51,29 @@ The brief leaves these open, so the page decides them:
   groves, is lost whole.
 - A browser that's killed may lose its last minute of shading.
 - A tick belongs to a grove's name, so a trail grove that's ever redrawn gets a new name.
-- A saved wild grove is kept, however easy.
+- A saved wild grove is kept, however easy, and even if it has no decoy.
+
+The wind matters in every grove but the first:
+
+- A *decoy* is a shading in which every crown has its number of cells, with no collision in calm
+  and at least one in wind. Every trail grove but First Light has one, and so does every newly
+  planted grove. Planting takes under a second.
+- When your shading is a decoy, the news says so above the warnings, in place of Room's sentence. A
+  hint or a refusal takes its place.
+- A cell is *barred* to a tree if Room would offer it were there no wind, but a leaf there would
+  collide in wind with another crown as it's now shaded. A cell that's only cut off by barred ones
+  isn't barred, and a full crown has none. You can still shade one, and are warned.
+- While Room or a hint to grow shows a tree, its barred cells have a wind mark, and the sentence
+  counts them. The cursor's description says that the tree can reach a dotted cell, or which tree
+  it would hit from a barred one, the first in the tally if there are several. A hint to prune
+  hides Room, and so its marks too. The marks aren't saved, and aren't steps.
+
+In the picture:
+
+- An unfinished trunk shows how many cells it lacks, apart from its number.
+- Where crowns overlap in a gust, all of them show.
+- A warning's label never covers a trunk's number or arrow.
+- No trunk hides another tree's crown.
 
 ## The rules that it keeps
 
