@@ -1,5 +1,6 @@
 // A slow, plain solver that tries every shape for every crown. It shares no code with the reasoning
 // that it checks.
+import ./rules/crown { Tree }
 import ./rules/grid { Cell, Direction }
 import ./rules/grove { Grove }
 
@@ -11,6 +12,20 @@ pub fn in_order(cells: [Cell]) -> List<Cell> { cells.sorted_by(cell => (cell.y, 
 pub fn solutions(grove: Grove) -> List<List<List<Cell>>> {
   choices = List.filled_by(grove.trees.size, owner => shapes(grove, owner))
   combine(choices).map(found => found.sorted_by(shape => shape.owner).map(shape => shape.calm))
+}
+
+// The shadings that stand in calm, and fall in wind. Trees that all sway one way feel no wind.
+pub fn decoys(grove: Grove) -> List<List<List<Cell>>> {
+  becalmed = Grove.of(grove.side, grove.trees.map(tree => Tree { ..tree, sway: :up }))
+  solutions(becalmed else panic("its trunks have moved")).filter(it => is_decoy(grove, it))
+}
+
+pub fn is_decoy(grove: Grove, crowns: [List<Cell>]) -> Bool {
+  all = List.filled_by(crowns.size, owner => shape_of(grove, owner, crowns[owner]))
+  pairs = all.flat_map(one => all[..one.owner].map(other => (one, other)))
+  crowns.map(cells => cells.size) == grove.trees.map(tree => Int(tree.size))
+    and pairs.all(((one, other)) => keep_gap(one.calm, other.calm))
+    and pairs.any(((one, other)) => not keep_gap(one.wind, other.wind))
 }
 
 fn shape_of(grove: Grove, owner: Int, cells: [Cell]) -> Shape {
@@ -40,9 +55,10 @@ fn shapes(grove: Grove, owner: Int) -> List<Shape> {
 }
 
 fn are_apart(one: Shape, other: Shape) -> Bool {
-  one.calm.all(a => other.calm.all(b => a.distance(b) > 1))
-    and one.wind.all(a => other.wind.all(b => a.distance(b) > 1))
+  keep_gap(one.calm, other.calm) and keep_gap(one.wind, other.wind)
 }
+
+fn keep_gap(one: [Cell], other: [Cell]) -> Bool { one.all(a => other.all(b => a.distance(b) > 1)) }
 
 fn combine(take choices: List<List<Shape>>) -> List<List<Shape>> {
   fewest = choices.find_min_by(options => options.size) else return [[]]
