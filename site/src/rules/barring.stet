@@ -11,14 +11,18 @@ pub fn barred_cells(canopy: Canopy, owner: Int) -> Region {
   require 0 <= owner < canopy.crowns.size
 
   crown = canopy.crowns[owner]
-  shaded = Region.of(crown.cells)
-  calm_room = shaded.spread(calm_sky(canopy, owner), crown.missing()).without(shaded)
   open = reasoning.open_sky(Region.frame(canopy.side), canopy.crowns, owner, crown.tree.sway)
-  calm_room.without(open)
+  room_within(crown, calm_sky(canopy, owner)).without(open)
+}
+
+// The open cells that the crown could grow to over open cells.
+pub fn room_within(crown: Crown, open: Region) -> Region {
+  shaded = Region.of(crown.cells)
+  shaded.spread(open, crown.missing()).without(shaded)
 }
 
 // Where the owner could have a leaf if the air were always still.
-fn calm_sky(canopy: Canopy, owner: Int) -> Region {
+pub fn calm_sky(canopy: Canopy, owner: Int) -> Region {
   var open = Region.frame(canopy.side)
   for other, crown in canopy.crowns {
     if other != owner { open = open.without(Region.of(crown.cells).widened()) }

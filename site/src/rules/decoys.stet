@@ -3,6 +3,9 @@
 import ./barring
 import ./canopy { Canopy }
 import ./collisions
+import ./grid { Cell }
+import ./grove { Grove }
+import ./region { Region }
 
 pub fn is_decoy(canopy: Canopy) -> Bool {
   if not canopy.crowns.all(crown => crown.is_full()) { return false }
@@ -10,19 +13,47 @@ pub fn is_decoy(canopy: Canopy) -> Bool {
   not found.is_empty() and found.all(it => it.weather == :wind)
 }
 
-// Looks for a decoy that moves just one of the solution's leaves, so it may miss one that's further
-// away.
-pub fn near(solution: Canopy) -> Canopy? {
-  for owner, crown in solution.crowns {
-    for leaf in crown.cells {
-      var pruned = solution
-      pruned.prune(owner, leaf)
-      for cell in barring.barred_cells(pruned, owner).cells() {
-        var moved = pruned
-        if moved.grow(owner, cell) and is_decoy(moved) { return moved }
-      }
-    }
+// A few large groves would take seconds to search, and it's quicker to plant another.
+const most_tries = 1000
+
+// There's none if the grove has no decoy, or if none turned up in so many tries.
+pub fn find(grove: Grove, tries: Int = most_tries) -> Canopy? {
+  bare = Canopy(grove)
+  open = List.filled_by(grove.trees.size, owner => barring.calm_sky(bare, owner))
+  var tries_left = tries
+  search(bare, open, edit tries_left)
+}
+
+// Tries each way to finish the crowns in calm, where `open` has the cells that each may still take.
+// It goes on with the tree that has the fewest to spare, since that one shows a dead end soonest.
+fn search(take canopy: Canopy, take open: List<Region>, edit tries_left: Int) -> Canopy? {
+  if tries_left <= 0 { return none }
+  tries_left -= 1
+
+  var tightest: Int? = none, fewest_spare = Int.max_value()
+  for owner, crown in canopy.crowns {
+    if crown.is_full() { continue }
+    open[owner] = barring.room_within(crown, open[owner])
+    spare = open[owner].size() - crown.missing()
+    if spare < 0 { return none }
+    if spare < fewest_spare { (tightest, fewest_spare) = (owner, spare) }
   }
 
-  none
+  owner = tightest else return if is_decoy(canopy) { canopy } else { none }
+  beside = Region.of(canopy.crowns[owner].cells).widened().within(open[owner])
+  cell = try beside.cells().min_by(it => cost_to_others(open, owner, it))
+  var grown = copy canopy
+  grown.grow(owner, cell)
+  crowded = Region.at(cell).widened()
+  left = List.filled_by(open.size, i => if i == owner { open[i] } else { open[i].without(crowded) })
+  if search(grown, left, edit tries_left) is some(found) { return found }
+
+  open[owner] = open[owner].without(Region.at(cell))
+  search(canopy, open, edit tries_left)
+}
+
+// How many cells the other trees would lose to a leaf here.
+fn cost_to_others(open: [Region], owner: Int, cell: Cell) -> Int {
+  crowded = Region.at(cell).widened()
+  open.sum(room => room.within(crowded).size()) - open[owner].within(crowded).size()
 }

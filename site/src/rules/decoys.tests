@@ -1,8 +1,8 @@
 import random
 import ../exhaustive
-import ../sketches { muddled, planted, shading }
-import ./grid { Cell }
-import ./reasoning
+import ../sketches { muddled }
+import ./crown { Tree }
+import ./grid { Direction }
 import ./trail
 
 fn cells_of(canopy: Canopy) -> List<List<Cell>> {
@@ -21,16 +21,28 @@ test "a shading is a decoy just when a plain check says so" {
   expect decoys > 20
 }
 
-test "moving one leaf of Headwind's solution makes a decoy" {
-  headwind = trail.stops[1].grove
-  solution = reasoning.work_out(Canopy(headwind)).canopy
-  decoy = near(solution) else panic("none was found")
-  expect (shading(solution), shading(decoy)) == ("aaa./a.../...b/..bb", "aa../aa../...b/..bb")
-  expect exhaustive.decoys(headwind).has(cells_of(decoy)) and not is_decoy(solution)
+test "a decoy is found just when an exhaustive search finds any" {
+  var rng = random.new(1), with_decoy = 0, only_solvable = 0
+  for _ in 0..600 {
+    trees = rng.sample(Region.frame(4).cells(), rng.between(2, 3)).map(trunk => {
+      Tree { trunk, size: rng.between(2, 6), sway: Direction.all[rng.below(4)] }
+    })
+
+    grove = Grove.of(4, trees) else panic("a sample repeats a cell")
+    all = exhaustive.decoys(grove)
+    if find(grove) is some(found) {
+      expect all.has(cells_of(found))
+      with_decoy += 1
+    } else {
+      expect all.is_empty()
+      if not exhaustive.solutions(grove).is_empty() { only_solvable += 1 }
+    }
+  }
+
+  expect with_decoy > 50 and only_solvable > 20
 }
 
-test "no decoy is found in a grove that has none, though its trees sway apart" {
-  bare = planted(". . . . .\n. 5← . 3→ .\n. . 5↓ . .\n. . . . .\n. . . . 4↓")
-  expect exhaustive.decoys(bare.grove()).is_empty()
-  expect near(reasoning.work_out(bare).canopy) is none
+test "the search gives up when its tries run out" {
+  headwind = trail.stops[1].grove
+  expect find(headwind, tries: 5) is none and find(headwind, tries: 50) is not none
 }

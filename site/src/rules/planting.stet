@@ -4,6 +4,7 @@ import json { Json }
 import random { Rng }
 import ./canopy { Canopy }
 import ./crown { Crown, CrownSize, Tree }
+import ./decoys
 import ./grid { Direction }
 import ./grove { Grove, Side }
 import ./reasoning
@@ -30,7 +31,8 @@ pub spec fn Spread.is_fair(self, grove: Grove) -> Bool {
 }
 
 // Whether the grove is a fair puzzle of this spread, with one solution that needs no guessing. It
-// needn't be as lively or as hard as a new one, so tuning those doesn't cost anyone a saved game.
+// needn't be as lively or as hard as a new one, or have a decoy, so tuning those doesn't cost
+// anyone a saved game.
 pub fn Spread.admits(self, grove: Grove) -> Bool {
   claim if result { @is_fair(grove) }
 
@@ -52,7 +54,8 @@ pub fn plant(spread: Spread, seed: Int, unlike: Grove? = none) -> Grove {
   loop {
     grove = grove_of(spread, refined_layout(spread, edit rng))
     if unlike == grove or dullness(spread, grove) > 0 or not spread.admits(grove) { continue }
-    if reasoning.work_out(Canopy(grove)).hard_rounds >= spread.hard_rounds { return grove }
+    if reasoning.work_out(Canopy(grove)).hard_rounds < spread.hard_rounds { continue }
+    if decoys.find(grove) is not none { return grove }
   }
 }
 
