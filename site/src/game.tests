@@ -278,6 +278,38 @@ test "another tab's wild grove is taken, unless it's flawed" {
   expect you.tally() == "oak 1/2 →, ginkgo 1/6 ↑, pine 1/3 ←, maple 1/3 →"
 }
 
+test "an old save loses only a redrawn grove's shading and tick" {
+  you = start()
+  you.tab.store(:local, "shy-treetops", saves.at_close_quarters())
+  you.tab.reload()
+  expect you.tab.texts(css("hgroup")) == ["Grove 4 of 18 Unseen Fence"]
+  expect you.tally() == "oak 1/5 ↓, ginkgo 1/4 ←, pine 1/4 ↓, maple 1/3 ↑"
+  you.tab.click("Groves")
+  expect you.tab.is_visible("1 of 18 solved")
+  expect you.tab.texts(css(".stop.solved")) == ["1. First Light"]
+  you.tab.click("Headwind")
+  expect you.sees() == "o.../o.../...g/...."
+  you.go_to("First Light, solved")
+  expect you.tally() == "oak 3/3 →, ginkgo 3/3 →, pine 4/4 →"
+}
+
+test "a saved wild grove that has no decoy is kept, and the next one has a decoy" {
+  set_time_limit(120s)
+  you = start()
+  you.tab.store(:local, "shy-treetops", saves.at_copse([saves.copse_without_decoy]))
+  you.tab.reload()
+  (old_copse, old_tally) = (saved_copse(you), "oak 2/5 ←, ginkgo 1/3 →, pine 1/5 ↓, maple 1/4 ↓")
+  expect you.tally() == old_tally and old_copse.owner_of(Cell(1, 0)) == 0
+  expect exhaustive.decoys(old_copse.grove()).is_empty()
+
+  you.tab.click("Plant another")
+  expect not exhaustive.decoys(saved_copse(you).grove()).is_empty()
+  you.tab.click("Undo")
+  expect you.tally() == old_tally
+  you.tab.reload()
+  expect you.tally() == old_tally and saved_copse(you) == old_copse
+}
+
 fn saved_notes(you: Player) -> Journal {
   json.decode<Journal>(you.tab.stored(:local, "shy-treetops") else panic("nothing is saved"))
 }

@@ -1,14 +1,26 @@
 // Saves that the page didn't write. They're spelled out here, since the page's own types refuse
 // some of them.
 
-// Each tree is a column, a row, a size and a sway.
-pub fn entry(title: Str, side: Int, trees: [(Int, Int, Int, Text)]) -> Text {
+// Each tree is a column, a row, a size and a sway. Each crown is a word of cells, as in "10,20".
+pub fn entry(
+  title: Str,
+  side: Int,
+  trees: [(Int, Int, Int, Text)],
+  crowns: Str = "",
+  was_solved: Bool = false,
+) -> Text {
   written = trees.map(((x, y, size, sway)) => {
     "\{\"trunk\":\{\"x\":{x},\"y\":{y}\},\"size\":{size},\"sway\":\"{sway}\"\}"
   })
 
   grove = "\{\"side\":{side},\"trees\":[{written.join(",")}]\}"
-  "\"{title}\":\{\"grove\":{grove},\"crowns\":[],\"was_solved\":false\}"
+  shading = crowns.words().list().map(written_crown).join(",")
+  "\"{title}\":\{\"grove\":{grove},\"crowns\":[{shading}],\"was_solved\":{was_solved}\}"
+}
+
+fn written_crown(word: Str) -> Text {
+  cells = word.split(',').list().map(cell => "\{\"x\":{cell[..1]},\"y\":{cell[1..]}\}")
+  "[{cells.join(",")}]"
 }
 
 pub fn at_first_light(entries: [Text]) -> Text {
@@ -25,6 +37,29 @@ fn copse(trees: [(Int, Int, Int, Text)], side: Int = 5) -> Text {
 
 pub const sound_copse =
   copse([(3, 0, 2, "right"), (2, 1, 6, "up"), (4, 3, 3, "left"), (0, 4, 3, "right")])
+
+// This was the trail's fourth grove, until it was redrawn for having no decoy.
+const close_quarters: List<(Int, Int, Int, Text)> =
+  [(1, 1, 5, "left"), (3, 1, 3, "right"), (2, 2, 5, "down"), (4, 4, 4, "down")]
+
+pub const copse_without_decoy = entry("An Unmapped Copse", 5, close_quarters, "11,10 31 22 44")
+
+pub fn at_close_quarters() -> Text {
+  first_light: List<(Int, Int, Int, Text)> =
+    [(2, 1, 3, "right"), (0, 2, 3, "right"), (2, 3, 4, "right")]
+  entries = [
+    entry("First Light", 4, first_light, "21,20,30 02,01,00 23,13,33,32", was_solved: true),
+    entry("Headwind", 4, [(0, 1, 4, "right"), (3, 2, 3, "left")], "01,00 32"),
+    entry(
+      "Close Quarters",
+      5,
+      close_quarters,
+      "11,01,10,00,02 31,30,40 22,23,13,14,04 44,43,34,42",
+      was_solved: true,
+    ),
+  ]
+  `{"place":{"trail":3},"entries":{` + entries.join(",") + `}}`
+}
 
 pub type Flaw =
   | shared_trunk

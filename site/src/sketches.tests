@@ -27,6 +27,20 @@ pub fn shading(canopy: Canopy) -> Text {
   rows.join("/")
 }
 
+// The canopy for which `shading` gives these rows.
+pub fn shaded_as(grove: Grove, rows: Str) -> Canopy {
+  var shaded = Canopy(grove)
+  for _ in 0..rows.size {
+    for at, mark in rows.bytes {
+      cell = Cell(at % (grove.side + 1), at / (grove.side + 1))
+      if mark is 'a'..='z' { shaded.grow(mark - 'a', cell) }
+    }
+  }
+
+  expect shading(shaded) == rows
+  shaded
+}
+
 fn letter(owner: Int?) -> Text {
   index = owner else return "."
   "abcdefghijkl"[index..index + 1]

@@ -118,3 +118,17 @@ test "no two places are saved under one title" {
   titles = trail.stops.map(stop => stop.name) + Spread.all.map(it => Place.wild(it).title())
   expect Set.of(titles).size == titles.size
 }
+
+test "an old save's ticks stay on the groves that weren't redrawn, and on no others" {
+  old_names = """
+    First Light, Headwind, Over the Edge, Close Quarters, After You, Crosswinds, Fern Hollow
+    Wren’s Window, Dappled Path, The Narrows, Long Shadows, Thrush Song, Blue Rivers, Squall Line
+    Green Cathedral, Owl’s Parliament, Old Growth, Heartwood
+    """
+  titles = old_names.replace("\n", ", ").split_text(", ").list()
+  entries = titles.map(title => saves.entry(title, 4, [], was_solved: true))
+  notes = Journal.read(saves.at_first_light(entries)) else panic("the save was lost")
+  unticked =
+    List.filled_by(18, i => i + 1).filter(number => not notes.was_solved(:trail(number - 1)))
+  expect unticked == [4, 6, 7, 8, 9, 10, 12, 13, 16] and notes.stops_solved() == 9
+}

@@ -1,5 +1,5 @@
 // The groves that the page offers in order. The first three teach the rules, and the rest were
-// picked from what `planting` makes.
+// picked from what `planting` makes. All but the first have a decoy.
 import ./grove { Grove }
 
 pub data Stop { name: Text, advice: Text, grove: Grove }
@@ -40,14 +40,14 @@ pub const stops: List<Stop> = [
       """,
   ),
   stop(
-    "Close Quarters",
-    "Start with the tree that has the least room. Each leaf you place leaves less for its neighbors.",
+    "Unseen Fence",
+    "A cell can be clear in calm and still be barred by the wind. Press Room to see where the oak can go.",
     """
       .  .  .  .  .
-      .  5← .  3→ .
-      .  .  5↓ .  .
+      .  5↓ .  4← .
+      .  .  4↓ .  .
+      .  .  .  .  3↑
       .  .  .  .  .
-      .  .  .  .  4↓
       """,
   ),
   stop(
@@ -62,62 +62,62 @@ pub const stops: List<Stop> = [
       """,
   ),
   stop(
-    "Crosswinds",
-    "Trees that sway the same way move as one, so a gap between them holds in any weather.",
+    "In Step",
+    "The ginkgo and the maple sway the same way, so a gap between them holds in any weather.",
     """
-      6↑ .  .  .  3→
+      .  .  .  5→ .
       .  .  .  .  .
+      .  5↑ .  .  .
       .  .  .  .  .
-      .  .  6↑ .  .
-      .  3← .  .  .
+      .  3← .  4↑ .
       """,
   ),
   stop(
-    "Fern Hollow",
-    "Trees that sway apart can stand close. Those that sway toward each other need extra sky.",
+    "Leaning In",
+    "The pine and the maple sway toward each other, so they need extra sky between them.",
     """
-      .  .  6↑ .  3↓ .
       .  .  .  .  .  .
-      .  .  5← .  .  .
+      .  5↑ .  .  7↑ .
       .  .  .  .  .  .
-      .  .  7← .  5→ .
       .  .  .  .  .  .
+      .  4→ .  .  .  4←
+      .  .  .  .  4↓ .
       """,
   ),
   stop(
-    "Wren’s Window",
-    "If every way out of a trunk goes through one cell, that cell is in its crown.",
+    "Badger’s Gate",
+    "The wind leaves the oak just one way out of its trunk, so that cell is in its crown.",
     """
+      .  .  .  6↓ .  .
+      3→ .  .  .  .  .
       .  .  .  .  .  .
-      .  4↑ .  .  .  .
-      5← .  4← .  6↓ .
-      .  .  .  .  .  6↓
+      .  .  .  .  4← .
       .  .  .  .  .  .
-      .  .  .  .  .  .
+      .  .  8← .  .  3↓
       """,
   ),
   stop(
-    "Dappled Path",
-    "Two crowns can slip past each other in a gust. Only where they land counts.",
+    "Near Miss",
+    "The ginkgo and the pine slip past each other in a gust. Only where they land counts.",
     """
-      .  .  .  6↑ .  .
-      3← .  5→ .  .  .
+      .  .  .  .  .  .
+      .  5← .  5← .  .
+      .  .  4→ .  .  .
       .  .  .  .  .  .
       .  .  .  .  .  .
-      .  .  .  .  .  .
-      .  5← .  7↓ .  .
+      3↑ .  .  .  .  8→
       """,
   ),
   stop(
-    "The Narrows",
-    "Count the cells that a tree can reach. If there are just enough, it needs them all.",
+    "Lean Season",
+    "Count the cells that the oak can reach in both weathers. There are just enough, so it needs them all.",
     """
-      .  .  .  8← .  .
-      3↑ .  .  .  .  .
-      .  .  .  .  .  2↑
-      .  .  .  .  6↓ .
       .  .  .  .  .  .
-      .  .  6← .  .  .
+      .  6→ .  .  .  3↑
+      .  .  4↓ .  .  .
+      .  .  .  .  .  .
+      5↓ .  .  .  7→ .
+      .  .  .  .  .  .
       """,
   ),
   stop(
@@ -134,29 +134,29 @@ pub const stops: List<Stop> = [
       """,
   ),
   stop(
-    "Thrush Song",
-    "One explanation for crown shyness is that twigs snap off where crowns knock together in the wind.",
+    "Snapped Twigs",
+    "Real crowns may be shy because twigs snap off where they knock together. Here too, the wind shapes the gaps.",
     """
       .  .  .  .  .  .  .
-      .  .  .  .  8→ .  .
-      .  .  .  .  .  .  .
-      9↑ .  3← .  .  4← .
-      .  6← .  .  .  .  .
-      .  .  .  .  4↓ .  .
-      .  .  .  .  .  .  .
+      .  .  .  .  .  .  6↑
+      .  8← .  .  .  .  .
+      .  .  .  4→ .  .  .
+      .  .  .  .  9↓ .  .
+      .  .  .  3↑ .  .  .
+      .  4↓ .  .  .  .  .
       """,
   ),
   stop(
-    "Blue Rivers",
-    "Corners are a good place to begin, since a tree there has few ways to go.",
+    "Raven’s Corner",
+    "A corner is a good place to begin, since a tree there has few ways to go. Try the oak.",
     """
-      .  .  8↑ .  4→ .  .
+      6↓ .  .  .  .  .  .
+      .  .  .  4← .  8↑ .
       .  .  .  .  .  .  .
-      .  .  .  .  .  7← .
       .  .  .  .  .  .  .
+      .  3← .  .  .  .  .
       .  .  .  .  .  .  .
-      .  .  7↓ .  .  .  .
-      .  .  .  .  2↑ .  6↑
+      .  .  9→ .  .  .  3↓
       """,
   ),
   stop(
@@ -187,17 +187,17 @@ pub const stops: List<Stop> = [
       """,
   ),
   stop(
-    "Owl’s Parliament",
-    "Not every cell needs a leaf. Some of the sky just stays sky.",
+    "Rising Gale",
+    "A new leaf can bar more cells to a neighbor, so look at Room again as the crowns grow.",
     """
-      5↑ .  .  .  .  .  .  .
-      .  .  .  .  .  .  .  6→
-      .  3← .  .  .  .  .  .
-      .  .  5← .  5← .  .  .
-      .  .  .  .  .  .  .  4↑
-      .  5↓ .  .  .  .  .  .
+      .  .  .  .  .  .  6← .
       .  .  .  .  .  .  .  .
-      .  .  .  .  .  .  .  9→
+      .  .  .  .  .  .  .  .
+      .  .  .  6→ .  9↑ .  .
+      9↓ .  .  .  .  .  .  .
+      .  .  .  .  .  3→ .  .
+      .  .  .  3→ .  .  .  .
+      .  3← .  .  .  .  .  2↓
       """,
   ),
   stop(
