@@ -1,6 +1,7 @@
 // The game that's being played.
 import storage
 import ./rules/canopy { Canopy }
+import ./rules/decoys
 import ./rules/grid { Cell }
 import ./rules/grove { Grove }
 import ./rules/hints { Hint }
@@ -61,6 +62,7 @@ pub live room = if @shows_room {
 tested claim if @shows_room and @room is none { @canopy.crowns.all(crown => crown.is_full()) }
 
 pub live is_solved = @canopy.is_solved()
+pub live is_decoy = decoys.is_decoy(@canopy)
 pub live current_warnings = warnings.find(@canopy.crowns)
 
 // In a gust no crown is where it rests, so a press would seem to miss.

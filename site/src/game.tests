@@ -37,6 +37,45 @@ test "crowns that are apart in calm are warned of in wind alone" {
   expect you.flags(2, 1) == ["wind"] and you.flags(1, 1) == []
 }
 
+const decoy_news: List<Text> = [
+  "This would stand in calm. Hold the wind to see what goes wrong.",
+  "In wind the oak and the ginkgo share a side.",
+]
+
+fn with_decoy() -> Player {
+  you = start()
+  you.go_to("Headwind")
+  you.drag([(0, 1), (0, 0), (2, 0)])
+  you.drag([(3, 2), (1, 2)])
+  you
+}
+
+test "a decoy is said to stand in calm, with Room on or off, and a calm collision isn't one" {
+  you = with_decoy()
+  expect you.news() == decoy_news
+  you.tab.click("Room")
+  expect you.news() == decoy_news
+  you.tab.click("Room")
+  you.tab.click("Undo")
+  you.drag([(3, 2), (3, 0)])
+  expect you.news()
+    == ["In calm the oak and the ginkgo share a side.", "In wind the oak and the ginkgo overlap."]
+}
+
+test "a hint or a refusal takes the place of the news of a decoy" {
+  you = with_decoy()
+  you.tab.click("Hint")
+  expect you.news() == [
+    "The ginkgo can’t keep the ringed leaf, at row 3, column 2. Tap it to prune it.",
+    decoy_news[1],
+  ]
+  you.tap(3, 3)
+  expect you.news()
+    == ["The ginkgo already has its 3 cells. Tap a leaf to prune it.", decoy_news[1]]
+  you.tap(3, 2)
+  expect you.news() == decoy_news
+}
+
 test "a reload keeps the place, and each grove's shading" {
   you = start()
   you.tap(0, 1)

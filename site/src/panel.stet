@@ -56,6 +56,8 @@ pub view News() {
       <p class="hint">{words.hint(game.canopy, hint)}</p>
     } else if game.refusal is some(refusal) {
       <p>{refusal}</p>
+    } else if game.is_decoy {
+      <p>"This would stand in calm. Hold the wind to see what goes wrong."</p>
     } else if game.room is some((owner, cells)) {
       <p>{words.room(game.canopy, owner, cells)}</p>
     } else if game.current_warnings.is_empty() {
