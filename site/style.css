@@ -126,6 +126,7 @@ dialog { background: #13271f; }
 dialog h2 { outline: none; font: 400 1.65rem var(--font-heading); color: var(--sunlight); }
 .help li + li { margin-top: 0.4rem; }
 .help b { color: var(--sunlight); }
+.wind-mark { display: inline-grid; padding: 0.15em; border-radius: 0.3em; background: #d9eef0; color: #6a3df0; vertical-align: middle; }
 
 .chooser { width: 50rem; max-width: calc(100vw - 1.5rem); }
 .chooser header { display: flex; align-items: center; gap: 1rem; }
@@ -158,7 +159,7 @@ dialog h2 { outline: none; font: 400 1.65rem var(--font-heading); color: var(--s
 @media (max-height: 44rem) and (min-aspect-ratio: 11/10) {
   main {
     grid-template-areas: ". header board" ". about board" ". news board" ". tally board" ". controls board";
-    grid-template-rows: auto auto minmax(6rem, 1fr) auto auto;
+    grid-template-rows: auto auto minmax(6.6rem, 1fr) auto auto;
     row-gap: 0.6rem;
     height: auto;
     min-height: 100dvh;
@@ -170,6 +171,14 @@ dialog h2 { outline: none; font: 400 1.65rem var(--font-heading); color: var(--s
   .controls { position: sticky; bottom: 0; padding-bottom: 0.6rem; background: var(--shade); }
 }
 
+/* On a phone that's held sideways, the longest hint has to end above the buttons. */
+@media (max-height: 30rem) and (min-aspect-ratio: 11/10) {
+  .about .advice { font-size: 0.82rem; line-height: 1.35; }
+  .news { font-size: 0.875rem; }
+  button.wind { height: 2.75rem; }
+  .tools button { height: 3rem; }
+}
+
 /* On a phone the news has a fixed height, so that a warning never moves the buttons. */
 @media (max-aspect-ratio: 11/10) {
   main {
@@ -177,7 +186,7 @@ dialog h2 { outline: none; font: 400 1.65rem var(--font-heading); color: var(--s
       ".     header   .    " auto
       ".     about    .    " auto
       "board board    board" auto
-      ".     news     .    " 5rem
+      ".     news     .    " 6.2rem
       ".     controls .    " auto
       ".     tally    .    " auto
       / 0.9rem minmax(0, 1fr) 0.9rem;
@@ -193,7 +202,7 @@ dialog h2 { outline: none; font: 400 1.65rem var(--font-heading); color: var(--s
   .about .advice { font-size: 0.82rem; line-height: 1.35; }
 
   canvas {
-    height: min(106vw, max(100svh - 21.7rem, 21rem));
+    height: min(106vw, max(100svh - 22.9rem, 19.8rem));
     mask-image: linear-gradient(transparent, black 4%, black 96%, transparent);
   }
 

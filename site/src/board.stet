@@ -29,7 +29,7 @@ live shown = Scene {
   is_windy: wind.is_blowing,
   is_solved: game.is_solved,
   hint: game.hint,
-  room: game.room,
+  reach: game.reach,
   cursor: @cursor,
 }
 

@@ -176,7 +176,9 @@ test "Room dots the cells that a tree can reach in both weathers" {
   you.go_to("Headwind")
   bare = marked(you)
   you.tab.click("Room")
-  expect you.news() == ["The oak can reach 3 cells without a collision, and needs 3."]
+  expect you.news() == [
+    "The oak can reach 3 cells without a collision, and needs 3. The wind bars the oak from 4 cells.",
+  ]
   expect marked(you) == "###./" + bare[5..]
   you.tab.click("Room")
   expect marked(you) == bare
@@ -187,7 +189,9 @@ test "Room stays on in the next grove" {
   you.tab.click("Room")
   you.go_to("Headwind")
   expect you.tab.attribute("Room", "aria-pressed") == "true"
-  expect you.news() == ["The oak can reach 3 cells without a collision, and needs 3."]
+  expect you.news() == [
+    "The oak can reach 3 cells without a collision, and needs 3. The wind bars the oak from 4 cells.",
+  ]
 }
 
 test "Room, if it was turned on when every crown was full, shows once one isn't" {
@@ -210,7 +214,7 @@ test "a hint points out a wrong leaf first, and then a cell that's needed" {
   you.tap(0, 2)
   you.tab.press("h")
   expect you.news() == [
-    "The ginkgo needs 2 more cells. It can only use dotted ones, so it can’t do without the ringed one, at row 4, column 4.",
+    "The ginkgo needs 2 more cells. It can only use dotted ones, so it can’t do without the ringed one, at row 4, column 4. The wind bars the ginkgo from 3 cells.",
   ]
   wait(1s)
   ring = you.color(3.33, 3.0)

@@ -1,5 +1,6 @@
 // The game that's being played.
 import storage
+import ./rules/barring { Reach }
 import ./rules/canopy { Canopy }
 import ./rules/decoys
 import ./rules/grid { Cell }
@@ -60,6 +61,13 @@ pub live room = if @shows_room {
 
 // Room's button is never lit for nothing while there's a tree to finish.
 tested claim if @shows_room and @room is none { @canopy.crowns.all(crown => crown.is_full()) }
+
+// A hint takes Room's place in the picture, and one to prune shows no tree's reach.
+pub live reach: Reach? = match @hint {
+  some(:grow(step)) => Reach(@canopy, step.owner, step.room)
+  some(:prune(_)) => none
+  none => @room.map(((owner, cells)) => Reach(@canopy, owner, cells))
+}
 
 pub live is_solved = @canopy.is_solved()
 pub live is_decoy = decoys.is_decoy(@canopy)

@@ -1,3 +1,4 @@
+import icons { Icon }
 import widgets/dialog
 import widgets/shortcuts
 import ./commands
@@ -23,6 +24,11 @@ pub view Help() {
     </ol>
     <p>
       "Drag from a crown, or tap beside one, to grow it. Tap a leaf to prune it, along with any that hang from it. Hold Space to see the wind. Each grove has one solution."
+    </p>
+    <p>
+      "Room and Hint dot the cells that a tree can reach. A wind mark, "
+      <span class="wind-mark"><Icon name={icons.wind}/></span>
+      ", is on a cell that the wind bars: the tree could reach it in calm, but a leaf there would hit another crown in a gust."
     </p>
     <p>
       "On a keyboard, move with the arrows. Enter grows or prunes, and Shift with an arrow drags."

@@ -1,5 +1,9 @@
 // Helpers that work the page as a player does, and look at its canvas.
+import json
 import test_tabs { BrowserTab, TestColor, css, open_tab, wait }
+import ./rules/journal { Journal, StopIndex }
+import ./rules/trail
+import ./sketches
 
 // `side` is how many cells there are across the grove that's showing.
 pub data Player { tab: BrowserTab, side: Int = 4 }
@@ -8,6 +12,17 @@ pub fn start() -> Player {
   tab = open_tab("/")
   tab.set_frame_rate(4)
   Player { tab }
+}
+
+// Starts from a save in which this grove of the trail is open, with the rows that `shading` gives.
+pub fn resume(index: StopIndex, rows: Str) -> Player {
+  grove = trail.stops[index].grove
+  var notes = Journal()
+  notes.note(:trail(index), sketches.shaded_as(grove, rows))
+  you = Player { ..start(), side: grove.side }
+  you.tab.store(:local, "shy-treetops", json.encode(notes))
+  you.tab.reload()
+  you
 }
 
 // Where a point is on the canvas, if 0, 0 is the middle of the first cell.
@@ -96,6 +111,20 @@ pub fn Player.foliage_at(self, x: F64, y: F64) -> Text {
   "?"
 }
 
+// The cells that have a wind mark, as the page names them, by row and then column from 1.
+pub fn Player.wind_marks(self) -> List<(Int, Int)> {
+  wait(1s)
+  cells = List.filled_by(@side * @side, i => (i / @side + 1, i % @side + 1))
+  cells.filter(((row, column)) => {
+    // A warning's label has this color too, but isn't tall enough to reach both curls.
+    [(0.0, 0.0), (-0.03, -0.21), (0.05, 0.21)].all(((dx, dy)) => {
+      @color(F64(column - 1) + dx, F64(row - 1) + dy) == wind_color
+    })
+  })
+}
+
+const wind_color = TestColor { r: 0x6a, g: 0x3d, b: 0xf0, a: 255 }
+
 // The weathers whose outlines are drawn round a cell.
 pub fn Player.flags(self, x: Int, y: Int) -> List<Text> {
   var found = List<Text>()
@@ -103,7 +132,7 @@ pub fn Player.flags(self, x: Int, y: Int) -> List<Text> {
     found.push("calm")
   }
 
-  if @color(F64(x) - 0.42, F64(y) - 0.25) == TestColor { r: 0x6a, g: 0x3d, b: 0xf0, a: 255 } {
+  if @color(F64(x) - 0.42, F64(y) - 0.25) == wind_color {
     found.push("wind")
   }
 

@@ -1,5 +1,6 @@
 // The sentences that the page says about a canopy.
 import ./picture/species
+import ./rules/barring
 import ./rules/canopy { Canopy }
 import ./rules/grid { Cell }
 import ./rules/hints { Hint }
@@ -41,12 +42,19 @@ pub fn hint(canopy: Canopy, given: Hint) -> Text {
     ", since a crossed one would crowd out a neighbor"
   }
 
-  "The {name(owner)} needs {need}. It can only use dotted ones{reason}, so it can’t do without the ringed one, {place}."
+  "The {name(owner)} needs {need}. It can only use dotted ones{reason}, so it can’t do without the ringed one, {place}.{barring_note(canopy, owner)}"
 }
 
 pub fn room(canopy: Canopy, owner: Int, cells: Region) -> Text {
   if canopy.crowns[owner].is_full() { return "Touch an unfinished tree to see its room." }
-  "The {name(owner)} can reach {cells.size().with_noun("cell", "cells")} without a collision, and needs {canopy.crowns[owner].missing()}."
+  "The {name(owner)} can reach {cells.size().with_noun("cell", "cells")} without a collision, and needs {canopy.crowns[owner].missing()}.{barring_note(canopy, owner)}"
+}
+
+// This ends a sentence that shows a tree's room.
+fn barring_note(canopy: Canopy, owner: Int) -> Text {
+  count = barring.barred_cells(canopy, owner).size()
+  if count == 0 { return "" }
+  " The wind bars the {name(owner)} from {count.with_noun("cell", "cells")}."
 }
 
 // What a screen reader says of the cell at the cursor.

@@ -7,7 +7,7 @@ import ./motion { Motion }
 import ./scene { Scene }
 
 // These match the warnings' badges in style.css.
-table color(weather: Weather) -> Str {
+pub table color(weather: Weather) -> Str {
   :calm => "#d62839"
   :wind => "#6a3df0"
 }

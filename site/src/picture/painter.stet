@@ -89,11 +89,8 @@ fn Painter.draw_marks(self, shown: Scene, moving: Motion) {
 
 fn Painter.draw_aids(self, shown: Scene, moving: Motion) {
   if shown.cursor is some(cell) { marks.draw_cursor(@pen, middle_of(cell)) }
-  if shown.hint is some(hint) {
-    aids.draw_hint(@pen, hint, moving.seconds)
-  } else if shown.room is some((owner, room)) {
-    aids.draw_room(@pen, owner, room)
-  }
+  if shown.reach is some(reach) { aids.draw_reach(@pen, reach) }
+  if shown.hint is some(hint) { aids.draw_hint(@pen, hint, moving.seconds) }
 }
 
 // Sizes the canvas to the screen's pixels, and returns scenery that fits it.

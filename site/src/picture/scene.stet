@@ -1,8 +1,8 @@
 // All that the picture needs to know of the game.
+import ../rules/barring { Reach }
 import ../rules/canopy { Canopy }
 import ../rules/grid { Cell }
 import ../rules/hints { Hint }
-import ../rules/region { Region }
 import ../rules/warnings { Warning }
 
 pub data Scene {
@@ -12,6 +12,5 @@ pub data Scene {
   is_solved: Bool,
   cursor: Cell? = none,
   hint: Hint? = none,
-  // A tree, and the cells that it could grow to.
-  room: (Int, Region)? = none,
+  reach: Reach? = none,
 }

@@ -6,6 +6,13 @@ import ./grid { Cell }
 import ./reasoning
 import ./region { Region }
 
+// What Room or a hint to grow shows of one tree.
+pub data Reach { owner: Int, dotted: Region, barred: Region }
+
+pub fn Reach.new(canopy: Canopy, owner: Int, dotted: Region) -> Reach {
+  Reach { owner, dotted, barred: barred_cells(canopy, owner) }
+}
+
 // The cells that Room would offer were there no wind, but where a leaf would collide in it.
 pub fn barred_cells(canopy: Canopy, owner: Int) -> Region {
   require 0 <= owner < canopy.crowns.size

@@ -1,0 +1,104 @@
+// The cells that the wind bars, as the page shows them. Marks are listed by row and column from 1.
+import test_tabs { css }
+import ./player { Player, resume, start }
+
+with test_tabs
+
+fn in_headwind_with(button: Str) -> Player {
+  you = start()
+  you.go_to("Headwind")
+  you.tab.click(button)
+  you
+}
+
+test "Room marks the cells that the wind bars, and not those that they cut off" {
+  set_time_limit(120s)
+  you = in_headwind_with("Room")
+  expect you.wind_marks() == [(2, 2), (3, 1), (3, 2), (4, 2)]
+  expect you.tab.is_disabled("Undo") and you.sees() == "..../o.../...g/...."
+  you.tab.click("Room")
+  expect you.wind_marks() == []
+}
+
+test "the marks follow the shading and the chosen tree" {
+  set_time_limit(120s)
+  you = in_headwind_with("Room")
+  you.drag([(0, 1), (0, 0), (1, 0)])
+  expect you.wind_marks() == [(2, 2), (3, 1)]
+  you.tap(3, 2)
+  expect you.wind_marks() == [(1, 4), (2, 3), (2, 4), (3, 3)]
+  you.tab.click("Undo")
+  expect you.tally() == "oak 1/4 →, ginkgo 1/3 ←" and you.wind_marks() == [(2, 3), (2, 4), (3, 3)]
+}
+
+test "a hint to grow marks its tree's barred cells, until it's followed" {
+  set_time_limit(120s)
+  you = in_headwind_with("Hint")
+  expect you.news() == [
+    "The ginkgo needs 2 more cells. It can only use dotted ones, so it can’t do without the ringed one, at row 4, column 4. The wind bars the ginkgo from 3 cells.",
+  ]
+  expect you.wind_marks() == [(2, 3), (2, 4), (3, 3)]
+  you.tap(3, 3)
+  expect you.wind_marks() == []
+}
+
+test "with no barred cell Room says nothing of the wind, and with one it counts one" {
+  set_time_limit(120s)
+  you = start()
+  you.tab.click("Room")
+  expect you.news() == ["The oak can reach 6 cells without a collision, and needs 2."]
+  expect you.wind_marks() == []
+
+  you.go_to("After You")
+  larger = Player { ..you, side: 5 }
+  larger.tap(1, 4)
+  expect you.news() == [
+    "The maple can reach 4 cells without a collision, and needs 2. The wind bars the maple from 1 cell.",
+  ]
+  expect larger.wind_marks() == [(4, 1)]
+}
+
+test "a barred cell can be shaded, and a tree that has no dots still gets its marks" {
+  set_time_limit(120s)
+  you = in_headwind_with("Room")
+  you.drag([(0, 1), (1, 1), (1, 3)])
+  expect you.tally() == "oak 4/4 →, ginkgo 1/3 ←" and you.wind_marks() == []
+  expect you.news()[1..] == ["In wind the oak and the ginkgo overlap."]
+  you.tap(3, 2)
+  expect you.news()[0]
+    == "The ginkgo can reach 0 cells without a collision, and needs 2. The wind bars the ginkgo from 3 cells."
+  expect you.wind_marks() == [(1, 4), (2, 4), (4, 4)]
+}
+
+test "a hint to prune hides Room's marks, and a refusal doesn't" {
+  set_time_limit(120s)
+  you = in_headwind_with("Room")
+  you.tap(0, 2)
+  marks = you.wind_marks()
+  expect marks == [(2, 2), (3, 2), (4, 2)]
+  you.tab.click("Hint")
+  expect you.news()[0].contains("can’t keep") and you.wind_marks() == []
+  you.tap(3, 0)
+  expect you.news()[0].starts_with("A crown is all in one piece.") and you.wind_marks() == marks
+}
+
+test "on a phone, the trail's longest hint shows to its end, with the buttons under it" {
+  set_time_limit(120s)
+  you = resume(15, ".....aa./.......c/d.....cc/d.bb.ccc/d.....cc/....ee.c/g..f..../gg....hh")
+  you.tab.click("Hint")
+  expect you.news()[0].contains("a crossed one")
+  expect you.news()[0].ends_with("The wind bars the ginkgo from 6 cells.")
+  for (width, height) in [(360, 700), (320, 700), (800, 380)] {
+    you.tab.resize(width, height)
+    (news, hint) = (you.tab.bounding_box(css(".news")), you.tab.bounding_box(css(".hint")))
+    tools = you.tab.bounding_box(css(".controls"))
+    expect hint.y + hint.height <= min(news.y + news.height, tools.y)
+    expect tools.y + tools.height <= F64(height)
+  }
+}
+
+test "How to play shows the wind mark, and explains it" {
+  you = start()
+  you.tab.click("How to play")
+  expect you.tab.has_text(css(".help p:has(.wind-mark svg)"), "is on a cell that the wind bars")
+}
