@@ -82,6 +82,39 @@ test "a hint to prune hides Room's marks, and a refusal doesn't" {
   expect you.news()[0].starts_with("A crown is all in one piece.") and you.wind_marks() == marks
 }
 
+// What the cursor says after these keys.
+fn heard(you: Player, keys: Str) -> Text {
+  for key in keys.words() { you.tab.press(key) }
+
+  you.tab.texts(css("#cursor")).join("")
+}
+
+test "with Room on, the cursor says what a dot or a wind mark means" {
+  set_time_limit(120s)
+  you = in_headwind_with("Room")
+  expect you.news() == [
+    "The oak can reach 3 cells without a collision, and needs 3. The wind bars the oak from 4 cells.",
+  ]
+  expect heard(you, "up") == "Row 2, column 1: oak trunk, size 4, sways right."
+  expect heard(you, "up") == "Row 1, column 1: sky. The oak can reach it."
+  expect heard(you, "down down down") == "Row 4, column 1: sky."
+  expect heard(you, "up up right right") == "Row 2, column 3: sky."
+  expect heard(you, "left") == "Row 2, column 2: sky. In wind the oak would hit the ginkgo."
+  expect heard(you, "r") == "Row 2, column 2: sky."
+}
+
+test "with a hint to grow, the cursor speaks of that tree, and adds nothing on a cross" {
+  set_time_limit(120s)
+  you = resume(4, "...aa/...../..b../....c/.d...")
+  expect heard(you, "h up") == "Row 1, column 5: oak trunk, size 4, sways left."
+  expect you.news()[0].contains("a crossed one")
+  expect heard(you, "down") == "Row 2, column 5: sky."
+  expect heard(you, "left") == "Row 2, column 4: sky. The oak can reach it."
+
+  you.go_to("Headwind")
+  expect heard(you, "h down up") == "Row 2, column 4: sky. In wind the ginkgo would hit the oak."
+}
+
 test "on a phone, the trail's longest hint shows to its end, with the buttons under it" {
   set_time_limit(120s)
   you = resume(15, ".....aa./.......c/d.....cc/d.bb.ccc/d.....cc/....ee.c/g..f..../gg....hh")

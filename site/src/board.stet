@@ -131,6 +131,6 @@ pub view Board() {
     on.keydown.enter={if @cursor is some(cell) and not event.repeat { key_stroke(cell, cell) }}
   ></canvas>
   <p id="cursor" class="sr-only" aria-live="polite">
-    if @cursor is some(cell) { {words.describe(game.canopy, cell)} }
+    if @cursor is some(cell) { {words.describe(game.canopy, cell, game.reach)} }
   </p>
 }

@@ -1,6 +1,6 @@
 // The sentences that the page says about a canopy.
 import ./picture/species
-import ./rules/barring
+import ./rules/barring { Reach }
 import ./rules/canopy { Canopy }
 import ./rules/grid { Cell }
 import ./rules/hints { Hint }
@@ -58,10 +58,19 @@ fn barring_note(canopy: Canopy, owner: Int) -> Text {
 }
 
 // What a screen reader says of the cell at the cursor.
-pub fn describe(canopy: Canopy, cell: Cell) -> Text {
+pub fn describe(canopy: Canopy, cell: Cell, shown: Reach?) -> Text {
   place = "Row {cell.y + 1}, column {cell.x + 1}"
-  owner = canopy.owner_of(cell) else return "{place}: sky."
+  owner = canopy.owner_of(cell) else return "{place}: sky.{reach_note(canopy, cell, shown)}"
   tree = canopy.crowns[owner].tree
   if cell != tree.trunk { return "{place}: {name(owner)} leaves." }
   "{place}: {name(owner)} trunk, size {tree.size}, sways {tree.sway.name}."
+}
+
+// What a dot or a wind mark on this cell means.
+fn reach_note(canopy: Canopy, cell: Cell, shown: Reach?) -> Text {
+  Reach { owner, dotted, barred } = shown else return ""
+  if dotted.has(cell) { return " The {name(owner)} can reach it." }
+  if not barred.has(cell) { return "" }
+  hit = barring.first_hit(canopy, owner, cell) else panic("a barred cell hits no crown")
+  " In wind the {name(owner)} would hit the {name(hit)}."
 }
