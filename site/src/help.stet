@@ -11,7 +11,7 @@ pub view Help() {
     <ol>
       <li>
         <b>"Size. "</b>
-        "A crown is one piece, joined side to side. It has exactly as many cells as its number, counting the trunk."
+        "A crown is one piece, joined side to side. It has exactly as many cells as its number, counting the trunk. Until it does, a tag such as −2 shows how many it lacks."
       </li>
       <li>
         <b>"Calm. "</b>

@@ -1,7 +1,7 @@
 // Shorthands for the canvas.
 import browser
 import math { tau }
-import ./layout { Point }
+import ./layout { Point, Rect }
 
 pub type Pen = CanvasRenderingContext2D
 
@@ -21,6 +21,12 @@ pub fn circle(pen: Pen, middle: Point, radius: F64) {
 pub fn square(pen: Pen, middle: Point, width: F64) {
   pen.begin_path()
   pen.round_rect(middle.x - width / 2.0, middle.y - width / 2.0, width, width, 0.12)
+}
+
+pub fn rounded(pen: Pen, rect: Rect, radius: F64) {
+  corner = rect.middle - rect.half
+  pen.begin_path()
+  pen.round_rect(corner.x, corner.y, rect.half.x * 2.0, rect.half.y * 2.0, radius)
 }
 
 pub fn path(pen: Pen, points: [Point]) {

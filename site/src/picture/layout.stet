@@ -19,6 +19,9 @@ pub fn middle_of(cell: Cell) -> Point { Point(F64(cell.x) + 0.5, F64(cell.y) + 0
 
 pub fn heading(direction: Direction) -> Point { Point(F64(direction.dx), F64(direction.dy)) }
 
+// An upright rectangle, whose far corner is `half` from its middle.
+pub data Rect { middle: Point, half: Point }
+
 // There's this much sky round the frame, so that a crown can be seen when it's blown out of it.
 pub const margin = 1.0
 

@@ -1,13 +1,14 @@
-// What the player reads off the picture: the cells, and each trunk's number and arrow.
+// What the player reads off the picture: the cells, and each trunk's number, arrow and tag.
 import browser
 import ../rules/crown { Crown }
 import ../rules/grove { Side }
 import ../rules/region { Region }
-import ./drawing { Pen, circle, fill, path, placed, square, stroke, write }
-import ./layout { Layout, Point, heading, middle_of }
+import ./drawing { Pen, circle, fill, path, placed, rounded, square, stroke, write }
+import ./layout { Layout, Point, Rect, heading, middle_of }
 
 const bark = "#33241a"
 const cream = "#fff8e4"
+const slate = "#1b3a57"
 
 pub fn draw_cells(pen: Pen, side: Side) {
   for cell in Region.frame(side).cells() {
@@ -37,4 +38,22 @@ pub fn draw_trunk(pen: Pen, crown: Crown, at: Point) {
   fill(pen, face)
   stroke(pen, ink, 0.03)
   write(pen, "{crown.tree.size}", at, 0.31, ink)
+}
+
+// How many cells the crown lacks. The sign, the shape and the color all set it apart from the
+// trunk's number.
+pub fn draw_tag(pen: Pen, crown: Crown, at: Point, side: Side) {
+  tag = tag_of(crown, at, side) else return
+  rounded(pen, tag, 0.05)
+  stroke(pen, "white", 0.03)
+  fill(pen, slate)
+  write(pen, "−{crown.missing()}", tag.middle, tag.half.y * 2.0, "white")
+}
+
+// It hangs under an unfinished trunk, unless the arrow is there. It takes more of a small cell.
+fn tag_of(crown: Crown, at: Point, side: Side) -> Rect? {
+  if crown.is_full() { return none }
+  half = Point(0.25, 0.14) * (F64(side + 6) / 14.0)
+  away = heading(if crown.tree.sway == :down { :up } else { :down })
+  Rect { middle: at + away * (0.25 + half.y), half }
 }

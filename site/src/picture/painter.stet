@@ -83,7 +83,9 @@ fn Painter.draw_marks(self, shown: Scene, moving: Motion) {
   flags.draw(@pen, shown, moving)
   faded(@pen, 1.0 - moving.gust, () => @draw_aids(shown, moving))
   for crown in shown.canopy.crowns {
-    marks.draw_trunk(@pen, crown, middle_of(crown.tree.trunk) + moving.shift(crown.tree))
+    at = middle_of(crown.tree.trunk) + moving.shift(crown.tree)
+    marks.draw_trunk(@pen, crown, at)
+    marks.draw_tag(@pen, crown, at, shown.canopy.side)
   }
 }
 
