@@ -1,5 +1,6 @@
 // What the picture has to leave in view.
-import test_tabs { wait }
+import math
+import test_tabs { TestColor, wait }
 import ./player { Player, resume, start }
 
 with test_tabs
@@ -48,4 +49,43 @@ test "a tag keeps clear of its trunk's arrow, and goes with it in a gust" {
   expect has_tag(you, 3.0, 1.65) and not has_tag(you, 3.0, 2.35)
   you.tab.key_down("space")
   expect has_tag(you, 3.0, 2.65) and has_tag(you, 0.0, 0.35)
+}
+
+// The hue from 0 to 360, or none for what's nearly white or black.
+fn hue_of(color: TestColor) -> Int? {
+  TestColor { r, g, b, .. } = color
+  (high, low) = (max(r, max(g, b)), min(r, min(g, b)))
+  span = high - low
+  if span < 45 { return none }
+  if high == r { return (60 * (g - b) / span).floor_mod(360) }
+  if high == g { 120 + 60 * (b - r) / span } else { 240 + 60 * (r - g) / span }
+}
+
+// Which of the first four kinds of tree show in at least three of 24 places round a cell.
+fn kinds_at(you: Player, x: F64, y: F64) -> List<Text> {
+  wait(1s)
+  hues = List
+    .filled_by(24, i => F64(i) * math.tau / 24.0)
+    .filter_map(angle => hue_of(you.color(x + 0.32 * angle.cos(), y + 0.32 * angle.sin())))
+  [("oak", 85, 115), ("ginkgo", 32, 56), ("pine", 148, 178), ("maple", 2, 28)]
+    .filter(((_, low, high)) => hues.count(hue => low <= hue <= high) >= 3)
+    .map(it => it.0)
+}
+
+test "two crowns that overlap in a gust both show there" {
+  set_time_limit(120s)
+  you = start()
+  you.go_to("Headwind")
+  you.drag([(0, 1), (0, 2), (1, 2)])
+  you.tab.key_down("space")
+  expect kinds_at(you, 2.0, 2.0) == ["oak", "ginkgo"] and kinds_at(you, 1.0, 2.0) == ["oak"]
+  you.tab.key_up("space")
+  expect kinds_at(you, 1.0, 2.0) == ["oak"] and kinds_at(you, 3.0, 2.0) == ["ginkgo"]
+}
+
+test "three crowns that land on one cell all show there" {
+  set_time_limit(120s)
+  you = resume(4, "....a/...../.dbb./.dccc/.d...")
+  you.tab.key_down("space")
+  expect kinds_at(you, 2.0, 2.0) == ["ginkgo", "pine", "maple"]
 }

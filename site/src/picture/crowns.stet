@@ -11,7 +11,7 @@ import ./species { Species }
 
 pub const wood = "#38281c"
 
-pub type Leafage { sunlit: HTMLCanvasElement, shaded: HTMLCanvasElement }
+pub type Leafage { pub readonly sunlit: HTMLCanvasElement, shaded: HTMLCanvasElement }
 
 pub fn Leafage.new(kind: Species) -> Leafage {
   bright = Tint {

@@ -10,6 +10,7 @@ import ./flags
 import ./layout { Layout, middle_of }
 import ./marks
 import ./motion { Motion }
+import ./overlaps
 import ./scene { Scene }
 import ./species { Species }
 import ./trunks
@@ -77,6 +78,8 @@ fn Painter.draw_crowns(self, shown: Scene, moving: Motion) {
       crowns.draw(@pen, @leafage[Int(species.of(owner))], moving, owner, crown.tree)
     })
   }
+
+  overlaps.draw(@pen, @leafage, shown.canopy, moving)
 }
 
 fn Painter.draw_marks(self, shown: Scene, moving: Motion) {
