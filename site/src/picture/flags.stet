@@ -2,8 +2,10 @@
 import browser
 import ../rules/collisions { Leaf, Weather }
 import ./drawing { Pen, faded, fill, path, placed, square, stroke, write }
-import ./layout { Point, middle_of }
+import ./layout { Point, Rect, middle_of }
+import ./marks
 import ./motion { Motion }
+import ./overlaps
 import ./scene { Scene }
 
 // These match the warnings' badges in style.css.
@@ -26,34 +28,69 @@ pub fn draw(pen: Pen, shown: Scene, moving: Motion) {
     })
   }
 
-  draw_labels(pen, shown, moving)
-}
-
-fn draw_labels(pen: Pen, shown: Scene, moving: Motion) {
-  // A label stays much the same size on the screen, however small the cells are.
-  scale = F64(shown.canopy.side + 3) / 11.0
-  var taken = shown.canopy.crowns.map(it => middle_of(it.tree.trunk) + moving.shift(it.tree))
-  for warning in shown.warnings {
-    pair = warning.collisions[0]
-    between = place(pair.first, shown, moving).toward(place(pair.second, shown, moving), 0.5)
-    spot = free_spot(between, taken)
-    taken.push(spot)
-    faded(pen, opacity(warning.weather, moving), () => {
-      placed(pen, spot, 0.0, scale, () => label(pen, warning.weather))
+  for (weather, spot) in labels(shown, moving) {
+    faded(pen, opacity(weather, moving), () => {
+      placed(pen, spot.middle, 0.0, label_scale(shown), () => label(pen, weather))
     })
   }
 }
 
-// The nearest place above or below the wanted one where a label covers no trunk or other label.
-fn free_spot(wanted: Point, taken: [Point]) -> Point {
-  spots = [0.0, 0.25, -0.25, 0.5, -0.5, 0.75, -0.75, 1.0].map(drop => wanted + Point(0.0, drop))
-  spots.first_where(
-    spot => taken.all(it => (it.x - spot.x).abs() > 0.8 or (it.y - spot.y).abs() > 0.4)
-  ) else wanted
+// A label stays much the same size on the screen, however small the cells are.
+fn label_scale(shown: Scene) -> F64 { F64(shown.canopy.side + 3) / 11.0 }
+
+// Each label takes the nearest spot that's clear of the trunks, and if it can, of all else.
+fn labels(shown: Scene, moving: Motion) -> List<(Weather, Rect)> {
+  var found = List<(Weather, Rect)>()
+  if shown.warnings.is_empty() { return found }
+  side = shown.canopy.side
+  trunks = shown.canopy.crowns.flat_map(crown => {
+    marks.footprint(crown, middle_of(crown.tree.trunk) + moving.shift(crown.tree), side)
+  })
+
+  var taken = trunks + worth_seeing(shown, moving)
+  for warning in shown.warnings {
+    if opacity(warning.weather, moving) <= 0.0 { continue }
+    pair = warning.collisions[0]
+    wanted = Rect {
+      middle: place(pair.first, shown, moving).toward(place(pair.second, shown, moving), 0.5),
+      half: Point(0.42, 0.19) * label_scale(shown),
+    }
+
+    spot = free_spot(wanted, taken, side) else free_spot(wanted, trunks, side) else continue
+    taken.push(spot)
+    found.push((warning.weather, spot))
+  }
+
+  found
 }
 
-expect free_spot(Point(1.0, 1.0), [Point(2.0, 1.0)]) == Point(1.0, 1.0)
-expect free_spot(Point(1.0, 1.0), [Point(1.0, 1.0), Point(1.5, 1.5)]) == Point(1.0, 0.5)
+// In a gust that's where crowns overlap, and otherwise the wind marks.
+fn worth_seeing(shown: Scene, moving: Motion) -> List<Rect> {
+  if moving.gust > 0.0 {
+    return overlaps.piles(shown.canopy).map(pile => {
+      Rect { middle: place(pile[0], shown, moving), half: Point(0.35, 0.35) }
+    })
+  }
+
+  reach = shown.reach else return []
+  reach.barred.cells().map(cell => Rect { middle: middle_of(cell), half: Point(0.25, 0.25) })
+}
+
+// Steps of an eighth of a cell, up to two cells each way, with the shortest first.
+const nudges: List<Point> = List
+  .filled_by(33 * 33, i => Point(F64(i / 33 - 16), F64(16 - i % 33)) / 8.0)
+  .sorted_by(nudge => nudge.x * nudge.x + nudge.y * nudge.y)
+
+// The nearest place to the wanted one that's on the canvas, and covers nothing that's taken.
+fn free_spot(wanted: Rect, taken: [Rect], side: Int) -> Rect? {
+  for nudge in nudges {
+    spot = Rect { ..wanted, middle: wanted.middle + nudge }
+    is_in_view = [spot.middle.x, spot.middle.y].all(it => -0.5 <= it <= F64(side) + 0.5)
+    if is_in_view and not taken.any(it => it.overlaps(spot)) { return spot }
+  }
+
+  none
+}
 
 // What's wrong in the wind is always flagged, but what's wrong in calm can't be seen in a gust.
 fn opacity(weather: Weather, moving: Motion) -> F64 {

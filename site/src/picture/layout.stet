@@ -22,6 +22,11 @@ pub fn heading(direction: Direction) -> Point { Point(F64(direction.dx), F64(dir
 // An upright rectangle, whose far corner is `half` from its middle.
 pub data Rect { middle: Point, half: Point }
 
+pub fn Rect.overlaps(self, other: Rect) -> Bool {
+  (apart, least) = (@middle - other.middle, @half + other.half)
+  apart.x.abs() < least.x and apart.y.abs() < least.y
+}
+
 // There's this much sky round the frame, so that a crown can be seen when it's blown out of it.
 pub const margin = 1.0
 

@@ -40,6 +40,16 @@ pub fn draw_trunk(pen: Pen, crown: Crown, at: Point) {
   write(pen, "{crown.tree.size}", at, 0.31, ink)
 }
 
+// What a trunk's number, arrow and tag cover.
+pub fn footprint(crown: Crown, at: Point, side: Side) -> List<Rect> {
+  var covered: List<Rect> = [
+    Rect { middle: at, half: Point(0.26, 0.26) },
+    Rect { middle: at + heading(crown.tree.sway) * 0.35, half: Point(0.17, 0.17) },
+  ]
+  if tag_of(crown, at, side) is some(tag) { covered.push(tag) }
+  covered
+}
+
 // How many cells the crown lacks. The sign, the shape and the color all set it apart from the
 // trunk's number.
 pub fn draw_tag(pen: Pen, crown: Crown, at: Point, side: Side) {
