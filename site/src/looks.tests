@@ -89,3 +89,22 @@ test "three crowns that land on one cell all show there" {
   you.tab.key_down("space")
   expect kinds_at(you, 2.0, 2.0) == ["ginkgo", "pine", "maple"]
 }
+
+fn is_bark(color: TestColor) -> Bool { color.r < 110 and color.g < 85 and color.b < 70 }
+
+test "in solved Heartwood, trunks pass behind the willow and the ginkgo" {
+  set_time_limit(120s)
+  you = resume(17, ".aaa.bbb/c.a..bb./cc.dd..f/ccc.d.ff/cc.e.fff/...ee.ff/ggg.ee../gggg..hh")
+  you.tab.set_reduced_motion(true)
+  wait(1s)
+
+  // These are on the birch's trunk and the maple's, first over sky and then over that other crown.
+  for (x, y) in [(1.9, 4.85), (-1.0, 7.12), (5.1, 2.25), (8.0, 0.15)] {
+    expect is_bark(you.color(x, y))
+  }
+
+  for (x, y) in [(0.5, 5.85), (-0.1, 6.35), (6.2, 1.42)] { expect not is_bark(you.color(x, y)) }
+
+  // The cherry's is still in front of its own leaves.
+  expect is_bark(you.color(7.25, 4.08))
+}

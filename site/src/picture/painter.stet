@@ -45,7 +45,7 @@ pub fn Painter.draw(edit self, shown: Scene, moving: Motion) {
   marking = max(1.0 - moving.bloom, moving.gust)
   faded(@pen, marking, () => marks.draw_cells(@pen, shown.canopy.side))
   faded(@pen, moving.gust, () => backdrop.draw_gust(@pen, layout, moving.seconds))
-  @draw_crowns(shown, moving)
+  @draw_trees(layout, shown, moving)
   faded(@pen, moving.bloom, () => @draw_finale(layout, shown, moving))
   faded(@pen, marking, () => @draw_marks(shown, moving))
 }
@@ -67,16 +67,22 @@ fn Painter.draw_distance(self, scenery: Scenery, shown: Scene, moving: Motion) {
 
 fn Painter.draw_finale(self, layout: Layout, shown: Scene, moving: Motion) {
   for owner, crown in shown.canopy.crowns {
-    trunks.draw(@pen, layout, crown.tree, moving)
     finale.draw_falling_leaf(@pen, layout, owner, crown, moving.seconds)
   }
 }
 
-fn Painter.draw_crowns(self, shown: Scene, moving: Motion) {
+// In a solved grove a trunk passes behind the other crowns, and comes out in front of its own.
+fn Painter.draw_trees(self, layout: Layout, shown: Scene, moving: Motion) {
+  faded(@pen, moving.bloom, () => {
+    for crown in shown.canopy.crowns { trunks.draw(@pen, layout, crown.tree, moving) }
+  })
+
   for owner, crown in shown.canopy.crowns {
     placed(@pen, moving.shift(crown.tree), 0.0, 1.0, () => {
       crowns.draw(@pen, @leafage[Int(species.of(owner))], moving, owner, crown.tree)
     })
+
+    faded(@pen, moving.bloom, () => trunks.draw_over_crown(@pen, layout, crown, moving))
   }
 
   overlaps.draw(@pen, @leafage, shown.canopy, moving)

@@ -1,7 +1,7 @@
 // Seen from the ground, a trunk comes in from the edge of the view and narrows toward the zenith.
 import browser
-import math { pi }
-import ../rules/crown { Tree }
+import math { pi, tau }
+import ../rules/crown { Crown, Tree }
 import ./crowns
 import ./drawing { Pen, circle, fill }
 import ./layout { Layout, Point, middle_of, polar }
@@ -12,6 +12,9 @@ import ./motion { Motion }
 data Trunk { top: Point, waist: Point, foot: Point, across: Point, girth: F64 }
 
 const top_radius = 0.06
+
+// A solved crown's leaves reach this far from the middle of each cell, which covers its corners.
+const leafy_radius = 0.71
 
 pub fn draw(pen: Pen, layout: Layout, tree: Tree, moving: Motion) {
   trunk = Trunk(layout, tree, moving)
@@ -24,6 +27,21 @@ pub fn draw(pen: Pen, layout: Layout, tree: Tree, moving: Motion) {
 
   circle(pen, trunk.top, top_radius)
   fill(pen, crowns.wood)
+}
+
+// Just the part of the trunk that has its own leaves behind it.
+pub fn draw_over_crown(pen: Pen, layout: Layout, crown: Crown, moving: Motion) {
+  pen.save()
+  pen.begin_path()
+  for cell in crown.cells {
+    middle = middle_of(cell) + moving.shift(crown.tree)
+    pen.move_to(middle.x + leafy_radius, middle.y)
+    pen.arc(middle.x, middle.y, leafy_radius, 0, tau)
+  }
+
+  pen.clip()
+  draw(pen, layout, crown.tree, moving)
+  pen.restore()
 }
 
 fn Trunk.new(layout: Layout, tree: Tree, moving: Motion) -> Trunk {
