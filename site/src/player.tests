@@ -132,9 +132,7 @@ pub fn Player.flags(self, x: Int, y: Int) -> List<Text> {
     found.push("calm")
   }
 
-  if @color(F64(x) - 0.42, F64(y) - 0.25) == wind_color {
-    found.push("wind")
-  }
+  if @color(F64(x) - 0.42, F64(y) - 0.25) == wind_color { found.push("wind") }
 
   found
 }

@@ -39,14 +39,16 @@ pub const sound_copse =
   copse([(3, 0, 2, "right"), (2, 1, 6, "up"), (4, 3, 3, "left"), (0, 4, 3, "right")])
 
 // This was the trail's fourth grove, until it was redrawn for having no decoy.
-const close_quarters: List<(Int, Int, Int, Text)> =
-  [(1, 1, 5, "left"), (3, 1, 3, "right"), (2, 2, 5, "down"), (4, 4, 4, "down")]
+const close_quarters: List<(Int, Int, Int, Text)> = [
+  (1, 1, 5, "left"), (3, 1, 3, "right"), (2, 2, 5, "down"), (4, 4, 4, "down"),
+]
 
 pub const copse_without_decoy = entry("An Unmapped Copse", 5, close_quarters, "11,10 31 22 44")
 
 pub fn at_close_quarters() -> Text {
-  first_light: List<(Int, Int, Int, Text)> =
-    [(2, 1, 3, "right"), (0, 2, 3, "right"), (2, 3, 4, "right")]
+  first_light: List<(Int, Int, Int, Text)> = [
+    (2, 1, 3, "right"), (0, 2, 3, "right"), (2, 3, 4, "right"),
+  ]
   entries = [
     entry("First Light", 4, first_light, "21,20,30 02,01,00 23,13,33,32", was_solved: true),
     entry("Headwind", 4, [(0, 1, 4, "right"), (3, 2, 3, "left")], "01,00 32"),

@@ -16,9 +16,7 @@ pub fn draw_reach(pen: Pen, reach: Reach) {
     fill(pen, species.of(reach.owner).tint().color())
   }
 
-  for cell in reach.barred.cells() {
-    placed(pen, middle_of(cell), 0.0, 1.0, () => wind_mark(pen))
-  }
+  for cell in reach.barred.cells() { placed(pen, middle_of(cell), 0.0, 1.0, () => wind_mark(pen)) }
 }
 
 pub fn draw_hint(pen: Pen, hint: Hint, seconds: F64) {

@@ -2,12 +2,28 @@
 // be solved without looking at an arrow.
 import ./barring
 import ./canopy { Canopy }
-import ./collisions
+import ./collisions { Collision, is_real }
 import ./grid { Cell }
 import ./grove { Grove }
 import ./region { Region }
 
+pub spec fn falls_only_in_wind(canopy: Canopy) -> Bool {
+  (every crown in canopy.crowns { crown.cells.size == crown.tree.size })
+    and (every it: Collision { not (it.weather == :calm and is_real(canopy.crowns, it)) })
+    and any it: Collision { it.weather == :wind and is_real(canopy.crowns, it) }
+}
+
+pub spec fn has_decoy(grove: Grove) -> Bool {
+  opaque
+  any shading: Canopy { shading.is_of(grove) and falls_only_in_wind(shading) }
+}
+
 pub fn is_decoy(canopy: Canopy) -> Bool {
+  claim result == falls_only_in_wind(canopy)
+
+  // The harm to rule out: being told that something goes wrong when you've won.
+  claim not (result and canopy.is_solution())
+
   if not canopy.crowns.all(crown => crown.is_full()) { return false }
   found = collisions.find(canopy.crowns)
   not found.is_empty() and found.all(it => it.weather == :wind)
@@ -18,6 +34,10 @@ const most_tries = 1000
 
 // There's none if the grove has no decoy, or if none turned up in so many tries.
 pub fn find(grove: Grove, tries: Int = most_tries) -> Canopy? {
+  claim if result is some(found) {
+    found.is_of(grove) and falls_only_in_wind(found) and has_decoy(grove)
+  }
+
   bare = Canopy(grove)
   open = List.filled_by(grove.trees.size, owner => barring.calm_sky(bare, owner))
   var tries_left = tries
@@ -27,6 +47,12 @@ pub fn find(grove: Grove, tries: Int = most_tries) -> Canopy? {
 // Tries each way to finish the crowns in calm, where `open` has the cells that each may still take.
 // It goes on with the tree that has the fewest to spare, since that one shows a dead end soonest.
 fn search(take canopy: Canopy, take open: List<Region>, edit tries_left: Int) -> Canopy? {
+  claim if result is some(found) {
+    falls_only_in_wind(found) and every grove: Grove {
+      if (old canopy).is_of(grove) { found.is_of(grove) }
+    }
+  }
+
   if tries_left <= 0 { return none }
   tries_left -= 1
 

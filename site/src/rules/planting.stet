@@ -48,6 +48,7 @@ const changes_per_try = 400
 // The same arguments always give the same grove.
 pub fn plant(spread: Spread, seed: Int, unlike: Grove? = none) -> Grove {
   claim spread.admits(result) and spread.is_fair(result)
+  claim decoys.has_decoy(result)
   claim unlike != result
 
   var rng = random.new(seed)

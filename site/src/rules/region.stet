@@ -171,6 +171,8 @@ pub fn Region.spread(self, open: Region, steps: Int) -> Region {
     }
   }
 
+  claim if steps == 0 { result == self }
+
   var reached = self
   for taken in 0..steps {
     invariant every crown: Crown {
