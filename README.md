@@ -20,7 +20,7 @@ It's written in Stet, whose pages are experimental. It has been tried only in Ch
 | Grow a crown | Drag from it, or tap beside it | Arrows and Enter, or Shift and an arrow |
 | Prune a leaf, and any that hang from it | Tap it | Enter |
 | Preview the wind | Hold the wind button | Hold Space |
-| See the cells that a tree can still reach | Room, and touch the tree | R |
+| See the cells that a tree can still reach, and those that the wind bars | Room, and touch the tree | R |
 | Find a wrong leaf, or the next step and its reason | Hint | H |
 | Undo and redo | The buttons | Ctrl+Z, Ctrl+Shift+Z |
 | Replace a wild grove | Plant another | Tab to it, and Enter |
@@ -58,6 +58,8 @@ The wind matters in every grove but the first:
 - A *decoy* is a shading in which every crown has its number of cells, with no collision in calm
   and at least one in wind. Every trail grove but First Light has one, and so does every newly
   planted grove. Planting takes under a second.
+- A frame's groves get harder along the trail, in how often one tree has to yield to another. Each
+  larger frame starts gently again.
 - When your shading is a decoy, the news says so above the warnings, in place of Room's sentence. A
   hint or a refusal takes its place.
 - A cell is *barred* to a tree if Room would offer it were there no wind, but a leaf there would
@@ -70,10 +72,11 @@ The wind matters in every grove but the first:
 
 In the picture:
 
-- An unfinished trunk shows how many cells it lacks, apart from its number.
-- Where crowns overlap in a gust, all of them show.
-- A warning's label never covers a trunk's number or arrow.
-- No trunk hides another tree's crown.
+- An unfinished trunk has a dark tag, such as −2, for the cells that it lacks.
+- Where crowns overlap in a gust, their leaves take turns round the cell.
+- A warning's label never covers a trunk's number, arrow or tag. If there's room, it also keeps off
+  other labels, wind marks and overlaps.
+- No trunk hides another tree's crown. In a solved grove it passes behind them.
 
 ## The rules that it keeps
 
@@ -117,22 +120,39 @@ In the picture:
 - After a step, and a visit to another grove with an Undo there, Undo brings back just what was
   there before the step, and Redo what was there after it.
 - Planting never gives back the grove that it's asked to replace.
+- A shading is taken for a decoy exactly when it is one, and a solution never is.
+- A barred cell is sky in the frame, where a leaf would be clear in calm and collide in wind. None
+  is left out that the crown could grow to in calm, and a full crown has none.
+- While no leaf is wrong, no barred cell is in that tree's solution.
+- The tree that's found to be hit from a cell is the first in the tally that a leaf there would
+  collide with in wind, and there is one for every barred cell.
 
 **Checked as the page runs:**
 
 - Reasoning is run on each wild grove when it's planted or read from a save, and one that it can't
   finish is thrown away. What's proved is that a grove which passes has one solution, and that
   neither planting nor reading skips the check. That any grove passes is only tested.
+- Planting searches each grove for a decoy, and throws it away if none turns up in 1,000 tries.
+  What's proved is that every grove that it gives back has one. That the search finds any is only
+  tested, against an exhaustive search of small groves.
 - Planting panics if it puts two trunks on a cell, or one outside the frame.
 
 **Only tested:**
 
 - Reasoning finishes all 18 groves of the trail, so by the proof each has one solution. An
   exhaustive search agrees, for those and for 48 planted ones.
+- Every trail grove but First Light has a decoy, by a check that shares no code with the page's.
+  The trail's order of difficulty, and what a redrawn grove's advice says of its trees.
+- An old save keeps all but the redrawn groves' shading and ticks, and keeps a wild grove that has
+  no decoy.
 - There's always a hint until the grove is solved. That's tried from muddled starts on the trail
   and in 48 wild groves, and through the canvas in one.
-- Every cell in Room is near enough to reach, which is compared with a plain search. A hint's
-  reason, with its dots and crosses.
+- Every cell in Room, and every barred one, is near enough to reach, which is compared with a plain
+  search. A hint's reason, with its dots and crosses.
+- Which tree's wind marks show, where they're drawn, and what the news and the cursor say of them
+  and of a decoy. The trail's longest hint fits on a phone.
+- Tags, overlapping crowns and Heartwood's trunks are read back from the canvas. Labels are checked
+  against the trunks in muddled trail groves, in calm, in wind and on the way.
 - A hint's ring is drawn on the cell that its sentence names, and a grove can be solved by ear.
 - Each change is noted in the journal, no two places share a title, and the journal comes back from
   the browser's storage as it was.
@@ -149,6 +169,9 @@ In the picture:
 - The pointer, touch, keys and Undo, including when shading pauses, which crown is the chosen one,
   and which cells a drag fills.
 - Letting go of the wind and the pointer when the window loses the focus or a dialog opens.
+
+**Only measured:** planting's time, and how hard its groves are on average. In the built page, 2,000
+Wildwoods took a median of 58 ms each, and 552 ms at most. It's a random search, with no fixed bound.
 
 ## The code
 
