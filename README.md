@@ -19,6 +19,7 @@ It's written in Stet, whose pages are experimental. It has been tried only in Ch
 |-|-|-|
 | Grow a crown | Drag from it, or tap beside it | Arrows and Enter, or Shift and an arrow |
 | Prune a leaf, and any that hang from it | Tap it | Enter |
+| Move a leaf of a full crown | Drag it to sky beside the crown | Shift and an arrow |
 | Preview the wind | Hold the wind button | Hold Space |
 | See the cells that a tree can still reach, and those that the wind bars | Room, and touch the tree | R |
 | Find a wrong leaf, or the next step and its reason | Hint | H |
@@ -53,6 +54,22 @@ The brief leaves these open, so the page decides them:
 - A tick belongs to a grove's name, so a trail grove that's ever redrawn gets a new name.
 - A saved wild grove is kept, however easy, and even if it has no decoy.
 
+Moving a leaf:
+
+- Press a leaf of a full crown, drag, and let go on sky beside that crown. The leaf moves there, the
+  others stay, and no cell on the way is shaded. Until you let go, the shading is unchanged.
+- A move is one step, and is saved. It may cause a collision, end one, or solve the grove. It never
+  changes how many cells a crown has.
+- The crown has to be in one piece afterward. So a leaf that others hang from can only go where it
+  joins them up again, and no leaf can go to a cell that's beside its own old place alone.
+- If the leaf can't go where you let go, nothing changes, and the news says so.
+- If you bring it back to its own cell, or the wind, a dialog or the window's loss of focus
+  interrupts you, nothing changes and there's no refusal. Even the briefest gust does that.
+- Shift with an arrow is a drag of one cell, and the cursor goes on whether or not the leaf can. At
+  the frame's edge the cursor stays, so there's no drag and no refusal.
+- A tap still prunes. A drag from a trunk, from sky, or from a crown that's unfinished at the press
+  only grows, even if it fills the crown on the way.
+
 The wind matters in every grove but the first:
 
 - A *decoy* is a shading in which every crown has its number of cells, with no collision in calm
@@ -73,6 +90,8 @@ The wind matters in every grove but the first:
 In the picture:
 
 - An unfinished trunk has a dark tag, such as −2, for the cells that it lacks.
+- Once a drag has left its first cell, the picture shows which leaf is carried, and which cell it's
+  over.
 - Where crowns overlap in a gust, their leaves take turns round the cell.
 - A warning's label never covers a trunk's number, arrow or tag. If there's room, it also keeps off
   other labels, wind marks and overlaps.
