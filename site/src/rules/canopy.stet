@@ -2,7 +2,7 @@
 import ./collisions {
   Collision, Leaf, Weather, clash, clashes_are_collisions, is_clear, is_real, meet,
 }
-import ./crown { Crown, is_pruned }
+import ./crown { Crown, is_moved, is_pruned }
 import ./grid { Cell }
 import ./grove { Grove, Side }
 
@@ -86,7 +86,31 @@ pub fn Canopy.prune(edit self, owner: Int, cell: Cell) {
   @crowns[owner] = @crowns[owner].without(cell)
 }
 
-// A move leaves the puzzle as it was set, and the other crowns as they were shaded.
+// A leaf can go to any sky in the frame, so long as its crown is then still in one piece.
+pub spec fn Canopy.may_move(self, owner: Int, from: Cell, to: Cell) -> Bool {
+  require 0 <= owner < @crowns.size
+
+  is_sky = to.is_within(@side) and every other in @crowns { not other.cells.has(to) }
+  is_sky and any after: Crown { is_moved(@crowns[owner], from, to, after) }
+}
+
+pub fn Canopy.move_leaf(edit self, owner: Int, from: Cell, to: Cell) -> Bool {
+  require 0 <= owner < @crowns.size
+  claim result == old @may_move(owner, from, to)
+  claim if result {
+    is_moved(old @crowns[owner], from, to, @crowns[owner])
+  } else {
+    identical(self, old self)
+  }
+
+  claim changes_only(owner, old self, self)
+
+  if not to.is_within(@side) or @owner_of(to) is not none { return false }
+  @crowns[owner] = @crowns[owner].with_leaf_moved(from, to) else return false
+  true
+}
+
+// A change leaves the puzzle as it was set, and the other crowns as they were shaded.
 pub spec fn changes_only(owner: Int, before: Canopy, after: Canopy) -> Bool {
   after.side == before.side
     and after.crowns.size == before.crowns.size

@@ -1,4 +1,6 @@
-import ../sketches { planted, shading }
+import random
+import ../sketches { muddled, planted, shading }
+import ./trail
 
 const pair = """
   2→ . .
@@ -35,4 +37,42 @@ test "pruning takes a leaf and what hung from it alone, and nothing else" {
   expect shading(canopy) == "aaa/aa./.bb"
   canopy.prune(0, Cell(1, 0))
   expect shading(canopy) == "a../aa./.bb"
+}
+
+test "a leaf can't move out of the frame, or onto another crown" {
+  var canopy = planted("2↑ 2↑\n. .")
+  canopy.grow(0, Cell(0, 1))
+  expect not canopy.move_leaf(0, Cell(0, 1), each(Cell(-1, 0), Cell(0, -1), Cell(1, 0)))
+  expect shading(canopy) == "ab/a."
+}
+
+// A plain flood from the first cell, which shares nothing with how a crown grows.
+fn is_one_piece(cells: [Cell]) -> Bool {
+  var reached: List<Cell> = [cells[0]]
+  for _ in cells {
+    reached = cells.filter(cell => {
+      reached.any(it => (it.x - cell.x).abs() + (it.y - cell.y).abs() <= 1)
+    })
+  }
+
+  reached.size == cells.size
+}
+
+test "in muddled groves, a leaf moves to just the sky where its crown is in one piece" {
+  index = each(0, 4, 9, 17)
+  var rng = random.new(index)
+  before = muddled(trail.stops[index].grove, 200, edit rng)
+  frame = List.filled_by(before.side * before.side, i => Cell(i % before.side, i / before.side))
+  for owner, crown in before.crowns {
+    for from in crown.cells[1..] {
+      for to in frame {
+        wanted = crown.cells.filter(cell => cell != from) + [to]
+        is_allowed = before.owner_of(to) is none and is_one_piece(wanted)
+        var after = copy before
+        expect after.move_leaf(owner, from, to) == is_allowed
+        expect Set.of(after.crowns[owner].cells)
+          == Set.of(if is_allowed { wanted } else { crown.cells })
+      }
+    }
+  }
 }

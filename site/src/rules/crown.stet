@@ -69,27 +69,66 @@ pub fn Crown.grow(edit self, cell: Cell) -> ignorable Bool {
 pub fn Crown.without(self, cut: Cell) -> Crown {
   claim is_pruned(self, cut, result)
 
-  var kept = Crown(@tree)
+  grown_over(@tree, @cells[1..].filter(cell => cell != cut))
+}
 
-  // A cell may now hang on by one that comes after it, so one pass isn't always enough.
+// The crown with one leaf in another place. There's none if it wouldn't be in one piece.
+pub fn Crown.with_leaf_moved(self, from: Cell, to: Cell) -> Crown? {
+  claim if result is some(after) {
+    is_moved(self, from, to, after)
+  } else {
+    every after: Crown { not is_moved(self, from, to, after) }
+  }
+
+  if from == @tree.trunk or not @cells.has(from) or @cells.has(to) { return none }
+  moved = grown_over(@tree, @cells[1..].map(cell => if cell == from { to } else { cell }))
+  if moved.cells.size == @cells.size { moved } else { none }
+}
+
+// The crown that has all of these leaves that are joined to the trunk, in whatever order they come.
+fn grown_over(tree: Tree, leaves: [Cell]) -> Crown {
+  require leaves.size < tree.size
+  claim result.is_made_of(tree, leaves)
+  claim every part: Crown {
+    if part.is_made_of(tree, leaves) { part.is_part_of(result) }
+  }
+
+  var kept = Crown(tree)
+
+  // A leaf may hang on by one that comes after it, so one pass isn't always enough.
   loop {
     size_before = kept.cells.size
-    for at, cell in @cells {
-      invariant if kept.cells.size == size_before { kept.takes_none_of(@cells[..at], cut) }
+    for at, cell in leaves {
+      invariant if kept.cells.size == size_before { kept.takes_none_of(leaves[..at]) }
 
-      if cell != cut { kept.grow(cell) }
+      kept.grow(cell)
     }
 
     if kept.cells.size == size_before {
       prove every part: Crown {
-        if survives(part, self, cut) { part.is_part_of(kept) }
+        if part.is_made_of(tree, leaves) { part.is_part_of(kept) }
       } by {
-        nothing_is_left_out(self, cut, kept, part)
+        nothing_is_left_out(leaves, kept, part)
       }
 
       return kept
     }
   }
+}
+
+spec fn Crown.is_made_of(self, tree: Tree, leaves: [Cell]) -> Bool {
+  @tree == tree and every cell in @cells { cell == tree.trunk or leaves.has(cell) }
+}
+
+// One leaf has gone to a cell that the crown didn't have, and all the rest are where they were.
+pub spec fn is_moved(before: Crown, from: Cell, to: Cell, after: Crown) -> Bool {
+  after.tree == before.tree
+    and after.cells.size == before.cells.size
+    and before.cells.has(from)
+    and not before.cells.has(to)
+    and every cell: Cell {
+      after.cells.has(cell) == (cell == to or (cell != from and before.cells.has(cell)))
+    }
 }
 
 // Pruning leaves the largest crown that can do without the cut cell.

@@ -29,3 +29,22 @@ test "a trunk can't be cut off" {
   crown = grown(9, [Cell(1, 0)])
   expect crown.without(Cell(0, 0)) == crown
 }
+
+test "a leaf moves to a cell beside the rest of the crown, and not beside its old place alone" {
+  crown = grown(3, [Cell(1, 0), Cell(2, 0)])
+  expect crown.with_leaf_moved(Cell(2, 0), Cell(1, 1)) == grown(3, [Cell(1, 0), Cell(1, 1)])
+  expect crown.with_leaf_moved(Cell(2, 0), each(Cell(3, 0), Cell(2, 1), Cell(5, 5))) is none
+}
+
+test "a leaf that others hang from only moves to where it joins them up again" {
+  crown = grown(4, [Cell(1, 0), Cell(1, 1), Cell(1, 2)])
+  expect crown.with_leaf_moved(Cell(1, 0), Cell(0, 1))
+    == grown(4, [Cell(0, 1), Cell(1, 1), Cell(1, 2)])
+  expect crown.with_leaf_moved(Cell(1, 0), each(Cell(-1, 0), Cell(2, 1))) is none
+}
+
+test "only a leaf moves, and never onto its own crown" {
+  crown = grown(3, [Cell(1, 0), Cell(0, 1)])
+  expect crown.with_leaf_moved(each(Cell(0, 0), Cell(2, 0)), Cell(1, 1)) is none
+  expect crown.with_leaf_moved(Cell(1, 0), each(Cell(0, 0), Cell(1, 0), Cell(0, 1))) is none
+}
