@@ -36,7 +36,7 @@ tested claim @place.admits(@canopy.grove())
 // The tree that was touched last.
 pub var chosen: Int? = none
 
-// Why the last press did nothing.
+// Why the last press or move did nothing.
 pub var refusal: Text? = none
 
 pub var hint: Hint? = none
@@ -146,11 +146,11 @@ pub fn release() {
   if @is_locked { let_go() }
   held = @stroke.take() else return
   var next = @canopy
-  held.release(edit next)
+  if not held.release(edit next) { @refusal = words.refused_move(held.owner) }
   shade(next)
 }
 
-// Ends a stroke that was interrupted. What it grew stays, and it prunes nothing.
+// Ends a stroke that was interrupted. What it grew stays, and it prunes and moves nothing.
 pub fn let_go() { @stroke = none }
 
 pub fn undo_step() { retrace(() => @session.undo()) }

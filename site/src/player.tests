@@ -48,12 +48,16 @@ pub fn Player.slide(self, x: Int, y: Int, finger: Int = 1) {
   @tab.finger_move(css("canvas"), left, top, finger: finger)
 }
 
-pub fn Player.drag(self, cells: [(Int, Int)]) {
+// Presses on the first cell and goes through the rest, without letting go.
+pub fn Player.hold(self, cells: [(Int, Int)]) {
   for i, (x, y) in cells {
     @point_at(x, y)
     if i == 0 { @tab.pointer_down() }
   }
+}
 
+pub fn Player.drag(self, cells: [(Int, Int)]) {
+  @hold(cells)
   @tab.pointer_up()
 }
 

@@ -16,6 +16,8 @@ pub fn refusal(canopy: Canopy, cell: Cell) -> Text {
   "The {name(owner)} already has its {canopy.crowns[owner].tree.size} cells. Tap a leaf to prune it."
 }
 
+pub fn refused_move(owner: Int) -> Text { "The {name(owner)}’s leaf can’t go there." }
+
 pub fn progress(canopy: Canopy) -> Text {
   "{canopy.crowns.sum(crown => crown.missing()).with_noun("cell", "cells")} left to shade."
 }

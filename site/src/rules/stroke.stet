@@ -1,10 +1,19 @@
 // What a press, a drag and a release do to the canopy.
 import ./canopy { Canopy, changes_only }
-import ./crown { is_pruned }
+import ./crown { is_moved, is_pruned }
 import ./grid { Cell, Direction }
 
 // `is_tap_on_leaf` is true while the pointer has stayed on a leaf that was there before the press.
-pub type Stroke { pub readonly owner: Int, at: Cell, is_tap_on_leaf: Bool = false }
+// `held_leaf` is the leaf that was pressed, if its crown was full.
+pub type Stroke {
+  pub readonly owner: Int,
+  at: Cell,
+  is_tap_on_leaf: Bool = false,
+  held_leaf: Cell? = none,
+}
+
+// A leaf that's being dragged from its own cell, and is now over `to`.
+pub data Carry { owner: Int, from: Cell, to: Cell }
 
 // A press on a crown takes hold of it. One on open sky grows a crown that's beside it, and prefers
 // the chosen one. Returns none if no crown can use the cell.
@@ -33,8 +42,18 @@ pub fn Stroke.begin(edit canopy: Canopy, chosen: Int?, cell: Cell) -> Stroke? {
           and cell != canopy.crowns[stroke.owner].tree.trunk)
   }
 
+  // Only a leaf of a crown that was full before the press is picked up.
+  claim if result is some(stroke) {
+    pressed = (old canopy).crowns[stroke.owner]
+    is_movable = stroke.is_tap_on_leaf and pressed.cells.size == pressed.tree.size
+    stroke.held_leaf == if is_movable { some(cell) } else { none }
+  }
+
   if canopy.owner_of(cell) is some(owner) {
-    return Stroke { owner, at: cell, is_tap_on_leaf: cell != canopy.crowns[owner].tree.trunk }
+    crown = canopy.crowns[owner]
+    is_leaf = cell != crown.tree.trunk
+    held_leaf = if is_leaf and crown.is_full() { some(cell) } else { none }
+    return Stroke { owner, at: cell, is_tap_on_leaf: is_leaf, held_leaf }
   }
 
   able = List.filled_by(canopy.crowns.size, i => i).filter(i => canopy.can_grow(i, cell))
@@ -48,6 +67,12 @@ pub fn Stroke.begin(edit canopy: Canopy, chosen: Int?, cell: Cell) -> Stroke? {
 pub fn Stroke.drag(edit self, edit canopy: Canopy, to: Cell) {
   claim @owner == old @owner and only_grows(@owner, old canopy, canopy)
   claim @is_tap_on_leaf == old (@is_tap_on_leaf and @at == to)
+  claim @at == to and @held_leaf == old @held_leaf
+
+  // So a leaf that's being carried shades nothing on its way.
+  claim if 0 <= @owner < canopy.crowns.size and (old canopy).crowns[@owner].is_full() {
+    canopy == old canopy
+  }
 
   while @at != to {
     invariant if @is_tap_on_leaf { self == old self }
@@ -66,15 +91,35 @@ fn way_toward(from: Cell, to: Cell) -> Direction {
   }
 }
 
-pub fn Stroke.release(self, edit canopy: Canopy) {
+// Until it has left its cell, a press on a leaf may yet be a tap.
+pub fn Stroke.carry(self) -> Carry? {
+  if @is_tap_on_leaf { none } else { Carry { owner: @owner, from: try @held_leaf, to: @at } }
+}
+
+// Returns false if it's let go where its leaf can't go.
+pub fn Stroke.release(self, edit canopy: Canopy) -> ignorable Bool {
+  require 0 <= @owner < canopy.crowns.size
   claim changes_only(@owner, old canopy, canopy)
   claim if @is_tap_on_leaf {
-    is_pruned(old canopy.crowns[@owner], @at, canopy.crowns[@owner])
+    result and is_pruned(old canopy.crowns[@owner], @at, canopy.crowns[@owner])
+  } else if @held_leaf is some(from) and from != @at {
+    result == (old canopy).may_move(@owner, from, @at)
+      and if result {
+        is_moved(old canopy.crowns[@owner], from, @at, canopy.crowns[@owner])
+      } else {
+        canopy == old canopy
+      }
   } else {
-    canopy == old canopy
+    result and canopy == old canopy
   }
 
+  // The harm to rule out: a drag that costs any crown a leaf, wherever it's let go.
+  claim @is_tap_on_leaf
+    or every i, crown in old canopy.crowns { canopy.crowns[i].cells.size == crown.cells.size }
+
   if @is_tap_on_leaf { canopy.prune(@owner, @at) }
+  Carry { owner, from, to } = @carry() else return true
+  from == to or canopy.move_leaf(owner, from, to)
 }
 
 spec fn only_grows(owner: Int, before: Canopy, after: Canopy) -> Bool {

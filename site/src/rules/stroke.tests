@@ -42,3 +42,23 @@ test "a press away from every crown does nothing" {
   expect Stroke.begin(edit canopy, 0, each(Cell(1, 1), Cell(-1, 0))) is none
   expect canopy.is_bare()
 }
+
+test "a full crown's leaf moves when it's let go, and shades nothing on the way" {
+  var canopy = planted(pair)
+  play(edit canopy, [Cell(0, 0), Cell(0, 2), Cell(1, 2)])
+  var stroke = Stroke.begin(edit canopy, none, Cell(1, 2)) else panic("the leaf isn't held")
+  expect stroke.carry() is none
+  for cell in [Cell(1, 1), Cell(1, 0)] {
+    stroke.drag(edit canopy, cell)
+    expect stroke.carry() == Carry { owner: 0, from: Cell(1, 2), to: cell }
+    expect shading(canopy) == "a.b/a../aa."
+  }
+
+  expect stroke.release(edit canopy) and shading(canopy) == "aab/a../a.."
+}
+
+test "a drag from the sky that fills a crown doesn't go on to move that leaf" {
+  var canopy = planted(pair)
+  play(edit canopy, [Cell(2, 1), Cell(1, 1), Cell(1, 0)])
+  expect shading(canopy) == "a.b/..b/..."
+}

@@ -1,0 +1,156 @@
+// Dragging a leaf of a full crown to another cell.
+import test_tabs { css }
+import ./player { Player, start }
+
+with test_tabs
+
+const top_oak = "ooo./o.../...g/...."
+const refused = "The oak’s leaf can’t go there."
+const two_left = "2 cells left to shade."
+
+fn in_headwind() -> Player {
+  you = start()
+  you.go_to("Headwind")
+  you
+}
+
+fn with_top_oak() -> Player {
+  you = in_headwind()
+  you.drag([(0, 1), (0, 0), (2, 0)])
+  you
+}
+
+// The last step is the one that grew the top oak, so nothing since has been a step.
+fn expect_one_undo_to_bare_oak(you: Player) {
+  you.tab.click("Undo")
+  expect you.tally() == "oak 1/4 →, ginkgo 1/3 ←" and you.tab.is_disabled("Undo")
+}
+
+test "a move can solve the grove, and one Undo takes it back but leaves the tick" {
+  you = with_top_oak()
+  you.drag([(3, 2), (2, 2)])
+  you.drag([(3, 2), (3, 3)])
+  expect you.news()[0] == "This would stand in calm. Hold the wind to see what goes wrong."
+  you.drag([(2, 2), (2, 3)])
+  expect you.news() == ["Every crown keeps its distance, in calm and in wind."]
+  expect you.sees() == "ooo./o.../...g/..gg"
+
+  you.tab.click("Undo")
+  expect you.sees() == "ooo./o.../..gg/...g"
+  you.tab.click("Groves")
+  expect you.tab.texts(css(".stop.solved")) == ["2. Headwind"]
+}
+
+test "nothing changes until the leaf is let go, and Redo and a reload both keep the move" {
+  set_time_limit(120s)
+  you = with_top_oak()
+  before = you.tab.stored(:local, "shy-treetops")
+  you.hold([(2, 0), (2, 1), (1, 1), (1, 2), (0, 2)])
+  expect you.tally() == "oak 4/4 →, ginkgo 1/3 ←" and you.news() == [two_left]
+  expect you.tab.stored(:local, "shy-treetops") == before
+  you.tab.pointer_up()
+  expect_oak_moved_down(you)
+
+  you.tab.click("Undo")
+  expect you.sees() == top_oak and you.tab.stored(:local, "shy-treetops") == before
+  you.tab.click("Redo")
+  expect_oak_moved_down(you)
+  you.tab.reload()
+  expect_oak_moved_down(you)
+}
+
+fn expect_oak_moved_down(you: Player) {
+  expect you.sees() == "oo../o.../o..g/...."
+  expect you.news() == ["In wind the oak and the ginkgo share a side."]
+}
+
+test "a leaf can't go on a crown, away from its own, or outside the frame" {
+  set_time_limit(120s)
+  you = with_top_oak()
+  for to in [(3, 2), (0, 0), (2, 3), (2, -1), (1, -1), (3, 0), (-2, 1)] {
+    you.drag([(2, 0), to])
+    expect you.sees() == top_oak and you.news() == [refused]
+  }
+
+  expect_one_undo_to_bare_oak(you)
+}
+
+test "a leaf that others hang from can only go where it joins them up again" {
+  you = with_top_oak()
+  you.drag([(0, 0), (0, 2)])
+  expect you.sees() == top_oak and you.news() == [refused]
+  you.drag([(0, 0), (1, 1)])
+  expect you.sees() == ".oo./oo../...g/...." and not you.news().has(refused)
+  you.tab.reload()
+  expect you.sees() == ".oo./oo../...g/...."
+}
+
+test "a refused move names its tree, takes the place of a decoy's news, and leaves Redo" {
+  you = with_top_oak()
+  you.drag([(3, 2), (1, 2)])
+  you.tab.click("Clear")
+  you.tab.click("Undo")
+  you.drag([(1, 2), (0, 3)])
+  expect you.news()
+    == ["The ginkgo’s leaf can’t go there.", "In wind the oak and the ginkgo share a side."]
+  expect you.tab.is_enabled("Redo")
+}
+
+test "a leaf that's brought back, or let go in a gust, stays without a refusal, and a tap prunes" {
+  you = with_top_oak()
+  you.drag([(2, 0), (1, 1), (2, 0)])
+  expect you.sees() == top_oak and you.news() == [two_left]
+
+  you.hold([(2, 0), (1, 1)])
+  you.tab.key_down("space")
+  you.tab.pointer_up()
+  you.tab.key_up("space")
+  expect you.sees() == top_oak and you.news() == [two_left]
+
+  you.tap(2, 0)
+  expect you.tally() == "oak 3/4 →, ginkgo 1/3 ←"
+}
+
+test "a drag from an unfinished crown only grows it, and one from a trunk moves nothing" {
+  you = in_headwind()
+  you.drag([(0, 1), (0, 0)])
+  you.drag([(0, 0), (2, 0), (2, 1), (1, 1)])
+  expect you.sees() == top_oak and you.news() == [two_left]
+  you.drag([(0, 1), (0, 2)])
+  expect you.sees() == top_oak and you.news() == [two_left]
+}
+
+test "Shift with an arrow moves a leaf one cell, and the cursor goes on even if it can't" {
+  you = in_headwind()
+  you.drag([(0, 1), (0, 3)])
+  you.drag([(0, 2), (1, 2)])
+  expect you.news() == ["In wind the oak and the ginkgo overlap."]
+  for key in "down down right shift+down".words() { you.tab.press(key) }
+
+  moved = "..../o.../o..g/oo.."
+  warning = "In wind the oak and the ginkgo share a side."
+  expect you.sees() == moved and you.news() == [warning]
+  expect you.tab.texts(css("#cursor")) == ["Row 4, column 2: oak leaves."]
+
+  // At the frame's edge the cursor stays, so there's no drag.
+  you.tab.press("shift+down")
+  expect you.news() == [warning]
+  you.tab.press("shift+right")
+  expect you.sees() == moved and you.news() == [refused, warning]
+  expect you.tab.texts(css("#cursor")) == ["Row 4, column 3: sky."]
+}
+
+test "a finger can move a leaf into a collision" {
+  you = start()
+  you.drag([(0, 2), (0, 0)])
+  you.drag([(2, 1), (2, 0), (3, 0)])
+  you.touch(3, 0)
+  you.slide(2, 0)
+  you.slide(1, 0)
+  you.tab.finger_up()
+  expect you.sees() == "goo./g.o./g.../..p."
+  expect you.news() == [
+    "In calm the oak and the ginkgo share a side.",
+    "In wind the oak and the ginkgo share a side.",
+  ]
+}
