@@ -153,6 +153,13 @@ pub fn release() {
 // Ends a stroke that was interrupted. What it grew stays, and it prunes and moves nothing.
 pub fn let_go() { @stroke = none }
 
+// A gust ends a move even if it has passed before the pointer stirs.
+task drop_leaf_in_wind {
+  run while wind.is_blowing
+
+  if edit @stroke is some(held) { held.drop_leaf() }
+}
+
 pub fn undo_step() { retrace(() => @session.undo()) }
 
 pub fn redo_step() { retrace(() => @session.redo()) }

@@ -154,3 +154,60 @@ test "a finger can move a leaf into a collision" {
     "In wind the oak and the ginkgo share a side.",
   ]
 }
+
+type Interruption = gust | button_gust | dialog | other_window | canceled_touch
+
+test "an interrupted move changes nothing and isn't refused, and the next one works" {
+  set_time_limit(120s)
+  you = with_top_oak()
+  interruption = each(Interruption.all)
+
+  // The leaf could go to the first of these, and not to the second.
+  for (x, y) in [(1, 1), (2, 3)] {
+    you.touch(2, 0)
+    you.slide(x, y)
+    match interruption {
+      :gust => you.tab.press("space")
+      :button_gust => you.tab.click("Hold for wind")
+      :dialog => for key in ["g", "escape"] { you.tab.press(key) }
+      :other_window => you.look_away()
+      :canceled_touch => you.tab.cancel_touch()
+    }
+
+    if interruption != :canceled_touch { you.tab.finger_up() }
+    expect you.sees() == top_oak and you.news() == [two_left]
+  }
+
+  you.drag([(2, 0), (1, 1)])
+  expect you.sees() == "oo../oo../...g/...."
+  you.tab.click("Undo")
+  expect_one_undo_to_bare_oak(you)
+}
+
+test "a gust that passes while the pointer is still ends a move, but not a tap or a growing drag" {
+  you = in_headwind()
+  you.hold([(0, 1), (0, 0)])
+  you.tab.press("space")
+  you.point_at(2, 0)
+  you.tab.pointer_up()
+
+  you.hold([(2, 0)])
+  you.tab.press("space")
+  you.point_at(1, 1)
+  you.tab.pointer_up()
+  expect you.sees() == top_oak and you.news() == [two_left]
+
+  you.hold([(2, 0)])
+  you.tab.press("space")
+  you.tab.pointer_up()
+  expect you.tally() == "oak 3/4 →, ginkgo 1/3 ←"
+}
+
+test "a leaf isn't put down once Undo or another tab has changed the shading under it" {
+  you = with_top_oak()
+  you.tap(3, 3)
+  you.hold([(2, 0), (1, 1)])
+  if each(true, false) { you.tab.press("ctrl+z") } else { start().tap(3, 3) }
+  you.tab.pointer_up()
+  expect you.sees() == top_oak and you.news() == [two_left]
+}

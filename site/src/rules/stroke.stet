@@ -96,6 +96,9 @@ pub fn Stroke.carry(self) -> Carry? {
   if @is_tap_on_leaf { none } else { Carry { owner: @owner, from: try @held_leaf, to: @at } }
 }
 
+// The stroke goes on, but will move nothing.
+pub fn Stroke.drop_leaf(edit self) { @held_leaf = none }
+
 // Returns false if it's let go where its leaf can't go.
 pub fn Stroke.release(self, edit canopy: Canopy) -> ignorable Bool {
   require 0 <= @owner < canopy.crowns.size
