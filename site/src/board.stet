@@ -30,6 +30,7 @@ live shown = Scene {
   is_solved: game.is_solved,
   hint: game.hint,
   reach: game.reach,
+  carry: game.carry,
   cursor: @cursor,
 }
 

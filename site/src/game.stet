@@ -48,6 +48,7 @@ var stroke: Stroke? = none
 var is_step_recorded = false
 
 pub live is_shading = @stroke is not none
+pub live carry = @stroke?.carry()
 pub live can_undo = @session.can_undo()
 pub live can_redo = @session.can_redo()
 

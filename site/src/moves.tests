@@ -1,5 +1,5 @@
 // Dragging a leaf of a full crown to another cell.
-import test_tabs { css }
+import test_tabs { css, wait }
 import ./player { Player, start }
 
 with test_tabs
@@ -174,6 +174,7 @@ test "an interrupted move changes nothing and isn't refused, and the next one wo
       :canceled_touch => you.tab.cancel_touch()
     }
 
+    expect carry_seen(you) == ([], [])
     if interruption != :canceled_touch { you.tab.finger_up() }
     expect you.sees() == top_oak and you.news() == [two_left]
   }
@@ -210,4 +211,37 @@ test "a leaf isn't put down once Undo or another tab has changed the shading und
   if each(true, false) { you.tab.press("ctrl+z") } else { start().tap(3, 3) }
   you.tab.pointer_up()
   expect you.sees() == top_oak and you.news() == [two_left]
+}
+
+// The cells that have a carried leaf's ring, and those that have its square, up to one cell outside
+// the frame's top. Each is a white line with a dark edge.
+fn carry_seen(you: Player) -> (List<(Int, Int)>, List<(Int, Int)>) {
+  wait(1s)
+  cells = List.filled_by(20, i => (i % 4, i / 4 - 1))
+  (
+    cells.filter(((x, y)) => is_traced(you, F64(x) - 0.36, F64(y))),
+    cells.filter(((x, y)) => is_traced(you, F64(x) - 0.465, F64(y) + 0.25)),
+  )
+}
+
+fn is_traced(you: Player, x: F64, y: F64) -> Bool {
+  you.color(x, y).r == 255 and you.color(x - 0.031, y).r < 100
+}
+
+test "the picture rings the leaf that's carried, and shows it on the cell that it's over" {
+  set_time_limit(120s)
+  you = with_top_oak()
+  you.hold([(2, 0)])
+  expect carry_seen(you) == ([], [])
+  for (x, y) in [(2, 1), (2, 0), (1, -1), (3, 2), (0, 2)] {
+    you.point_at(x, y)
+    expect carry_seen(you) == ([(2, 0)], [(x, y)])
+  }
+
+  // It has the oak's own green, and the cells that it passed over are still sky.
+  leaf = you.color(0.0, 2.0)
+  expect leaf.g > leaf.r and leaf.r > leaf.b
+  expect you.foliage_at(1.0, 0.0) == "o" and you.foliage_at(2.0, 1.0) == "."
+  you.tab.pointer_up()
+  expect carry_seen(you) == ([], [])
 }

@@ -3,6 +3,7 @@ import browser
 import ../rules/canopy { Canopy }
 import ./aids
 import ./backdrop
+import ./carrying
 import ./crowns { Leafage }
 import ./drawing { Pen, faded, new_sheet, placed }
 import ./finale
@@ -102,6 +103,9 @@ fn Painter.draw_aids(self, shown: Scene, moving: Motion) {
   if shown.cursor is some(cell) { marks.draw_cursor(@pen, middle_of(cell)) }
   if shown.reach is some(reach) { aids.draw_reach(@pen, reach) }
   if shown.hint is some(hint) { aids.draw_hint(@pen, hint, moving.seconds) }
+  if shown.carry is some(carry) {
+    carrying.draw(@pen, @leafage[Int(species.of(carry.owner))], carry)
+  }
 }
 
 // Sizes the canvas to the screen's pixels, and returns scenery that fits it.

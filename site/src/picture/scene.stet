@@ -3,6 +3,7 @@ import ../rules/barring { Reach }
 import ../rules/canopy { Canopy }
 import ../rules/grid { Cell }
 import ../rules/hints { Hint }
+import ../rules/stroke { Carry }
 import ../rules/warnings { Warning }
 
 pub data Scene {
@@ -13,4 +14,5 @@ pub data Scene {
   cursor: Cell? = none,
   hint: Hint? = none,
   reach: Reach? = none,
+  carry: Carry? = none,
 }
