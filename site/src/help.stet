@@ -26,12 +26,15 @@ pub view Help() {
       "Drag from a crown, or tap beside one, to grow it. Tap a leaf to prune it, along with any that hang from it. Hold Space to see the wind. Each grove has one solution."
     </p>
     <p>
+      "Once a crown is full, you can move one of its leaves. Drag it to a sky cell beside that crown, which has to stay in one piece. If you change your mind, bring the leaf back before you let go."
+    </p>
+    <p>
       "Room and Hint dot the cells that a tree can reach. A wind mark, "
       <span class="wind-mark"><Icon name={icons.wind}/></span>
       ", is on a cell that the wind bars: the tree could reach it in calm, but a leaf there would hit another crown in a gust."
     </p>
     <p>
-      "On a keyboard, move with the arrows. Enter grows or prunes, and Shift with an arrow drags."
+      "On a keyboard, move with the arrows. Enter grows or prunes, and Shift with an arrow drags by one cell, which grows a crown or moves a full one’s leaf."
     </p>
     <shortcuts.Sheet commands={commands.all}/>
     <footer>
