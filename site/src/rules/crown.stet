@@ -81,7 +81,24 @@ pub fn Crown.with_leaf_moved(self, from: Cell, to: Cell) -> Crown? {
   }
 
   if from == @tree.trunk or not @cells.has(from) or @cells.has(to) { return none }
-  moved = grown_over(@tree, @cells[1..].map(cell => if cell == from { to } else { cell }))
+  leaves = @cells[1..].map(cell => if cell == from { to } else { cell })
+  moved = grown_over(@tree, leaves)
+
+  // If it has as many cells as before, it has left out none of the leaves.
+  proof pigeonhole(moved.cells, cell => cell, [@tree.trunk] + leaves)
+  prove every cell: Cell {
+    (cell == @tree.trunk or leaves.has(cell)) == (cell == to or (cell != from and @cells.has(cell)))
+  }
+
+  prove every after: Crown {
+    if is_moved(self, from, to, after) { moved.cells.size == @cells.size }
+  } by {
+    if is_moved(self, from, to, after) {
+      prove after.is_made_of(@tree, leaves)
+      pigeonhole(after.cells, cell => cell, moved.cells)
+    }
+  }
+
   if moved.cells.size == @cells.size { moved } else { none }
 }
 
