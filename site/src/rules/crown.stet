@@ -93,10 +93,7 @@ pub fn Crown.with_leaf_moved(self, from: Cell, to: Cell) -> Crown? {
   prove every after: Crown {
     if is_moved(self, from, to, after) { moved.cells.size == @cells.size }
   } by {
-    if is_moved(self, from, to, after) {
-      prove after.is_made_of(@tree, leaves)
-      pigeonhole(after.cells, cell => cell, moved.cells)
-    }
+    if is_moved(self, from, to, after) { pigeonhole(after.cells, cell => cell, moved.cells) }
   }
 
   if moved.cells.size == @cells.size { moved } else { none }
