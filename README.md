@@ -90,8 +90,8 @@ The wind matters in every grove but the first:
 In the picture:
 
 - An unfinished trunk has a dark tag, such as −2, for the cells that it lacks.
-- Once a drag has left its first cell, the picture shows which leaf is carried, and which cell it's
-  over.
+- Once a move has left its first cell, the carried leaf has a white ring. A line leads from there to
+  the cell that it's over, which has a white square and a tuft of its leaves.
 - Where crowns overlap in a gust, their leaves take turns round the cell.
 - A warning's label never covers a trunk's number, arrow or tag. If there's room, it also keeps off
   other labels, wind marks and overlaps.
@@ -108,8 +108,15 @@ In the picture:
 - A crown can take a cell exactly when it isn't full, and the cell is beside it, in the frame and
   in no other crown.
 - Pruning drops the cut leaf and those that hung on by it alone, and keeps all the rest.
-- Growing or pruning one crown changes no other, and no trunk's place, number or arrow. A press or
-  a drag only adds to one crown, and a stroke that has left its first cell prunes nothing.
+- Growing, pruning or moving a leaf changes no other crown, and no trunk's place, number or arrow.
+  Until it's let go, a stroke only adds to one crown, and adds nothing to a full one. Letting go of
+  one that has left its first cell changes no crown's count of cells.
+- A move changes the place of one leaf, keeps all the rest, and never changes how many cells a crown
+  has. It's allowed exactly when the new cell is sky in the frame, and leaves the crown in one
+  piece.
+- A press picks up a leaf exactly when its crown was already full. Letting it go on another cell
+  moves it there, or else is refused and changes nothing. Bringing it back changes nothing, and
+  isn't refused.
 - While shading isn't paused, a press is refused only if no crown has its cell or can take it. The
   chosen crown gets the cell if it can take it, and a tap never prunes the leaf that it has grown.
 - A collision is found exactly when cells of two different crowns overlap or share a side, in calm
@@ -187,6 +194,8 @@ In the picture:
   that the picture comes back after the browser's graphics are reset.
 - The pointer, touch, keys and Undo, including when shading pauses, which crown is the chosen one,
   and which cells a drag fills.
+- That a move is one step and is saved, so that the proofs of Undo, Redo and the journal apply to
+  it. Its refusal's sentence, its picture, and that an interruption ends it.
 - Letting go of the wind and the pointer when the window loses the focus or a dialog opens.
 
 **Only measured:** planting's time, and how hard its groves are on average. In the built page, 2,000
