@@ -210,4 +210,5 @@ rules/, and their longer lemmas are in rules/proofs/.
 Of Stet's own parts, it uses the look, icons, dialog, shortcuts and extra/undo. It leaves out toasts,
 since a warning has to stay for as long as its collision does, and tooltips, since the buttons for
 play all have labels. Space and the arrows don't go through shortcuts: that has no keys that are
-held, and the arrows move a cursor and aren't commands.
+held, and the arrows move a cursor and aren't commands. Moving a leaf doesn't use extra/sortable,
+which puts a list's rows in order, or extra/gestures, which pans and zooms.
