@@ -99,69 +99,83 @@ In the picture:
 
 ## The rules that it keeps
 
-**Proved,** for every call that returns. That the code doesn't panic or run forever is only tested.
+**Proved.** The proofs are about the puzzle's rules, and not the page around them. It's only tested
+that your presses and keys reach those rules, that the page shows and saves their answers, and that
+nothing panics or runs forever.
 
-- A crown always holds its trunk, is connected side to side, counts no cell twice, has no more
-  cells than its number, and rests inside the frame.
-- No two trunks are on one cell, and at rest no two crowns share a cell. A new canopy has only its
-  trunks.
-- A crown can take a cell exactly when it isn't full, and the cell is beside it, in the frame and
-  in no other crown.
-- Pruning drops the cut leaf and those that hung on by it alone, and keeps all the rest.
-- Growing, pruning or moving a leaf changes no other crown, and no trunk's place, number or arrow.
-  Until it's let go, a stroke only adds to one crown, and adds nothing to a full one. Letting go of
-  one that has left its first cell changes no crown's count of cells.
-- A move changes the place of one leaf, keeps all the rest, and never changes how many cells a crown
-  has. It's allowed exactly when the new cell is sky in the frame, and leaves the crown in one
-  piece.
-- A press picks up a leaf exactly when its crown was already full. Letting it go on another cell
-  moves it there, or else is refused and changes nothing. Bringing it back changes nothing, and
-  isn't refused.
-- While shading isn't paused, a press is refused only if no crown has its cell or can take it. The
-  chosen crown gets the cell if it can take it, and a tap never prunes the leaf that it has grown.
-- A collision is found exactly when cells of two different crowns overlap or share a side, in calm
-  or after each has moved one cell along its arrow.
-- Two crowns get one warning for each weather in which they collide, and no other. It's marked as
-  an overlap exactly when they have a cell in common in that weather.
-- A canopy is solved exactly when every crown has its number of cells and there's no collision in
+Crowns and collisions:
+
+- A grove starts with only its trunks, each on its own cell.
+- A crown always holds its trunk, is joined side to side, and has no more cells than its number.
+  No cell counts twice.
+- In still air, every crown is inside the frame, and no two have a cell in common.
+- A collision is found exactly when two different crowns overlap or share a side, in calm or after
+  each has moved one cell along its arrow.
+- Two crowns get one warning for each weather in which they collide, and no other. It counts as an
+  overlap exactly when they have a cell in common in that weather.
+- A grove is solved exactly when every crown has its number of cells, and there's no collision in
   either weather.
-- The sky that Room, hints and planting take to be open is exactly where a leaf would have no
-  collision, by that same rule. For planting, this supposes that its trial crowns are in the frame.
-- Room has no cell that would collide, and misses none that the crown could grow to without a new
-  collision.
-- Each step of the page's reasoning holds in every solution, so a grove that it finishes has exactly
-  one.
-- A hint only says to prune a leaf that isn't in the solution, or to grow one that is. It doesn't
-  say to grow while there's a wrong leaf, to prune a trunk, or to grow a cell that the crown can't
-  take.
-- A hint's sentence has the row and column of the hint's cell, counted from 1 at the top left.
-- A canopy that's read from a save has the trail's own grove, or else a wild one of the right size
-  that has exactly one solution.
-- The journal gives back every leaf of a canopy that was noted in it, if its grove belongs in that
-  place. Noting one changes no entry with another title. Only a solution earns a tick, and no later
-  shading takes it away.
-- A step, Undo and Redo leave the same grove open, and change no other grove's shading or steps.
-- Opening a grove that's found as it was left changes no grove's steps. If it's found different, it
-  has no Undo or Redo, and the others keep theirs.
-- After a step, and a visit to another grove with an Undo there, Undo brings back just what was
-  there before the step, and Redo what was there after it.
-- Planting never gives back the grove that it's asked to replace.
 - A shading is taken for a decoy exactly when it is one, and a solution never is.
+
+Shading, when it isn't paused or interrupted:
+
+- A crown can take a cell exactly when it isn't full, and the cell is sky beside it, in the frame.
+- A press is refused only if no crown has that cell or can take it. If the chosen tree can take it,
+  that's the one that grows. A tap never prunes the leaf that it has just grown.
+- Pruning drops the cut leaf and those that hung on by it alone, and keeps all the rest.
+- Until you let go, a drag can only add leaves, to one crown, and never to a full one. Letting go of
+  a drag changes no crown's count of cells.
+- Pressing a leaf picks it up exactly when its crown was already full. If you bring it back to its
+  own cell, nothing changes and there's no refusal.
+- If you let it go on another cell, it moves exactly when that cell is sky in the frame, and the
+  crown stays in one piece. Otherwise it's refused, and nothing changes.
+- A move changes the place of one leaf, keeps all the rest, and never changes how many cells a crown
+  has.
+- Growing, pruning or moving a leaf changes no other crown, and no trunk's place, number or arrow.
+
+Room, wind marks and hints:
+
+- Room, hints and planting go by the same rule for collisions as the warnings do. For planting, the
+  proof supposes that the crowns it tries are in the frame.
+- Room offers no cell that would collide, and misses none that the crown could grow to without a new
+  collision.
 - A barred cell is sky in the frame, where a leaf would be clear in calm and collide in wind. None
   is left out that the crown could grow to in calm, and a full crown has none.
-- While no leaf is wrong, no barred cell is in that tree's solution.
-- The tree that's found to be hit from a cell is the first in the tally that a leaf there would
-  collide with in wind, and there is one for every barred cell.
+- While no leaf is wrong, no tree is barred from a cell that it has in the solution.
+- A leaf on a barred cell would hit some tree in wind, and the one that's named is the first such
+  tree in the tally.
+- Each step of the page's reasoning holds in every solution, so a grove that it finishes has exactly
+  one.
+- A hint only picks a leaf to prune that isn't in the solution, or a cell to grow that is. It never
+  picks a trunk to prune, a cell that the crown can't take, or any cell to grow while a leaf is
+  wrong.
+- A hint's sentence gives a row and a column, counted from 1 at the top left. It's only tested that
+  the sentence and the ring are about the very cell and tree that the hint picked.
 
-**Checked as the page runs:**
+Undo and saving:
 
-- Reasoning is run on each wild grove when it's planted or read from a save, and one that it can't
-  finish is thrown away. What's proved is that a grove which passes has one solution, and that
-  neither planting nor reading skips the check. That any grove passes is only tested.
-- Planting searches each grove for a decoy, and throws it away if none turns up in 1,000 tries.
-  What's proved is that every grove that it gives back has one. That the search finds any is only
-  tested, against an exhaustive search of small groves.
-- Planting panics if it puts two trunks on a cell, or one outside the frame.
+- If you take a step, visit another grove, press Undo there and come back, Undo brings back just
+  what was there before the step, and Redo what was there after it. That's proved for a step of one
+  change, such as a tap, a move or Clear. A drag that grows several cells, and longer runs of steps,
+  are only tested.
+- A step, Undo and Redo leave the same grove open, and change no other grove's shading or steps.
+- Coming back to a grove that's as you left it keeps every grove's Undo and Redo. If another tab has
+  changed it, that grove alone loses them.
+- The page's record of your play gives back every leaf that was put in it, unless the grove is set
+  aside. Recording one grove changes no other. Keeping that record in the browser is only tested.
+- Only a solution earns a tick, and no later shading takes it away.
+
+**Checked as the page runs.** A grove that fails one of these checks is thrown away. It's proved that
+the checks are right, and that neither planting nor reading a save skips them. That any grove passes
+them is only tested.
+
+- A wild grove has the right size and exactly one solution, whether it's planted or read from a save.
+- A trail grove that's read from a save is the trail's own.
+- A newly planted grove differs from the one that planting was asked to replace.
+- A newly planted grove has a decoy. The search for one gives up after 1,000 tries, and is tested
+  against an exhaustive search of small groves.
+
+Planting also panics if it puts two trunks on a cell, or one outside the frame.
 
 **Only tested:**
 
@@ -180,8 +194,8 @@ In the picture:
 - Tags, overlapping crowns and Heartwood's trunks are read back from the canvas. Labels are checked
   against the trunks in muddled trail groves, in calm, in wind and on the way.
 - A hint's ring is drawn on the cell that its sentence names, and a grove can be solved by ear.
-- Each change is noted in the journal, no two places share a title, and the journal comes back from
-  the browser's storage as it was.
+- Each change goes into the record of your play, no two groves share a name there, and the record
+  comes back from the browser's storage as it was.
 - After each event of a page test, the grove in play is one that belongs in its place, and Room, if
   it's on and a crown is unfinished, has a tree to show.
 - Longer runs of steps, Undo, Redo and visits agree with a plain model, and Undo reaches back 5,000
@@ -194,12 +208,13 @@ In the picture:
   that the picture comes back after the browser's graphics are reset.
 - The pointer, touch, keys and Undo, including when shading pauses, which crown is the chosen one,
   and which cells a drag fills.
-- That a move is one step and is saved, so that the proofs of Undo, Redo and the journal apply to
-  it. Its refusal's sentence, its picture, and that an interruption ends it.
+- That a move is one step and is saved, so that the proofs of Undo, Redo and saving apply to it.
+  Its refusal's sentence, its picture, and that an interruption ends it.
 - Letting go of the wind and the pointer when the window loses the focus or a dialog opens.
 
 **Only measured:** planting's time, and how hard its groves are on average. In the built page, 2,000
-Wildwoods took a median of 58 ms each, and 552 ms at most. It's a random search, with no fixed bound.
+Wildwoods took a median of 58 ms each, and 552 ms at most. It's a random search, with no fixed bound,
+and on a slow device it can take over a second.
 
 ## The code
 
