@@ -54,3 +54,62 @@ README.md names the first three, and I saw each happen.
 - Heartwood, muddled and solved, at nine sizes of window from 320×568 to 1366×650.
 
 I didn't try another browser, a real phone or a screen reader.
+
+## 2027-01-08, a second review, of 5a42040
+
+The code is as it was for the first review, whose bug stands. I played the built page in Chromium,
+and looked where that one didn't: zoom, phones held sideways, the reasons that hints give, other
+keyboards and long sessions. I found two small bugs. Neither loses a save or gets a rule wrong.
+
+### Bug: zooming in shrinks the puzzle, until it's gone
+
+- **Input:** In a window of 1280×800, open First Light, and set the browser's zoom to 300% or 400%.
+- **Right answer:** The puzzle grows, or at least stays playable. Someone with poor sight zooms in
+  to read the trunks' numbers.
+- **What it did:** The text and buttons grew, and the picture shrank. A cell was 133 screen pixels
+  wide at 100%, 92 at 200% and 35 at 300%. At 400% the canvas had no width, so there was no puzzle
+  to scroll to.
+
+### Bug: Room says to touch an unfinished tree when there's none
+
+- **Input:** In Headwind, drag the oak from (2, 1) through (1, 1) to (1, 3). Press Room. Drag the
+  ginkgo from (3, 4) to (1, 4), for "oak 4/4" and "ginkgo 3/3".
+- **Right answer:** The two warnings, and no request that can't be followed. Every crown is full.
+- **What it did:** Above the warnings, the news said "Touch an unfinished tree to see its room."
+
+### For the owner to decide
+
+- **Touching a tree for its room can prune it.** In Headwind, drag the oak from (2, 1) through
+  (1, 1) to (1, 2), fill the ginkgo on (4, 4) and (4, 3), press Room, and tap the ginkgo's trunk.
+  The news says to touch an unfinished tree. A tap on the oak's leaf at (1, 1) takes it from 3/4 to
+  1/4. Only its trunk is safe to tap, and neither the news nor README.md says so.
+- **A hint's reason can skip steps.** In Heartwood, follow seven hints. The eighth crosses out
+  (2, 8), since it "would crowd out a neighbor". Shade it, and Room still gives every tree more cells
+  than it needs. The cross is right, but only once other trees have yielded too. By a separate model,
+  21 of the 377 hints that solve the trail have such a cross. README.md calls the reasons only tested.
+- **Plant another and a reload lose the old grove for good,** as README.md implies. A double click
+  plants twice, so one Undo brings back a grove that the player never played, and not their own.
+- **On a phone held sideways, Next grove is out of sight.** At 844×340 and 667×331, a solved First
+  Light hides all of it until you scroll the panel. At 844×390 most of it shows.
+- **A gust doesn't cancel a press that's still on its leaf.** Press a full crown's leaf, hold Space
+  and let it go, and then let the leaf go. It's pruned, unless the pointer stirred during the gust.
+  A test asks for this, but README.md's "Even the briefest gust does that" reads as if it were safe.
+- **Some players lack a control.** A bare click on Hold for wind, as voice control may send, does
+  nothing. On a Russian layout H and R do nothing, though Ctrl+Z works. With forced colors the tally
+  loses its swatches, which are what match a tree's name to its color.
+
+### What I tried, and found right
+
+- The keys after Next grove has taken the focus away, Caps Lock, a German layout, and Enter held on
+  Undo and on Plant another. A pen, and Shift with an arrow or a reload while a leaf is carried.
+- Double clicks on Groves, How to play and the buttons that close them, and double taps on all 17
+  Next grove buttons. None changed any shading in the groves that I tried, nor did a click on a
+  dialog's backdrop.
+- The advice that names a tree, against its grove. No trail grove was ever redrawn under its old name.
+- A long hint and two solved groves, at 27 sizes from 320×256 to 3840×2000. Besides the above, a
+  small window of exactly 11:10, such as 550×500, has the buttons over the picture until you scroll.
+- Heartwood with 14 pairs of crowns colliding, in calm and in wind, at 26 frames a second with no GPU.
+- 150 seconds idle and 200 resizes, in which the script's memory stayed level. Each opening of Groves
+  keeps about 450 nodes and 10 KB, which is too little to matter.
+
+I didn't try another browser, a real phone, a screen reader or real voice control.
