@@ -1,6 +1,6 @@
 // Helpers that work the page as a player does, and look at its canvas.
 import json
-import test_tabs { BrowserTab, TestColor, css, open_tab, wait }
+import test_tabs { BrowserTab, TestColor, css, open_blank_tab, open_tab, wait }
 import ./rules/journal { Journal, StopIndex }
 import ./rules/trail
 import ./sketches
@@ -10,6 +10,15 @@ pub data Player { tab: BrowserTab, side: Int = 4 }
 
 pub fn start() -> Player {
   tab = open_tab("/")
+  tab.set_frame_rate(4)
+  Player { tab }
+}
+
+pub fn start_on_touch_screen(width: Int, height: Int) -> Player {
+  tab = open_blank_tab()
+  tab.add_touch_screen()
+  tab.resize(width, height)
+  tab.visit("/")
   tab.set_frame_rate(4)
   Player { tab }
 }
@@ -62,6 +71,35 @@ pub fn Player.drag(self, cells: [(Int, Int)]) {
 }
 
 pub fn Player.tap(self, x: Int, y: Int) { @drag([(x, y)]) }
+
+pub type Pointer = mouse | finger
+
+// Scrolls to the target if need be, and returns where its middle is in the window.
+pub fn Player.aim_at(self, target: Str) -> (F64, F64) {
+  @tab.hover(target)
+  box = @tab.bounding_box(target)
+  ((box.x + box.width / 2.0).round(), (box.y + box.height / 2.0).round())
+}
+
+// Presses a spot in the window, whatever is there, and lets go.
+pub fn Player.press_spot(self, pointer: Pointer, spot: (F64, F64), held_for: Duration = 0s) {
+  layer = css(if @tab.is_visible(css("dialog")) { "dialog" } else { "html" })
+  box = @tab.bounding_box(layer)
+  (x, y) = (spot.0 - box.x, spot.1 - box.y)
+  match pointer {
+    :mouse => {
+      @tab.point_at(layer, x, y)
+      @tab.pointer_down()
+      wait(held_for)
+      @tab.pointer_up()
+    }
+    :finger => {
+      @tab.finger_down(layer, x, y)
+      wait(held_for)
+      @tab.finger_up()
+    }
+  }
+}
 
 pub fn Player.solve_first_grove(self) {
   @drag([(0, 2), (0, 0)])
