@@ -81,8 +81,8 @@ pub fn Player.aim_at(self, target: Str) -> (F64, F64) {
   ((box.x + box.width / 2.0).round(), (box.y + box.height / 2.0).round())
 }
 
-// Presses a spot in the window, whatever is there, and lets go.
-pub fn Player.press_spot(self, pointer: Pointer, spot: (F64, F64), held_for: Duration = 0s) {
+// Presses a spot in the window, whatever is there, without letting go.
+pub fn Player.hold_spot(self, pointer: Pointer, spot: (F64, F64)) {
   layer = css(if @tab.is_visible(css("dialog")) { "dialog" } else { "html" })
   box = @tab.bounding_box(layer)
   (x, y) = (spot.0 - box.x, spot.1 - box.y)
@@ -90,15 +90,18 @@ pub fn Player.press_spot(self, pointer: Pointer, spot: (F64, F64), held_for: Dur
     :mouse => {
       @tab.point_at(layer, x, y)
       @tab.pointer_down()
-      wait(held_for)
-      @tab.pointer_up()
     }
-    :finger => {
-      @tab.finger_down(layer, x, y)
-      wait(held_for)
-      @tab.finger_up()
-    }
+    :finger => @tab.finger_down(layer, x, y)
   }
+}
+
+pub fn Player.lift(self, pointer: Pointer) {
+  if pointer == :mouse { @tab.pointer_up() } else { @tab.finger_up() }
+}
+
+pub fn Player.press_spot(self, pointer: Pointer, spot: (F64, F64)) {
+  @hold_spot(pointer, spot)
+  @lift(pointer)
 }
 
 pub fn Player.solve_first_grove(self) {
