@@ -36,6 +36,10 @@ The brief leaves these open, so the page decides them:
 - Each grove of the trail, and each size of wild grove, has its own Undo and Redo, which last until
   a reload, however many steps they have. They act on the open grove alone, and going to another
   isn't a step. What you've undone comes back by Redo, until you take a new step in that grove.
+- A press within half a second and 30 pixels of choosing a grove does nothing, whatever lies under
+  it and however long it's held. So a double click or a double tap opens a grove as you left it.
+  Any other press, and every key, works at once. Choosing is a click or a tap on a grove in Groves,
+  on Next grove or on Leave the trail.
 - If another tab leaves a grove different from how this one left it, that grove's Undo and Redo go.
   The open grove is compared at once, and any other when you come back to it. The same leaves grown
   in another order count as different.
@@ -210,6 +214,7 @@ Planting also panics if it puts two trunks on a cell, or one outside the frame.
   and which cells a drag fills.
 - That a move is one step and is saved, so that the proofs of Undo, Redo and saving apply to it.
   Its refusal's sentence, its picture, and that an interruption ends it.
+- That a press just after choosing a grove does nothing, and that other presses and keys work.
 - Letting go of the wind and the pointer when the window loses the focus or a dialog opens.
 
 **Only measured:** planting's time, and how hard its groves are on average. In the built page, 2,000

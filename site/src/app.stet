@@ -1,6 +1,7 @@
 import icons { Icon }
 import ./board { Board }
 import ./chooser { Chooser }
+import ./choosing
 import ./commands
 import ./controls { Controls, Tool }
 import ./help { Help }
@@ -8,7 +9,12 @@ import ./panel { About, News, Tally }
 import ./wind { WindButton }
 
 view Page() {
-  <main on.keydown={commands.key_down(event)} on.keyup={commands.key_up(event)}>
+  <main
+    on.mount={choosing.stop_ignored_clicks()}
+    on.pointerdown={choosing.pointer_down(event)}
+    on.keydown={commands.key_down(event)}
+    on.keyup={commands.key_up(event)}
+  >
     <header>
       <h1>"Shy Treetops"</h1>
       <Tool does={:groves} class="ghost"><Icon name={icons.trees}/>"Groves"</Tool>

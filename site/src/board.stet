@@ -1,5 +1,6 @@
 // The canvas, and the pointer and the keys that shade it.
 import browser
+import ./choosing
 import ./game
 import ./picture/layout { Layout }
 import ./picture/motion { Motion }
@@ -67,7 +68,8 @@ fn cell_under(event: PointerEvent) -> Cell {
 }
 
 fn pointer_down(event: PointerEvent) {
-  if event.button != 0 or (game.is_shading and @pointer_id != event.id) { return }
+  if event.button != 0 or choosing.ignores(event) { return }
+  if game.is_shading and @pointer_id != event.id { return }
   @pointer_id = event.id
   @keyed_cell = none
   game.press(cell_under(event))

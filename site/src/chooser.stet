@@ -1,6 +1,7 @@
 // The dialog in which the player picks a grove.
 import icons { Icon }
 import widgets/dialog
+import ./choosing
 import ./commands
 import ./game
 import ./picture/species
@@ -9,9 +10,9 @@ import ./rules/journal { Place, StopIndex }
 import ./rules/planting { Spread }
 import ./rules/trail
 
-fn choose(place: Place) {
+fn choose(place: Place, click: PointerEvent) {
   commands.close_overlay()
-  game.visit(place)
+  choosing.choose(place, click)
 }
 
 // A key that was held for the wind goes on repeating, and would press the button with the focus.
@@ -24,6 +25,7 @@ pub view Chooser() {
     class="chooser"
     aria-label="Choose a grove"
     on.close={commands.close_overlay()}
+    on.pointerdown={choosing.pointer_down(event)}
     on.keydown={ignore_held_key(event)}
   >
     <header>
@@ -39,7 +41,7 @@ pub view Chooser() {
     <header><h2>"Off the trail"</h2><p>"New groves, without end"</p></header>
     <div class="wilds">
       for spread in Spread.all {
-        <button aria-current={game.place == :wild(spread)} on.click={choose(:wild(spread))}>
+        <button aria-current={game.place == :wild(spread)} on.click={choose(:wild(spread), event)}>
           "{spread.title} "<small>"{spread.side}×{spread.side}"</small>
         </button>
       }
@@ -57,7 +59,7 @@ view StopButton(index: StopIndex) {
     aria-label={if @was_solved { "{@place.title()}, solved" } else { @place.title() }}
     aria-current={game.place == @place}
     autofocus={game.place == @place}
-    on.click={choose(@place)}
+    on.click={choose(@place, event)}
   >
     <Miniature canopy={game.notes.trail_canopy(index)}/>
     if @was_solved { <span class="tick"><Icon name={icons.check}/></span> }

@@ -244,8 +244,11 @@ fn ringed_cell(you: Player) -> (Int, Int) {
   wait(1s)
   for y in 0..you.side {
     for x in 0..you.side {
-      seen = you.color(F64(x) + 0.33, F64(y))
-      if (seen.r, seen.g, seen.b) == (0xff, 0xe2, 0x7a) { return (x, y) }
+      // The ring pulses, and no one pixel is wholly inside it at both ends of the pulse.
+      for radius in [0.32, 0.34] {
+        seen = you.color(F64(x) + radius, F64(y))
+        if (seen.r, seen.g, seen.b) == (0xff, 0xe2, 0x7a) { return (x, y) }
+      }
     }
   }
 

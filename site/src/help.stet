@@ -1,10 +1,16 @@
 import icons { Icon }
 import widgets/dialog
 import widgets/shortcuts
+import ./choosing
 import ./commands
 
 pub view Help() {
-  <dialog.Dialog class="help" aria-label="How to play" on.close={commands.close_overlay()}>
+  <dialog.Dialog
+    class="help"
+    aria-label="How to play"
+    on.close={commands.close_overlay()}
+    on.pointerdown={choosing.pointer_down(event)}
+  >
     // Otherwise the button would get the focus, and a small screen would open at the bottom.
     <h2 tabindex="-1" autofocus>"How to play"</h2>
     <p>"You’re lying on the forest floor, looking up. Shade a crown around every trunk."</p>

@@ -1,5 +1,6 @@
 // What's beside the picture: the grove's name, the count for each tree, and the latest news.
 import icons { Icon }
+import ./choosing
 import ./game
 import ./picture/species
 import ./rules/journal { StopIndex }
@@ -75,9 +76,9 @@ pub view News() {
 view Onward() {
   match game.place {
     :trail(index) => if StopIndex.of(index + 1) is some(next) {
-      <OnwardButton label="Next grove" on.click={game.visit(:trail(next))}/>
+      <OnwardButton label="Next grove" on.click={choosing.choose(:trail(next), event)}/>
     } else {
-      <OnwardButton label="Leave the trail" on.click={game.visit(:wild(:wildwood))}/>
+      <OnwardButton label="Leave the trail" on.click={choosing.choose(:wild(:wildwood), event)}/>
     }
     :wild(_) => <OnwardButton label="Plant another" on.click={game.plant_another()}/>
   }

@@ -110,9 +110,11 @@ pub fn Player.solve_first_grove(self) {
   @drag([(1, 3), (3, 3), (3, 2)])
 }
 
+// It then waits, so that the next press isn't taken for the rest of a double click.
 pub fn Player.go_to(self, grove: Str) {
   @tab.click("Groves")
   @tab.click(grove)
+  wait(510ms)
 }
 
 // Goes to another window and back, so that this one loses the focus. Whatever was held is never

@@ -1,5 +1,6 @@
 // The preview of the wind, which lasts for as long as a key or the button is held.
 import icons { Icon }
+import ./choosing
 
 pub type Hold = space | enter | pointer(id: Int)
 
@@ -26,7 +27,9 @@ pub view WindButton() {
   <button
     class="wind"
     aria-pressed={@is_blowing}
-    on.pointerdown={if event.button == 0 { hold(:pointer(event.id)) }}
+    on.pointerdown={
+      if event.button == 0 and not choosing.ignores(event) { hold(:pointer(event.id)) }
+    }
     on.pointermove={}
     on.pointerup={release(:pointer(event.id))}
     on.pointercancel={release(:pointer(event.id))}
