@@ -1,0 +1,49 @@
+// What Room asks of the player.
+import test_tabs { css }
+import ./player { start }
+
+with test_tabs
+
+const request = "Touch an unfinished tree’s trunk to see its room."
+
+test "Room asks for a touch on a trunk, which shows that tree's room and prunes nothing" {
+  set_time_limit(120s)
+  you = start()
+  you.go_to("Headwind")
+  you.drag([(0, 1), (0, 0), (1, 0)])
+  you.drag([(3, 2), (3, 3), (2, 3)])
+  you.tab.click("Room")
+  you.tap(3, 2)
+  expect you.news() == [request]
+  you.tap(0, 1)
+  expect you.tally() == "oak 3/4 →, ginkgo 3/3 ←"
+  expect you.news() == [
+    "The oak can reach 1 cell without a collision, and needs 1. The wind bars the oak from 2 cells.",
+  ]
+
+  you.tap(0, 0)
+  expect you.tally() == "oak 1/4 →, ginkgo 3/3 ←"
+}
+
+test "How to play says to touch the trunk" {
+  you = start()
+  you.tab.click("How to play")
+  expect you.tab.has_text(css(".help"), "touch an unfinished tree’s trunk")
+}
+
+test "while every crown is full Room says nothing, and it stays on" {
+  set_time_limit(120s)
+  you = start()
+  you.go_to("Headwind")
+  you.drag([(0, 1), (0, 0), (2, 0)])
+  you.tab.click("Room")
+  you.drag([(3, 2), (3, 0)])
+  expect you.news()
+    == ["In calm the oak and the ginkgo share a side.", "In wind the oak and the ginkgo overlap."]
+  expect you.tab.attribute("Room", "aria-pressed") == "true"
+  you.tap(3, 0)
+  expect you.news() == [
+    "The ginkgo can reach 1 cell without a collision, and needs 1. The wind bars the ginkgo from 1 cell.",
+    "In wind the oak and the ginkgo share a side.",
+  ]
+}
