@@ -63,6 +63,9 @@ pub live room = if @shows_room {
 // Room's button is never lit for nothing while there's a tree to finish.
 tested claim if @shows_room and @room is none { @canopy.crowns.all(crown => crown.is_full()) }
 
+// Nor has it anything to show or to ask for once there's none.
+tested claim if @room is not none { @canopy.crowns.any(crown => crown.missing() > 0) }
+
 // A hint takes Room's place in the picture, and one to prune shows no tree's reach.
 pub live reach: Reach? = match @hint {
   some(:grow(step)) => Reach(@canopy, step.owner, step.room)

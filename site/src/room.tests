@@ -1,6 +1,9 @@
 // What Room asks of the player.
+import random
 import test_tabs { css }
-import ./player { start }
+import ./player { resume, start }
+import ./rules/trail
+import ./sketches
 
 with test_tabs
 
@@ -46,4 +49,36 @@ test "while every crown is full Room says nothing, and it stays on" {
     "The ginkgo can reach 1 cell without a collision, and needs 1. The wind bars the ginkgo from 1 cell.",
     "In wind the oak and the ginkgo share a side.",
   ]
+}
+
+test "whatever Room asks for can be done, shows a tree's room and changes no shading" {
+  set_time_limit(120s)
+  index = each(1, 4, 9)
+  var rng = random.new(index), requests = 0
+  for presses in [12, 30, 90, 2000] {
+    canopy = sketches.muddled(trail.stops[index].grove, presses, edit rng)
+    you = resume(index, sketches.shading(canopy))
+    (tally, news_without_room) = (you.tally(), you.news())
+    unfinished = canopy.crowns.filter(crown => crown.cells.size < crown.tree.size)
+    you.tab.click("Room")
+    for crown in canopy.crowns {
+      you.tap(crown.tree.trunk.x, crown.tree.trunk.y)
+      if unfinished.is_empty() { expect you.news() == news_without_room }
+      sentence = you.news()[0]
+      if not sentence.starts_with("Touch") { continue }
+      requests += 1
+      for other in unfinished {
+        // A player takes the sentence at its word.
+        named = if sentence.contains("trunk") { [other.tree.trunk].list() } else { other.cells }
+        for cell in named {
+          you.tap(cell.x, cell.y)
+          expect you.tally() == tally and you.news()[0].contains(" can reach ")
+        }
+      }
+    }
+
+    you.tab.close()
+  }
+
+  expect requests > 0
 }

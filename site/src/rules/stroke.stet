@@ -34,6 +34,8 @@ pub fn Stroke.begin(edit canopy: Canopy, chosen: Int?, cell: Cell) -> Stroke? {
     canopy.has_leaf(owner, cell)
   }
 
+  claim if (old canopy).owner_of(cell) is not none { canopy == old canopy }
+
   // A tap never prunes the leaf that it has just grown.
   claim if result is some(stroke) {
     stroke.at == cell
@@ -123,6 +125,20 @@ pub fn Stroke.release(self, edit canopy: Canopy) -> ignorable Bool {
   if @is_tap_on_leaf { canopy.prune(@owner, @at) }
   Carry { owner, from, to } = @carry() else return true
   from == to or canopy.move_leaf(owner, from, to)
+}
+
+// Room asks for a tap on a trunk. That picks the trunk's own tree, and changes no shading.
+pub proof fn a_trunk_is_safe_to_tap(canopy: Canopy, chosen: Int?, owner: Int) {
+  require 0 <= owner < canopy.crowns.size
+  claim tapped(canopy, chosen, canopy.crowns[owner].tree.trunk) == (some(owner), canopy)
+}
+
+// The tree that a tap picks, and the canopy after it.
+fn tapped(canopy: Canopy, chosen: Int?, cell: Cell) -> (Int?, Canopy) {
+  var after = canopy
+  stroke = Stroke.begin(edit after, chosen, cell) else return (none, after)
+  stroke.release(edit after)
+  (stroke.owner, after)
 }
 
 spec fn only_grows(owner: Int, before: Canopy, after: Canopy) -> Bool {
