@@ -21,7 +21,7 @@ It's written in Stet, whose pages are experimental. It has been tried only in Ch
 | Prune a leaf, and any that hang from it | Tap it | Enter |
 | Move a leaf of a full crown | Drag it to sky beside the crown | Shift and an arrow |
 | Preview the wind | Hold the wind button | Hold Space |
-| See the cells that a tree can still reach, and those that the wind bars | Room, and touch the tree | R |
+| See the cells that a tree can still reach, and those that the wind bars | Room, and touch an unfinished tree's trunk | R |
 | Find a wrong leaf, or the next step and its reason | Hint | H |
 | Undo and redo | The buttons | Ctrl+Z, Ctrl+Shift+Z |
 | Replace a wild grove | Plant another | Tab to it, and Enter |
@@ -33,6 +33,9 @@ The brief leaves these open, so the page decides them:
   pass on the way.
 - You can shade a collision, and are warned of it. You can't shade a cell that another crown has.
 - Shading pauses while the wind blows, and once a grove is solved. Undo and Clear still work.
+- If the chosen tree is full, Room says to touch an unfinished tree's trunk, since a tap on a leaf
+  still prunes. While every crown is full, the news is just what it is with Room off, and Room stays
+  on.
 - Each grove of the trail, and each size of wild grove, has its own Undo and Redo, which last until
   a reload, however many steps they have. They act on the open grove alone, and going to another
   isn't a step. What you've undone comes back by Redo, until you take a new step in that grove.
@@ -126,6 +129,7 @@ Shading, when it isn't paused or interrupted:
 - A crown can take a cell exactly when it isn't full, and the cell is sky beside it, in the frame.
 - A press is refused only if no crown has that cell or can take it. If the chosen tree can take it,
   that's the one that grows. A tap never prunes the leaf that it has just grown.
+- A tap on a trunk picks that trunk's tree, and changes no shading.
 - Pruning drops the cut leaf and those that hung on by it alone, and keeps all the rest.
 - Until you let go, a drag can only add leaves, to one crown, and never to a full one. Letting go of
   a drag changes no crown's count of cells.
@@ -201,7 +205,8 @@ Planting also panics if it puts two trunks on a cell, or one outside the frame.
 - Each change goes into the record of your play, no two groves share a name there, and the record
   comes back from the browser's storage as it was.
 - After each event of a page test, the grove in play is one that belongs in its place, and Room, if
-  it's on and a crown is unfinished, has a tree to show.
+  it's on, has a tree to show exactly when a crown is unfinished. Doing what Room's sentence says
+  shows a tree's room, and changes no shading.
 - Longer runs of steps, Undo, Redo and visits agree with a plain model, and Undo reaches back 5,000
   steps. Hearing of another tab's change, and passing it on to those rules.
 - Where Plant another shows, that it asks for a grove unlike the open one, that it's one step and is

@@ -54,8 +54,9 @@ pub live can_redo = @session.can_redo()
 
 live first_unfinished = @canopy.crowns.find_where(crown => not crown.is_full())
 
-pub live room = if @shows_room {
-  (@chosen else @first_unfinished).map(owner => (owner, reasoning.room_to_grow(@canopy, owner)))
+pub live room = if @shows_room and @first_unfinished is some(first) {
+  owner = @chosen else first
+  some((owner, reasoning.room_to_grow(@canopy, owner)))
 } else {
   none
 }

@@ -37,7 +37,7 @@ pub view Help() {
     <p>
       "Room and Hint dot the cells that a tree can reach. A wind mark, "
       <span class="wind-mark"><Icon name={icons.wind}/></span>
-      ", is on a cell that the wind bars: the tree could reach it in calm, but a leaf there would hit another crown in a gust."
+      ", is on a cell that the wind bars: the tree could reach it in calm, but a leaf there would hit another crown in a gust. With Room on, touch an unfinished tree’s trunk to see its room. A tap on a leaf still prunes it."
     </p>
     <p>
       "On a keyboard, move with the arrows. Enter grows or prunes, and Shift with an arrow drags by one cell, which grows a crown or moves a full one’s leaf."

@@ -48,7 +48,7 @@ pub fn hint(canopy: Canopy, given: Hint) -> Text {
 }
 
 pub fn room(canopy: Canopy, owner: Int, cells: Region) -> Text {
-  if canopy.crowns[owner].is_full() { return "Touch an unfinished tree to see its room." }
+  if canopy.crowns[owner].is_full() { return "Touch an unfinished tree’s trunk to see its room." }
   "The {name(owner)} can reach {cells.size().with_noun("cell", "cells")} without a collision, and needs {canopy.crowns[owner].missing()}.{barring_note(canopy, owner)}"
 }
 
