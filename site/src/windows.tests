@@ -48,3 +48,63 @@ test "zoomed in, First Light's cells stay large, and it can be solved and left" 
   you.tab.click("Next grove")
   expect you.tab.texts(css("h2")) == ["Headwind"]
 }
+
+test "in a window of 1280 by 800, a cell is 120 screen pixels wide at every zoom from 100% to 400%" {
+  set_time_limit(120s)
+  you = start()
+  for percent in 100..=400 by 5 {
+    you.tab.resize(1280 * 100 / percent, 800 * 100 / percent)
+    expect (percent, cell_width(you) * F64(percent) / 100.0 >= 120.0) == (percent, true)
+    expect not you.tab.overflows_horizontally(css("html"))
+  }
+}
+
+// The smallest, some phones, the corners of each layout, and a few of exactly 11:10.
+const windows: List<(Int, Int)> = [
+  (320, 200), (320, 320), (320, 568), (390, 664), (427, 267), (480, 320), (550, 500), (567, 200),
+  (567, 385), (568, 200), (568, 288), (568, 320), (568, 567), (568, 568), (660, 600), (774, 704),
+  (780, 705), (880, 800), (1280, 200), (2560, 1600),
+]
+
+// Hovering scrolls to a button, and fails if anything is then over it.
+fn reach_buttons(you: Player, window: (Int, Int), labels: [Text]) {
+  for label in labels {
+    you.tab.hover(label)
+    expect (window, label, is_inside(you.tab.bounding_box(label), window)) == (window, label, true)
+  }
+}
+
+fn use_everything(you: Player, window: (Int, Int)) {
+  (width, height) = window
+  you.tab.resize(width, height)
+  expect cell_width(you) >= 18.0 and not you.tab.overflows_horizontally(css("html"))
+  for part in ["header", ".about", ".news", ".tally", ".controls"] {
+    expect (window, part, you.tab.overflows_horizontally(css(part))) == (window, part, false)
+  }
+
+  bring_frame_into_view(you, window)
+
+  // A finger on the picture shades, so it needs somewhere else to scroll from.
+  canvas = you.tab.bounding_box(css("canvas"))
+  expect canvas.width <= F64(width - 60) or canvas.height <= F64(height - 60)
+
+  reach_buttons(you, window, [
+    "Groves", "How to play", "Plant another", "Hold for wind", "Undo", "Redo", "Clear", "Room",
+    "Hint",
+  ])
+  you.tab.press("g")
+  expect not you.tab.overflows_horizontally(css("dialog"))
+  reach_buttons(you, window, ["Close", "First Light", "Heartwood", "Wildwood 8×8"])
+  you.tab.press("escape")
+  you.tab.press("?")
+  expect not you.tab.overflows_horizontally(css("dialog"))
+  reach_buttons(you, window, ["Back to the trees"])
+  you.tab.press("escape")
+}
+
+test "in any window the whole frame can be brought into view, and every button reached" {
+  set_time_limit(480s)
+  you = Player { ..start(), side: 8 }
+  you.go_to("Wildwood 8×8")
+  for window in windows { use_everything(you, window) }
+}
