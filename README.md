@@ -104,6 +104,14 @@ In the picture:
   other labels, wind marks and overlaps.
 - No trunk hides another tree's crown. In a solved grove it passes behind them.
 
+In a small window, or zoomed in:
+
+- In a window of 1280×800, a cell of First Light is at least 120 screen pixels wide at every zoom
+  from 100% to 400%. The panel beside the picture narrows to allow that, and in a page under 568
+  pixels wide it goes above and below.
+- In any window from 320×200 up, you can bring the whole frame into view with nothing over it, and
+  reach every button. You may have to scroll up and down, but never sideways.
+
 ## The rules that it keeps
 
 **Proved.** The proofs are about the puzzle's rules, and not the page around them. It's only tested
@@ -219,6 +227,7 @@ Planting also panics if it puts two trunks on a cell, or one outside the frame.
   and which cells a drag fills.
 - That a move is one step and is saved, so that the proofs of Undo, Redo and saving apply to it.
   Its refusal's sentence, its picture, and that an interruption ends it.
+- A cell's size at each zoom, and that the frame and the buttons can be reached, in twenty windows.
 - That a press just after choosing a grove does nothing, and that other presses and keys work.
 - Letting go of the wind and the pointer when the window loses the focus or a dialog opens.
 

@@ -15,6 +15,7 @@
 
 html, body { background: var(--shade); color: #f3efdc; }
 
+/* If the window is too narrow for both, the panel gives way to the picture. */
 main {
   display: grid;
   grid-template:
@@ -23,15 +24,15 @@ main {
     ". tally    board" auto
     ". news     board" minmax(5rem, 1fr)
     ". controls board" auto
-    / clamp(1rem, 3vw, 5rem) 21rem minmax(0, 1fr);
+    / clamp(1rem, 3vw, 5rem) minmax(0, 21rem) minmax(min(59%, 91dvh), 1fr);
   row-gap: 1.1rem;
   height: 100dvh;
   max-width: 100rem;
   margin: auto;
 }
 
-main > header { grid-area: header; display: flex; align-items: center; gap: 0.25rem; padding-top: 1.6rem; }
-h1 { margin: 0 auto 0 0; font-size: 1.9rem; font-style: italic; font-weight: 400; color: var(--sunlight); }
+main > header { grid-area: header; display: flex; align-items: center; gap: 0.25rem; padding-top: 1.6rem; container-type: inline-size; }
+h1 { margin: 0 auto 0 0; font-size: clamp(1rem, 20cqw - 2rem, 1.9rem); font-style: italic; font-weight: 400; color: var(--sunlight); }
 
 canvas {
   grid-area: board;
@@ -45,8 +46,8 @@ canvas {
   mask-image: linear-gradient(to right, transparent, black 5%, black 95%, transparent);
 }
 
-.about { grid-area: about; }
-.about h2 { margin: 0 0 0.4rem; font: 400 1.65rem/1.2 var(--font-heading); }
+.about { grid-area: about; container-type: inline-size; }
+.about h2 { margin: 0 0 0.4rem; font: 400 min(1.65rem, 8cqw)/1.2 var(--font-heading); }
 .about p { margin: 0; color: var(--lichen); }
 .about hgroup p { font-size: 0.72rem; letter-spacing: 0.12em; text-transform: uppercase; }
 
@@ -57,7 +58,7 @@ canvas {
 .tally {
   grid-area: tally;
   display: grid;
-  grid-template-columns: 1fr 1fr;
+  grid-template-columns: repeat(auto-fill, minmax(max(8.5rem, 40%), 1fr));
   gap: 0.35rem;
   margin: 0;
   padding: 0;
@@ -156,7 +157,7 @@ dialog h2 { outline: none; font: 400 1.65rem var(--font-heading); color: var(--s
 .wilds [aria-current="true"] { box-shadow: 0 0 0 2px var(--sunlight); }
 
 /* On a short window the panel scrolls past the picture, which stays in view. */
-@media (max-height: 44rem) and (min-aspect-ratio: 11/10) {
+@media (min-width: 35.5rem) and (max-height: 44rem) and (orientation: landscape) {
   main {
     grid-template-areas: ". header board" ". about board" ". news board" ". tally board" ". controls board";
     grid-template-rows: auto auto minmax(6.6rem, 1fr) auto auto;
@@ -172,15 +173,16 @@ dialog h2 { outline: none; font: 400 1.65rem var(--font-heading); color: var(--s
 }
 
 /* On a phone that's held sideways, the longest hint has to end above the buttons. */
-@media (max-height: 30rem) and (min-aspect-ratio: 11/10) {
+@media (min-width: 35.5rem) and (max-height: 30rem) and (orientation: landscape) {
   .about .advice { font-size: 0.82rem; line-height: 1.35; }
   .news { font-size: 0.875rem; }
   button.wind { height: 2.75rem; }
   .tools button { height: 3rem; }
 }
 
-/* On a phone the news has a fixed height, so that a warning never moves the buttons. */
-@media (max-aspect-ratio: 11/10) {
+/* With no room beside the picture, the panel goes above and below it. The news has a fixed height,
+   so that a warning never moves the buttons. */
+@media (width < 35.5rem), (orientation: portrait), (max-aspect-ratio: 11/10) and (height > 44rem) {
   main {
     grid-template:
       ".     header   .    " auto
@@ -212,6 +214,11 @@ dialog h2 { outline: none; font: 400 1.65rem var(--font-heading); color: var(--s
   .tools button { height: 3rem; }
   .triumph { font-size: 0.95rem; }
   .news:has(.onward) { grid-template-columns: 1fr auto; align-items: center; }
+}
+
+/* Zoomed far in, the picture is as tall as the window, with room beside it for a finger to scroll. */
+@media (width < 35.5rem) and (max-height: 24rem) {
+  canvas { justify-self: center; width: calc(100% - 4rem); height: min(100svh, 100vw - 4rem); }
 }
 
 @media (hover: none) {
