@@ -1,6 +1,9 @@
 // The page in windows of every size. Zooming in makes a window that has fewer pixels.
+import json
 import test_tabs { BoundingBox, css }
-import ./player { Player, start }
+import ./player { Player, start, start_on_touch_screen }
+import ./rules/journal { Journal }
+import ./rules/reasoning
 
 with test_tabs
 
@@ -107,4 +110,37 @@ test "in any window the whole frame can be brought into view, and every button r
   you = Player { ..start(), side: 8 }
   you.go_to("Wildwood 8×8")
   for window in windows { use_everything(you, window) }
+}
+
+// Neither the window's edge, the news's nor the buttons hide any of it.
+fn is_in_full_view(you: Player, label: Str, window: (Int, Int)) -> Bool {
+  (button, news) = (you.tab.bounding_box(label), you.tab.bounding_box(css(".news")))
+  is_inside(button, window)
+    and news.y <= button.y
+    and button.y + button.height <= news.y + news.height
+    and button.x + button.width <= news.x + news.width
+    and not button.overlaps(you.tab.bounding_box(css(".controls")))
+}
+
+test "on a phone held sideways, the button that leads on comes into view, and the frame stays" {
+  set_time_limit(120s)
+  (width, height) = each((844, 340), (667, 331), (568, 320))
+  tab = start_on_touch_screen(width, height).tab
+  for (grove, label) in [
+    ("First Light", "Next grove"), ("Heartwood", "Leave the trail"), ("Copse 5×5", "Plant another"),
+  ] {
+    Player { tab }.go_to(grove)
+    notes = json.decode<Journal>(tab.stored(:local, "shy-treetops") else panic("nothing is saved"))
+    bare = notes.canopy_at(notes.place) else panic("the open grove isn't saved")
+    you = Player { tab, side: bare.side }
+    leaves = reasoning.work_out(bare).canopy.crowns.flat_map(crown => crown.cells[1..].list())
+    frame = frame_of(you)
+    for cell in leaves {
+      you.touch(cell.x, cell.y)
+      tab.finger_up()
+    }
+
+    expect (label, is_in_full_view(you, label, (width, height))) == (label, true)
+    expect frame_of(you) == frame
+  }
 }
