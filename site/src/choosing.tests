@@ -1,11 +1,7 @@
 // Choosing a grove, by one press or two.
-import json
 import random
 import test_tabs { BoundingBox, css, wait }
 import ./player { Player, Pointer, start, start_on_touch_screen }
-import ./rules/canopy { Canopy }
-import ./rules/journal { Journal }
-import ./rules/planting
 import ./rules/reasoning
 import ./rules/trail
 import ./sketches
@@ -143,21 +139,6 @@ test "the rule holds in a dialog that a key has just opened, whose other presses
   }
 }
 
-// Gives the player a save in which every grove is shaded as `shade` says.
-fn shade_every_grove(you: Player, shade: fn(Canopy) -> Canopy) {
-  var notes = Journal()
-  for spread in planting.Spread.all {
-    notes.note(:wild(spread), shade(Canopy(planting.plant(spread, 1))))
-  }
-
-  for index in reverse 0..trail.stops.size {
-    notes.note(:trail(index), shade(Canopy(trail.stops[index].grove)))
-  }
-
-  you.tab.store(:local, "shy-treetops", json.encode(notes))
-  you.tab.reload()
-}
-
 fn shared_spot(boxes: [BoundingBox]) -> (F64, F64)? {
   left = try boxes.map(box => box.x).max()
   right = try boxes.map(box => box.x + box.width).min()
@@ -173,7 +154,7 @@ test "a second press does nothing, whichever of the page's controls lies under i
     each((Pointer.mouse, 390, 664), (Pointer.finger, 390, 664), (Pointer.mouse, 800, 600))
   you = start()
   you.tab.resize(width, height)
-  shade_every_grove(you, bare => {
+  you.shade_every_grove(bare => {
     var rng = random.new(1)
     sketches.muddled(bare.grove(), 200, edit rng)
   })
@@ -206,7 +187,7 @@ test "a second press does nothing, whichever of the page's controls lies under i
 test "a double press on the button that leads on opens one grove, and leaves it as it was" {
   set_time_limit(120s)
   you = start()
-  shade_every_grove(you, bare => reasoning.work_out(bare).canopy)
+  you.shade_every_grove(bare => reasoning.work_out(bare).canopy)
   for pointer in Pointer.all {
     for (from, button, to) in [
       ("Over the Edge, solved", "Next grove", "Unseen Fence"),

@@ -1,7 +1,9 @@
 // Helpers that work the page as a player does, and look at its canvas.
 import json
 import test_tabs { BrowserTab, TestColor, css, open_blank_tab, open_tab, wait }
+import ./rules/canopy { Canopy }
 import ./rules/journal { Journal, StopIndex }
+import ./rules/planting
 import ./rules/trail
 import ./sketches
 
@@ -32,6 +34,21 @@ pub fn resume(index: StopIndex, rows: Str) -> Player {
   you.tab.store(:local, "shy-treetops", json.encode(notes))
   you.tab.reload()
   you
+}
+
+// Reloads from a save in which every grove is shaded as `shade` says.
+pub fn Player.shade_every_grove(self, shade: fn(Canopy) -> Canopy) {
+  var notes = Journal()
+  for spread in planting.Spread.all {
+    notes.note(:wild(spread), shade(Canopy(planting.plant(spread, 1))))
+  }
+
+  for index in reverse 0..trail.stops.size {
+    notes.note(:trail(index), shade(Canopy(trail.stops[index].grove)))
+  }
+
+  @tab.store(:local, "shy-treetops", json.encode(notes))
+  @tab.reload()
 }
 
 // Where a point is on the canvas, if 0, 0 is the middle of the first cell.

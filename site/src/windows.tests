@@ -144,3 +144,34 @@ test "on a phone held sideways, the button that leads on comes into view, and th
     expect frame_of(you) == frame
   }
 }
+
+// The corners of each layout that a sideways window can have, from 568 by 320 up.
+const sideways_windows: List<(Int, Int)> = [
+  (568, 320), (568, 480), (568, 481), (568, 567), (640, 400), (705, 704), (706, 705), (780, 705),
+  (844, 390), (1280, 320), (1280, 800),
+]
+
+test "in any sideways window, however it's scrolled, solving shows the way on and moves no picture" {
+  set_time_limit(480s)
+  (grove, label) = each(
+    ("First Light, solved", "Next grove"),
+    ("Heartwood, solved", "Leave the trail"),
+    ("Wildwood 8×8", "Plant another"),
+  )
+
+  you = start()
+  you.shade_every_grove(bare => reasoning.work_out(bare).canopy)
+  you.go_to(grove)
+  you.tab.click("Clear")
+  for window in sideways_windows {
+    you.tab.resize(window.0, window.1)
+    for scroll in [-2000.0, 100.0, 2000.0] {
+      you.tab.scroll_by(css("canvas"), 0.0, scroll)
+      frame = frame_of(you)
+      you.tab.press("ctrl+z")
+      expect (window, scroll, is_in_full_view(you, label, window)) == (window, scroll, true)
+      expect frame_of(you) == frame
+      you.tab.press("ctrl+shift+z")
+    }
+  }
+}
