@@ -111,6 +111,9 @@ In a small window, or zoomed in:
   pixels wide it goes above and below.
 - In any window from 320×200 up, you can bring the whole frame into view with nothing over it, and
   reach every button. You may have to scroll up and down, but never sideways.
+- In a sideways window from 568×320 up, a solved grove's Next grove, Leave the trail or Plant another
+  is wholly in view, however the page is scrolled. It may cover the grove's advice until you scroll.
+  Solving doesn't move the picture.
 
 ## The rules that it keeps
 
@@ -228,6 +231,7 @@ Planting also panics if it puts two trunks on a cell, or one outside the frame.
 - That a move is one step and is saved, so that the proofs of Undo, Redo and saving apply to it.
   Its refusal's sentence, its picture, and that an interruption ends it.
 - A cell's size at each zoom, and that the frame and the buttons can be reached, in twenty windows.
+  That the button that leads on is in view in sideways ones, and that solving moves no picture.
 - That a press just after choosing a grove does nothing, and that other presses and keys work.
 - Letting go of the wind and the pointer when the window loses the focus or a dialog opens.
 

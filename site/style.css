@@ -164,20 +164,37 @@ dialog h2 { outline: none; font: 400 1.65rem var(--font-heading); color: var(--s
     row-gap: 0.6rem;
     height: auto;
     min-height: 100dvh;
+    --controls-height: 7.7rem;
   }
 
   main > header { padding-top: 0.6rem; }
   canvas { position: sticky; top: 0; height: 100dvh; }
   .news { contain: size; line-height: 1.4; }
   .controls { position: sticky; bottom: 0; padding-bottom: 0.6rem; background: var(--shade); }
+
+  /* Two lines and the button fit the news's row, so solving brings no scroll bar to move the picture. */
+  .news:has(.onward) { align-self: start; contain: none; container-type: inline-size; gap: 0.2rem; }
+  .triumph { font-size: min(1.35rem, 7cqw); line-height: 1.1; }
 }
 
 /* On a phone that's held sideways, the longest hint has to end above the buttons. */
 @media (min-width: 35.5rem) and (max-height: 30rem) and (orientation: landscape) {
+  main { --controls-height: 6.85rem; }
   .about .advice { font-size: 0.82rem; line-height: 1.35; }
   .news { font-size: 0.875rem; }
   button.wind { height: 2.75rem; }
   .tools button { height: 3rem; }
+}
+
+/* The button that leads on stays in view above the others, however the panel is scrolled. In a
+   still shorter window it would cover the header for good. */
+@media (min-width: 35.5rem) and (18rem <= height <= 44rem) and (orientation: landscape) {
+  .news:has(.onward) {
+    position: sticky;
+    inset-block: 0 var(--controls-height);
+    background: var(--shade);
+    box-shadow: 0 -0.4rem 0.3rem var(--shade);
+  }
 }
 
 /* With no room beside the picture, the panel goes above and below it. The news has a fixed height,

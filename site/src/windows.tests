@@ -175,3 +175,14 @@ test "in any sideways window, however it's scrolled, solving shows the way on an
     }
   }
 }
+
+test "in any window, a solved grove's buttons can be reached too" {
+  set_time_limit(240s)
+  you = start()
+  you.solve_first_grove()
+  for window in windows {
+    you.tab.resize(window.0, window.1)
+    expect not you.tab.overflows_horizontally(css("html"))
+    reach_buttons(you, window, ["Groves", "How to play", "Next grove", "Hold for wind", "Undo"])
+  }
+}
