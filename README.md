@@ -71,7 +71,7 @@ Moving a leaf:
   joins them up again, and no leaf can go to a cell that's beside its own old place alone.
 - If the leaf can't go where you let go, nothing changes, and the news says so.
 - If you bring it back to its own cell, or the wind, a dialog or the window's loss of focus
-  interrupts you, nothing changes and there's no refusal. Even the briefest gust does that.
+  interrupts you, nothing changes and there's no refusal. Even the briefest gust ends a move.
 - Shift with an arrow is a drag of one cell, and the cursor goes on whether or not the leaf can. At
   the frame's edge the cursor stays, so there's no drag and no refusal.
 - A tap still prunes. A drag from a trunk, from sky, or from a crown that's unfinished at the press
@@ -114,6 +114,17 @@ In a small window, or zoomed in:
 - In a sideways window from 568×320 up, a solved grove's Next grove, Leave the trail or Plant another
   is wholly in view, however the page is scrolled. It may cover the grove's advice until you scroll.
   Solving doesn't move the picture.
+
+Limits:
+
+- A press that never leaves its leaf is a tap, even if a gust has come and gone. Only a move is ended
+  by the briefest gust.
+- A hint's cross is always right, but seeing why may take several trees' yielding.
+- Each click of Plant another plants, and is its own step.
+- If the news is scrolled down, a hint's sentence may be above what's in view.
+- The wind needs a held press or key, the letter keys need a Latin layout, and forced colors hide the
+  tally's swatches.
+- A touch that Room or a hint asks for has to wait until you let go of the wind, as any press does.
 
 ## The rules that it keeps
 
