@@ -117,8 +117,10 @@ In a small window, or zoomed in:
 
 Limits:
 
-- A press that never leaves its leaf is a tap, even if a gust has come and gone. Only a move is ended
-  by the briefest gust.
+- A press on a leaf stays a tap through a gust only if the pointer doesn't stir while the wind blows.
+  Only a move is ended by the briefest gust.
+- The second click of a double click that closes a dialog can reach what's under it.
+- At 568×320, as little as one line of news shows until you scroll.
 - A hint's cross is always right, but seeing why may take several trees' yielding.
 - Each click of Plant another plants, and is its own step.
 - If the news is scrolled down, a hint's sentence may be above what's in view.
