@@ -178,3 +178,41 @@ test "each trunk's arrow points the way that it sways" {
     }
   }
 }
+
+test "a cell beside two crowns goes to the first in the tally, unless the other is chosen" {
+  you = start()
+  you.tap(2, 2)
+  expect you.tally() == "oak 2/3 →, ginkgo 1/3 →, pine 1/4 →"
+  you.tab.click("Undo")
+  you.tap(2, 3)
+  you.tap(2, 2)
+  expect you.tally() == "oak 1/3 →, ginkgo 1/3 →, pine 2/4 →"
+}
+
+// How many disks each tree has in the small picture of a grove, which is numbered from 1.
+fn disks_in_miniature(you: Player, number: Int) -> List<Int> {
+  crowns = ".stop:nth-child({number}) .miniature g"
+  List.filled_by(you.tab.count(css(crowns)), i => {
+    you.tab.count(css("{crowns}:nth-child({i + 1}) circle"))
+  })
+}
+
+test "a drag that jumps a corner goes across first, and Groves shows what it grew" {
+  you = start()
+  you.drag([(0, 2), (1, 1)])
+  expect you.sees() == "..../.go./gg../..p."
+  you.tab.click("Groves")
+  expect disks_in_miniature(you, 1) == [1, 3, 1] and disks_in_miniature(you, 2) == [1, 1]
+}
+
+test "Ctrl with an arrow doesn't move the cursor, and a held Enter acts only once" {
+  you = start()
+  for key in ["up", "ctrl+up"] { you.tab.press(key) }
+  expect you.tab.texts(css("#cursor")) == ["Row 2, column 3: oak trunk, size 3, sways right."]
+  you.tab.press("up")
+  you.tab.key_down("enter")
+  for _ in 0..3 { you.tab.key_repeat("enter") }
+  you.tab.key_up("enter")
+  expect you.tally() == "oak 2/3 →, ginkgo 1/3 →, pine 1/4 →"
+  expect you.tab.texts(css("#cursor")) == ["Row 1, column 3: oak leaves."]
+}

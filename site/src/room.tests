@@ -82,3 +82,21 @@ test "whatever Room asks for can be done, shows a tree's room and changes no sha
 
   expect requests > 0
 }
+
+test "Room chooses an unfinished tree, a hint takes its place, and neither choice leaves the grove" {
+  you = start()
+  you.drag([(2, 1), (2, 0), (3, 0)])
+  you.tab.click("Room")
+  expect you.tab.texts(css(".tally .chosen")) == ["ginkgo 1/3 →"]
+  expect you.news() == ["The ginkgo can reach 4 cells without a collision, and needs 2."]
+  you.tab.click("Hint")
+  expect you.tab.texts(css(".tally .chosen")) == ["pine 1/4 →"]
+  expect you.news() == [
+    "The pine needs 3 more cells. It can only use dotted ones, so it can’t do without the ringed one, at row 4, column 2.",
+  ]
+  you.go_to("Headwind")
+  expect you.tab.count(css(".tally .chosen")) == 0
+  expect you.news() == [
+    "The oak can reach 3 cells without a collision, and needs 3. The wind bars the oak from 4 cells.",
+  ]
+}

@@ -186,3 +186,31 @@ test "in any window, a solved grove's buttons can be reached too" {
     reach_buttons(you, window, ["Groves", "How to play", "Next grove", "Hold for wind", "Undo"])
   }
 }
+
+// The news, the tally and the buttons, from the top down.
+fn panel_order(you: Player) -> Text {
+  parts: List<Text> = ["news", "tally", "controls"]
+  parts.sorted_by(part => you.tab.bounding_box(css(".{part}")).y.to_int_clamped()).join(" ")
+}
+
+test "each layout gives the picture its size, and the tally its place" {
+  set_time_limit(120s)
+  you = start_on_touch_screen(1280, 800)
+  for (window, (width, height), order) in [
+    ((1280, 800), (906.0, 800.0), some("tally news controls")),
+    ((1024, 600), (657.0, 600.0), some("news tally controls")),
+    ((844, 390), (483.0, 390.0), none),
+    ((568, 320), (291.0, 320.0), none),
+    ((390, 664), (390.0, 317.0), some("news controls tally")),
+    ((768, 1024), (768.0, 658.0), some("news controls tally")),
+    ((427, 267), (363.0, 267.0), some("news controls tally")),
+  ] {
+    you.tab.resize(window.0, window.1)
+    picture = you.tab.bounding_box(css("canvas"))
+    error = max((picture.width - width).abs(), (picture.height - height).abs())
+    expect (window, error <= 1.0) == (window, true)
+
+    // On a phone held sideways, the buttons stay in view over whatever scrolls past.
+    if order is some(expected) { expect (window, panel_order(you)) == (window, expected) }
+  }
+}
