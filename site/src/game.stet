@@ -1,6 +1,6 @@
 // The game that's being played.
 import storage
-import ./rules/barring { Reach }
+import ./rules/reach { Reach }
 import ./rules/canopy { Canopy }
 import ./rules/decoys
 import ./rules/grid { Cell }
@@ -8,7 +8,6 @@ import ./rules/grove { Grove }
 import ./rules/hints { Hint }
 import ./rules/journal { Journal, Place }
 import ./rules/planting { Spread }
-import ./rules/reasoning
 import ./rules/session { Session }
 import ./rules/stroke { Stroke }
 import ./rules/trail
@@ -54,24 +53,21 @@ pub live can_redo = @session.can_redo()
 
 live first_unfinished = @canopy.crowns.find_where(crown => not crown.is_full())
 
-pub live room = if @shows_room and @first_unfinished is some(first) {
-  owner = @chosen else first
-  some((owner, reasoning.room_to_grow(@canopy, owner)))
+// The tree that Room is about.
+live room_owner = if @shows_room and @first_unfinished is some(first) {
+  some(@chosen else first)
 } else {
   none
 }
 
-// Room's button is never lit for nothing while there's a tree to finish.
-tested claim if @shows_room and @room is none { @canopy.crowns.all(crown => crown.is_full()) }
+// Room has a tree to show exactly when it's on, and there's a crown to finish.
+tested claim (@room_owner is not none)
+  == (@shows_room and @canopy.crowns.any(crown => crown.missing() > 0))
 
-// Nor has it anything to show or to ask for once there's none.
-tested claim if @room is not none { @canopy.crowns.any(crown => crown.missing() > 0) }
-
-// A hint takes Room's place in the picture, and one to prune shows no tree's reach.
+// A hint takes Room's place.
 pub live reach: Reach? = match @hint {
-  some(:grow(step)) => Reach(@canopy, step.owner, step.room)
-  some(:prune(_)) => none
-  none => @room.map(((owner, cells)) => Reach(@canopy, owner, cells))
+  some(given) => Reach.for_hint(@canopy, given)
+  none => @room_owner.map(owner => Reach.for_room(@canopy, owner))
 }
 
 pub live is_solved = @canopy.is_solved()

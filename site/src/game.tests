@@ -3,6 +3,7 @@ import test_tabs { css, role, wait }
 import ./exhaustive
 import ./player { Player, start }
 import ./saves
+import ./rules/reasoning
 
 with test_tabs
 

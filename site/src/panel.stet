@@ -54,13 +54,13 @@ pub view News() {
       <p class="triumph">"Every crown keeps its distance, in calm and in wind."</p>
       <Onward/>
     } else if game.hint is some(hint) {
-      <p class="hint">{words.hint(game.canopy, hint)}</p>
+      <p class="hint">{words.hint(game.canopy, hint, game.reach)}</p>
     } else if game.refusal is some(refusal) {
       <p>{refusal}</p>
     } else if game.is_decoy {
       <p>"This would stand in calm. Hold the wind to see what goes wrong."</p>
-    } else if game.room is some((owner, cells)) {
-      <p>{words.room(game.canopy, owner, cells)}</p>
+    } else if game.reach is some(reach) {
+      <p>{words.room(game.canopy, reach)}</p>
     } else if game.current_warnings.is_empty() {
       <p>{words.progress(game.canopy)}</p>
     }

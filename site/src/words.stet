@@ -1,10 +1,9 @@
 // The sentences that the page says about a canopy.
 import ./picture/species
-import ./rules/barring { Reach }
+import ./rules/reach { Reach }
 import ./rules/canopy { Canopy }
 import ./rules/grid { Cell }
 import ./rules/hints { Hint }
-import ./rules/region { Region }
 import ./rules/warnings { Warning }
 
 fn name(owner: Int) -> Text { species.of(owner).name }
@@ -28,7 +27,7 @@ pub fn collision(warning: Warning) -> Text {
   "the {name(warning.first)} and the {name(warning.second)} {verb}."
 }
 
-pub fn hint(canopy: Canopy, given: Hint) -> Text {
+pub fn hint(canopy: Canopy, given: Hint, shown: Reach?) -> Text {
   // Any hint can be followed without seeing its ring.
   spec ringed = given.leaf().cell
   claim result.contains("at row {ringed.y + 1}, column {ringed.x + 1}.")
@@ -44,19 +43,20 @@ pub fn hint(canopy: Canopy, given: Hint) -> Text {
     ", since a crossed one would crowd out a neighbor"
   }
 
-  "The {name(owner)} needs {need}. It can only use dotted ones{reason}, so it can’t do without the ringed one, {place}.{barring_note(canopy, owner)}"
+  "The {name(owner)} needs {need}. It can only use dotted ones{reason}, so it can’t do without the ringed one, {place}.{barring_note(shown)}"
 }
 
-pub fn room(canopy: Canopy, owner: Int, cells: Region) -> Text {
+pub fn room(canopy: Canopy, shown: Reach) -> Text {
+  Reach { owner, dotted, .. } = shown
   if canopy.crowns[owner].is_full() { return "Touch an unfinished tree’s trunk to see its room." }
-  "The {name(owner)} can reach {cells.size().with_noun("cell", "cells")} without a collision, and needs {canopy.crowns[owner].missing()}.{barring_note(canopy, owner)}"
+  "The {name(owner)} can reach {dotted.size().with_noun("cell", "cells")} without a collision, and needs {canopy.crowns[owner].missing()}.{barring_note(shown)}"
 }
 
-// This ends a sentence that shows a tree's room.
-fn barring_note(canopy: Canopy, owner: Int) -> Text {
-  count = barring.barred_cells(canopy, owner).size()
-  if count == 0 { return "" }
-  " The wind bars the {name(owner)} from {count.with_noun("cell", "cells")}."
+// This ends a sentence that shows a tree's reach.
+fn barring_note(shown: Reach?) -> Text {
+  Reach { owner, barred, .. } = shown else return ""
+  if barred.is_empty() { return "" }
+  " The wind bars the {name(owner)} from {barred.size().with_noun("cell", "cells")}."
 }
 
 // What a screen reader says of the cell at the cursor.
@@ -73,6 +73,6 @@ fn reach_note(canopy: Canopy, cell: Cell, shown: Reach?) -> Text {
   Reach { owner, dotted, barred } = shown else return ""
   if dotted.has(cell) { return " The {name(owner)} can reach it." }
   if not barred.has(cell) { return "" }
-  hit = barring.first_hit(canopy, owner, cell) else panic("a barred cell hits no crown")
+  hit = reach.first_hit(canopy, owner, cell) else panic("a barred cell hits no crown")
   " In wind the {name(owner)} would hit the {name(hit)}."
 }

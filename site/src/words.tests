@@ -23,7 +23,7 @@ test "each pair of crowns gets its own warning in each weather" {
 
 test "of the trees that a barred cell would hit, the cursor names the first in the tally" {
   canopy = planted(". . 1↓ . .\n. . . . .\n1→ . . . .\n. . . . .\n. . 3↑ . .")
-  shown = Reach(canopy, 2, Region())
+  shown = Reach.for_room(canopy, 2)
   expect describe(canopy, Cell(2, 3), shown)
     == "Row 4, column 3: sky. In wind the pine would hit the oak."
   expect describe(canopy, Cell(1, 4), shown)

@@ -1,7 +1,7 @@
 // The help that a player can ask for: a tree's room to grow, and a hint.
 import browser
 import math { pi }
-import ../rules/barring { Reach }
+import ../rules/reach { Reach }
 import ../rules/grid { Cell }
 import ../rules/hints { Hint }
 import ./drawing { Pen, circle, fill, path, placed, stroke }

@@ -1,6 +1,5 @@
 import random
-import ../rules/barring { Reach }
-import ../rules/region { Region }
+import ../rules/reach { Reach }
 import ../rules/trail
 import ../rules/warnings
 import ../sketches { muddled }
@@ -29,7 +28,7 @@ test "every warning gets a label, which covers no number or arrow at any point i
     warnings: warnings.find(canopy.crowns),
     is_windy: false,
     is_solved: false,
-    reach: Reach(canopy, 0, Region()),
+    reach: Reach.for_room(canopy, 0),
   }
 
   // This is half of what `label` draws, with its rim.

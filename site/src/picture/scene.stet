@@ -1,5 +1,5 @@
 // All that the picture needs to know of the game.
-import ../rules/barring { Reach }
+import ../rules/reach { Reach }
 import ../rules/canopy { Canopy }
 import ../rules/grid { Cell }
 import ../rules/hints { Hint }

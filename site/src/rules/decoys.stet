@@ -1,11 +1,11 @@
 // A decoy is a shading that would solve its grove if there were no wind. A grove that has none can
 // be solved without looking at an arrow.
-import ./barring
 import ./canopy { Canopy }
 import ./collisions { Collision, is_real }
 import ./grid { Cell }
 import ./grove { Grove }
 import ./region { Region }
+import ./sky
 
 pub spec fn falls_only_in_wind(canopy: Canopy) -> Bool {
   (every crown in canopy.crowns { crown.cells.size == crown.tree.size })
@@ -39,7 +39,7 @@ pub fn find(grove: Grove, tries: Int = most_tries) -> Canopy? {
   }
 
   bare = Canopy(grove)
-  open = List.filled_by(grove.trees.size, owner => barring.calm_sky(bare, owner))
+  open = List.filled_by(grove.trees.size, owner => sky.calm_sky(bare, owner))
   var tries_left = tries
   search(bare, open, edit tries_left)
 }
@@ -59,7 +59,7 @@ fn search(take canopy: Canopy, take open: List<Region>, edit tries_left: Int) ->
   var tightest: Int? = none, fewest_spare = Int.max_value()
   for owner, crown in canopy.crowns {
     if crown.is_full() { continue }
-    open[owner] = barring.room_within(crown, open[owner])
+    open[owner] = sky.room_within(crown, open[owner])
     spare = open[owner].size() - crown.missing()
     if spare < 0 { return none }
     if spare < fewest_spare { (tightest, fewest_spare) = (owner, spare) }

@@ -9,6 +9,7 @@ import ./grid { Direction }
 import ./grove { Grove, Side }
 import ./reasoning
 import ./region { Region }
+import ./sky
 import ./solutions { has_one_solution }
 
 // `hard_rounds` is the fewest times that the player has to see one tree yield to another.
@@ -105,7 +106,7 @@ fn sow(spread: Spread, edit crowns: List<Crown>, edit rng: Rng) {
   frame = Region.frame(spread.side)
   for _ in crowns.size..spread.tree_count {
     sway = Direction.all[rng.below(Direction.all.size)]
-    open = reasoning.open_sky(frame, crowns, crowns.size, sway)
+    open = sky.open_sky(frame, crowns, crowns.size, sway)
     trunk = rng.choice(open.cells()) else continue
     crowns.push(Crown(Tree { trunk, size: spread.largest, sway }))
   }
@@ -118,7 +119,7 @@ fn grow_all(spread: Spread, edit crowns: List<Crown>, edit rng: Rng) {
   while is_growing {
     is_growing = false
     for owner in 0..crowns.size {
-      open = reasoning.open_sky(frame, crowns, owner, crowns[owner].tree.sway)
+      open = sky.open_sky(frame, crowns, owner, crowns[owner].tree.sway)
       shaded = Region.of(crowns[owner].cells)
       cell = rng.choice(shaded.widened().within(open).without(shaded).cells()) else continue
       if crowns[owner].grow(cell) { is_growing = true }

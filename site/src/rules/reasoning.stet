@@ -1,11 +1,11 @@
 // Solves a grove as a person would, by steps that need no guessing. A grove that can be finished
 // this way has just one solution, since each step holds in every solution.
 import ./canopy { Canopy, solution_leaves_are_clear }
-import ./collisions { clash, is_clear }
 import ./crown { Crown }
 import ./grid { Cell, Direction }
 import ./grove { Grove, longest_side }
 import ./region { Region, size_counts_cells }
+import ./sky { open_sky, shadow }
 import ./solutions {
   has_one_solution, is_only_solution, leads_to, solution_leads_only_to_itself, solves,
 }
@@ -15,48 +15,6 @@ part proofs/reasoning
 // The crown can't reach its size without `cell`. `room` has the cells that it could still take, and
 // `yielded` those that it can't take only because a neighbor would then have too few.
 pub data Deduction { owner: Int, cell: Cell, room: Region, yielded: Region }
-
-// The cells that a leaf forbids to another tree, in one weather or the other.
-fn shadow(cell: Cell, sway: Direction, other_sway: Direction) -> Region {
-  claim if cell.is_within(longest_side) {
-    every it: Cell {
-      result.holds(it) == (it.is_within(longest_side) and clash(sway, cell, other_sway, it))
-    }
-  }
-
-  // A leaf of the other tree that rests here lands just where this one does.
-  upwind = Cell(cell.x + sway.dx - other_sway.dx, cell.y + sway.dy - other_sway.dy)
-  var region = Region.at(cell).widened().union(Region.at(upwind))
-
-  // That cell may be outside the frame, where a Region can't hold it, so it can't be widened.
-  for direction in Direction.all { region = region.union(Region.at(upwind.step(direction))) }
-
-  region
-}
-
-// Where a tree that sways this way could have a leaf, given all the crowns but the owner's.
-pub fn open_sky(frame: Region, crowns: [Crown], owner: Int, sway: Direction) -> Region {
-  claim if are_in_range(crowns) {
-    every it: Cell {
-      result.holds(it) == (frame.holds(it) and is_clear(crowns, owner, sway, it))
-    }
-  }
-
-  var open = frame
-  for other, crown in crowns {
-    if other == owner { continue }
-    for cell in crown.cells { open = open.without(shadow(cell, crown.tree.sway, sway)) }
-  }
-
-  open
-}
-
-// A Region can hold all of their cells.
-spec fn are_in_range(crowns: [Crown]) -> Bool {
-  every crown in crowns {
-    every cell in crown.cells { cell.is_within(longest_side) }
-  }
-}
 
 // What's known of one crown: the cells that it has, and those that it has or may yet take.
 type Prospect { size: Int, sway: Direction, shaded: Region, room: Region }
@@ -120,26 +78,6 @@ fn Prospect.has_enough_room(self) -> Bool {
 }
 
 fn Prospect.unshaded(self) -> Region { @room.without(@shaded) }
-
-// The cells that this crown could still grow to without hitting what's shaded now.
-pub fn room_to_grow(canopy: Canopy, owner: Int) -> Region {
-  require 0 <= owner < canopy.crowns.size
-  spec shaded = canopy.crowns[owner].cells
-
-  // No cell of the room would collide.
-  claim every cell: Cell {
-    if result.holds(cell) { canopy.is_open_to(owner, cell) and not shaded.has(cell) }
-  }
-
-  // None that the crown could take is left out.
-  claim every crown: Crown {
-    if canopy.could_grow_to(owner, crown) {
-      every cell in crown.cells { shaded.has(cell) or result.holds(cell) }
-    }
-  }
-
-  prospects(canopy)[owner].unshaded()
-}
 
 // Has each tree give up the cells that would leave another with too little room. Returns whether
 // any did.

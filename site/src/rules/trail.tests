@@ -1,9 +1,9 @@
 import ../exhaustive
 import ../sketches
-import ./barring
 import ./canopy { Canopy }
 import ./decoys
 import ./grid { Cell }
+import ./reach
 import ./reasoning
 import ./region { Region }
 
@@ -49,7 +49,7 @@ fn bare(name: Str) -> Canopy {
 }
 
 test "the wind bars Unseen Fence's oak" {
-  expect not barring.barred_cells(bare("Unseen Fence"), oak).is_empty()
+  expect not reach.barred_cells(bare("Unseen Fence"), oak).is_empty()
 }
 
 test "In Step's ginkgo and maple sway the same way" {
@@ -66,8 +66,8 @@ test "Leaning In's pine and maple sway toward each other" {
 test "the wind leaves Badger's Gate's oak one way out" {
   canopy = bare("Badger’s Gate")
   beside = Region.of(canopy.crowns[oak].cells).widened()
-  expect reasoning.room_to_grow(canopy, oak).within(beside).size() == 1
-  expect barring.barred_cells(canopy, oak).within(beside).size() == 2
+  expect reach.room_to_grow(canopy, oak).within(beside).size() == 1
+  expect reach.barred_cells(canopy, oak).within(beside).size() == 2
 }
 
 test "Near Miss's ginkgo and pine swap columns in a gust" {
@@ -79,7 +79,7 @@ test "Near Miss's ginkgo and pine swap columns in a gust" {
 
 test "Lean Season's oak has just enough room" {
   canopy = bare("Lean Season")
-  expect reasoning.room_to_grow(canopy, oak).size() == canopy.crowns[oak].missing()
+  expect reach.room_to_grow(canopy, oak).size() == canopy.crowns[oak].missing()
 }
 
 test "Raven's Corner can be begun at its oak, which is in a corner" {
@@ -95,7 +95,7 @@ test "a first leaf in Rising Gale can bar more cells to a neighbor" {
     after.grow(step.owner, step.cell)
     List.filled_by(8, other => other).any(other => {
       other != step.owner
-        and barring.barred_cells(after, other).size() > barring.barred_cells(before, other).size()
+        and reach.barred_cells(after, other).size() > reach.barred_cells(before, other).size()
     })
   })
 }
