@@ -147,7 +147,7 @@ pub fn release() {
   if @is_locked { let_go() }
   held = @stroke.take() else return
   var next = @canopy
-  if not held.release(edit next) { @refusal = words.refused_move(held.owner) }
+  if not held.finish(edit next) { @refusal = words.refused_move(held.owner) }
   shade(next)
 }
 
@@ -158,7 +158,7 @@ pub fn let_go() { @stroke = none }
 task drop_leaf_in_wind {
   run while wind.is_blowing
 
-  if edit @stroke is some(held) { held.drop_leaf() }
+  if edit @stroke is some(held) { held.rule_out_move() }
 }
 
 pub fn undo_step() { retrace(() => @session.undo()) }

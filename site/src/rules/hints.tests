@@ -9,7 +9,7 @@ fn follow_hints(edit shaded: Canopy) {
     hint = next(shaded) else break
     tap = Stroke.begin(edit shaded, hint.leaf().owner, hint.leaf().cell)
       else panic("it was refused")
-    tap.release(edit shaded)
+    tap.finish(edit shaded)
   }
 }
 

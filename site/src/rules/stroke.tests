@@ -6,7 +6,7 @@ fn play(edit canopy: Canopy, cells: [Cell], chosen: Int? = none) {
   var stroke = Stroke.begin(edit canopy, chosen, cells[0]) else return
   for cell in cells { stroke.drag(edit canopy, cell) }
 
-  stroke.release(edit canopy)
+  stroke.finish(edit canopy)
 }
 
 test "a quick drag fills the cells between, and stops when the crown is full" {
@@ -54,7 +54,7 @@ test "a full crown's leaf moves when it's let go, and shades nothing on the way"
     expect shading(canopy) == "a.b/a../aa."
   }
 
-  expect stroke.release(edit canopy) and shading(canopy) == "aab/a../a.."
+  expect stroke.finish(edit canopy) and shading(canopy) == "aab/a../a.."
 }
 
 test "a drag from the sky that fills a crown doesn't go on to move that leaf" {
