@@ -7,6 +7,7 @@ import ./picture/motion { Motion }
 import ./picture/painter { Painter }
 import ./picture/scene { Scene }
 import ./rules/grid { Cell, Direction }
+import ./shading
 import ./wind
 import ./words
 
@@ -31,7 +32,7 @@ live shown = Scene {
   is_solved: game.is_solved,
   hint: game.hint,
   reach: game.reach,
-  carry: game.carry,
+  carry: shading.carry,
   cursor: @cursor,
 }
 
@@ -53,14 +54,6 @@ fn animate(canvas: HTMLCanvasElement) {
   }
 }
 
-// A button that's let go over another window may never be reported.
-task let_go_on_blur {
-  loop {
-    await Window.wait_for(["blur"])
-    game.let_go()
-  }
-}
-
 fn cell_under(event: PointerEvent) -> Cell {
   Layout { width: event.width, height: event.height, side: game.canopy.side }.cell_at(
     event.x, event.y,
@@ -69,20 +62,20 @@ fn cell_under(event: PointerEvent) -> Cell {
 
 fn pointer_down(event: PointerEvent) {
   if event.button != 0 or choosing.ignores(event) { return }
-  if game.is_shading and @pointer_id != event.id { return }
+  if shading.is_under_way and @pointer_id != event.id { return }
   @pointer_id = event.id
   @keyed_cell = none
-  game.press(cell_under(event))
+  shading.press(cell_under(event))
 }
 
 fn pointer_move(event: PointerEvent) {
-  if @pointer_id == event.id { game.drag(cell_under(event)) }
+  if @pointer_id == event.id { shading.drag(cell_under(event)) }
 }
 
 fn pointer_end(event: PointerEvent, is_canceled: Bool = false) {
   if @pointer_id != event.id { return }
   @pointer_id = none
-  if is_canceled { game.let_go() } else { game.release() }
+  if is_canceled { shading.cancel() } else { shading.finish() }
 }
 
 table arrow_key(key: Str) -> Direction? {
@@ -111,9 +104,9 @@ pub fn move_cursor(event: KeyEvent) {
 }
 
 fn key_stroke(from: Cell, to: Cell) {
-  game.press(from)
-  game.drag(to)
-  game.release()
+  shading.press(from)
+  shading.drag(to)
+  shading.finish()
 }
 
 pub view Board() {

@@ -2,6 +2,7 @@
 import widgets/shortcuts { Command }
 import ./board
 import ./game
+import ./interruptions
 import ./wind
 
 pub type Action = undo | redo | clear | hint | room | groves | help
@@ -33,10 +34,8 @@ pub fn run(action: Action) {
   }
 }
 
-// The page may not hear a key or a pointer come up once a dialog is over it.
 fn show(which: Overlay) {
-  wind.stop()
-  game.let_go()
+  interruptions.drop_all()
   @overlay = which
 }
 

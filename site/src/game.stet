@@ -3,17 +3,14 @@ import storage
 import ./rules/reach { Reach }
 import ./rules/canopy { Canopy }
 import ./rules/decoys
-import ./rules/grid { Cell }
 import ./rules/grove { Grove }
 import ./rules/hints { Hint }
 import ./rules/journal { Journal, Place }
 import ./rules/planting { Spread }
 import ./rules/session { Session }
-import ./rules/stroke { Stroke }
 import ./rules/trail
 import ./rules/warnings
-import ./wind
-import ./words
+import ./shading
 
 live saved = storage.slot(
   "shy-treetops",
@@ -35,19 +32,12 @@ tested claim @place.admits(@canopy.grove())
 // The tree that was touched last.
 pub var chosen: Int? = none
 
-// Why the last press or move did nothing.
-pub var refusal: Text? = none
-
 pub var hint: Hint? = none
 pub var shows_room = false
-
-var stroke: Stroke? = none
 
 // A stroke is one step for Undo, however many cells it changes.
 var is_step_recorded = false
 
-pub live is_shading = @stroke is not none
-pub live carry = @stroke?.carry()
 pub live can_undo = @session.can_undo()
 pub live can_redo = @session.can_redo()
 
@@ -73,9 +63,6 @@ pub live reach: Reach? = match @hint {
 pub live is_solved = @canopy.is_solved()
 pub live is_decoy = decoys.is_decoy(@canopy)
 pub live current_warnings = warnings.find(@canopy.crowns)
-
-// In a gust no crown is where it rests, so a press would seem to miss.
-live is_locked = wind.is_blowing or @is_solved
 
 fn canopy_for(destination: Place) -> Canopy {
   @notes.canopy_at(destination) else @session.canopy_at(destination) else bare_canopy(destination)
@@ -124,42 +111,7 @@ fn save() {
   @saved.change(it => it.note(here, shaded))
 }
 
-pub fn press(cell: Cell) {
-  if @is_locked or not cell.is_within(@canopy.side) { return }
-  settle()
-  var next = @canopy
-  @stroke = Stroke.begin(edit next, @chosen, cell)
-  @refusal = if @stroke is none { words.refusal(next, cell) } else { none }
-  if @stroke is some(stroke) { @chosen = stroke.owner }
-  shade(next)
-}
-
-pub fn drag(cell: Cell) {
-  if @is_locked { let_go() }
-  var held = @stroke else return
-  var next = @canopy
-  held.drag(edit next, cell)
-  @stroke = held
-  shade(next)
-}
-
-pub fn release() {
-  if @is_locked { let_go() }
-  held = @stroke.take() else return
-  var next = @canopy
-  if not held.finish(edit next) { @refusal = words.refused_move(held.owner) }
-  shade(next)
-}
-
-// Ends a stroke that was interrupted. What it grew stays, and it prunes and moves nothing.
-pub fn let_go() { @stroke = none }
-
-// A gust ends a move even if it has passed before the pointer stirs.
-task drop_leaf_in_wind {
-  run while wind.is_blowing
-
-  if edit @stroke is some(held) { held.rule_out_move() }
-}
+pub fn choose_tree(owner: Int?) { @chosen = owner }
 
 pub fn undo_step() { retrace(() => @session.undo()) }
 
@@ -196,14 +148,13 @@ pub fn toggle_room() {
 }
 
 // Drops whatever was under way, or was being said, before a new step.
-fn settle() {
-  @stroke = none
-  @refusal = none
+pub fn settle() {
+  shading.reset()
   @hint = none
   @is_step_recorded = false
 }
 
-fn shade(take next: Canopy) {
+pub fn shade(take next: Canopy) {
   if next == @canopy { return }
   @session.change(next, is_new_step: not @is_step_recorded)
   @is_step_recorded = true

@@ -2,8 +2,10 @@ import json
 import test_tabs { css, role, wait }
 import ./exhaustive
 import ./player { Player, start }
-import ./saves
+import ./rules/grid { Cell }
 import ./rules/reasoning
+import ./saves
+import ./words
 
 with test_tabs
 

@@ -5,6 +5,7 @@ import ./game
 import ./picture/species
 import ./rules/journal { StopIndex }
 import ./rules/trail
+import ./shading
 import ./words
 
 pub view About() {
@@ -55,7 +56,7 @@ pub view News() {
       <Onward/>
     } else if game.hint is some(hint) {
       <p class="hint">{words.hint(game.canopy, hint, game.reach)}</p>
-    } else if game.refusal is some(refusal) {
+    } else if shading.refusal is some(refusal) {
       <p>{refusal}</p>
     } else if game.is_decoy {
       <p>"This would stand in calm. Hold the wind to see what goes wrong."</p>

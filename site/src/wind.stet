@@ -14,14 +14,6 @@ pub fn release(by: Hold) { @holds.swap_remove(by) }
 
 pub fn stop() { @holds = Set<Hold>() }
 
-// A key that's let go in another window is never reported.
-task stop_on_blur {
-  loop {
-    await Window.wait_for(["blur"])
-    stop()
-  }
-}
-
 pub view WindButton() {
   // With a handler for moves, the button hears the release wherever the pointer has slid to.
   <button
