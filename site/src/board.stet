@@ -2,6 +2,7 @@
 import browser
 import ./choosing
 import ./game
+import ./guidance
 import ./picture/layout { Layout }
 import ./picture/motion { Motion }
 import ./picture/painter { Painter }
@@ -30,8 +31,8 @@ live shown = Scene {
   warnings: game.current_warnings,
   is_windy: wind.is_blowing,
   is_solved: game.is_solved,
-  hint: game.hint,
-  reach: game.reach,
+  hint: guidance.hint,
+  reach: guidance.reach,
   carry: shading.carry,
   cursor: @cursor,
 }
@@ -127,6 +128,6 @@ pub view Board() {
     on.keydown.enter={if @cursor is some(cell) and not event.repeat { key_stroke(cell, cell) }}
   ></canvas>
   <p id="cursor" class="sr-only" aria-live="polite">
-    if @cursor is some(cell) { {words.describe(game.canopy, cell, game.reach)} }
+    if @cursor is some(cell) { {words.describe(game.canopy, cell, guidance.reach)} }
   </p>
 }

@@ -9,6 +9,7 @@ import ./rules/canopy { Canopy }
 import ./rules/journal { Place, StopIndex }
 import ./rules/planting { Spread }
 import ./rules/trail
+import ./saving
 
 fn choose(place: Place, click: PointerEvent) {
   commands.close_overlay()
@@ -30,7 +31,7 @@ pub view Chooser() {
   >
     <header>
       <h2>"The trail"</h2>
-      <p>"{game.notes.stops_solved()} of {trail.stops.size} solved"</p>
+      <p>"{saving.notes.stops_solved()} of {trail.stops.size} solved"</p>
       <button class="ghost icon" aria-label="Close" on.click={commands.close_overlay()}>
         <Icon name={icons.x}/>
       </button>
@@ -51,7 +52,7 @@ pub view Chooser() {
 
 view StopButton(index: StopIndex) {
   live place = Place.trail(index)
-  live was_solved = game.notes.was_solved(@place)
+  live was_solved = saving.notes.was_solved(@place)
 
   <button
     class="plain stop"
@@ -61,7 +62,7 @@ view StopButton(index: StopIndex) {
     autofocus={game.place == @place}
     on.click={choose(@place, event)}
   >
-    <Miniature canopy={game.notes.trail_canopy(index)}/>
+    <Miniature canopy={saving.notes.trail_canopy(index)}/>
     if @was_solved { <span class="tick"><Icon name={icons.check}/></span> }
     <span>"{index + 1}. {@place.title()}"</span>
   </button>

@@ -2,6 +2,7 @@
 import widgets/shortcuts { Command }
 import ./board
 import ./game
+import ./guidance
 import ./interruptions
 import ./wind
 
@@ -27,8 +28,8 @@ pub fn run(action: Action) {
     :undo => game.undo_step()
     :redo => game.redo_step()
     :clear => game.clear()
-    :hint => game.give_hint()
-    :room => game.toggle_room()
+    :hint => guidance.give_hint()
+    :room => guidance.toggle_room()
     :groves => show(:groves)
     :help => show(:help)
   }

@@ -3,6 +3,7 @@ import test_tabs { css, role, wait }
 import ./exhaustive
 import ./player { Player, start }
 import ./rules/grid { Cell }
+import ./rules/journal { Journal }
 import ./rules/reasoning
 import ./saves
 import ./words

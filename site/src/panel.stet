@@ -2,6 +2,7 @@
 import icons { Icon }
 import ./choosing
 import ./game
+import ./guidance
 import ./picture/species
 import ./rules/journal { StopIndex }
 import ./rules/trail
@@ -54,13 +55,13 @@ pub view News() {
     if game.is_solved {
       <p class="triumph">"Every crown keeps its distance, in calm and in wind."</p>
       <Onward/>
-    } else if game.hint is some(hint) {
-      <p class="hint">{words.hint(game.canopy, hint, game.reach)}</p>
+    } else if guidance.hint is some(hint) {
+      <p class="hint">{words.hint(game.canopy, hint, guidance.reach)}</p>
     } else if shading.refusal is some(refusal) {
       <p>{refusal}</p>
     } else if game.is_decoy {
       <p>"This would stand in calm. Hold the wind to see what goes wrong."</p>
-    } else if game.reach is some(reach) {
+    } else if guidance.reach is some(reach) {
       <p>{words.room(game.canopy, reach)}</p>
     } else if game.current_warnings.is_empty() {
       <p>{words.progress(game.canopy)}</p>
