@@ -1,17 +1,17 @@
 import icons { Icon }
 import ./board { Board }
 import ./chooser { Chooser }
-import ./choosing
 import ./commands
 import ./controls { Controls, Tool }
+import ./double_clicks
 import ./help { Help }
 import ./panel { About, News, Tally }
 import ./wind { WindButton }
 
 view Page() {
   <main
-    on.mount={choosing.stop_ignored_clicks()}
-    on.pointerdown={choosing.pointer_down(event)}
+    on.mount={double_clicks.stop_ignored_clicks()}
+    on.pointerdown={double_clicks.judge(event)}
     on.keydown={commands.key_down(event)}
     on.keyup={commands.key_up(event)}
   >

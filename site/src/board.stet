@@ -1,6 +1,6 @@
 // The canvas, and the pointer and the keys that shade it.
 import browser
-import ./choosing
+import ./double_clicks
 import ./game
 import ./guidance
 import ./picture/layout { Layout }
@@ -62,7 +62,7 @@ fn cell_under(event: PointerEvent) -> Cell {
 }
 
 fn pointer_down(event: PointerEvent) {
-  if event.button != 0 or choosing.ignores(event) { return }
+  if event.button != 0 or double_clicks.ignores(event) { return }
   if shading.is_under_way and @pointer_id != event.id { return }
   @pointer_id = event.id
   @keyed_cell = none

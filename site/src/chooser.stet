@@ -1,9 +1,9 @@
 // The dialog in which the player picks a grove.
 import icons { Icon }
-import widgets/dialog
-import ./choosing
 import ./commands
+import ./double_clicks
 import ./game
+import ./modal { Modal }
 import ./picture/species
 import ./rules/canopy { Canopy }
 import ./rules/journal { Place, StopIndex }
@@ -11,24 +11,20 @@ import ./rules/planting { Spread }
 import ./rules/trail
 import ./saving
 
-fn choose(place: Place, click: PointerEvent) {
+fn close_and_visit(place: Place, click: PointerEvent) {
   commands.close_overlay()
-  choosing.choose(place, click)
+  double_clicks.visit_by_click(place, click)
 }
 
 // A key that was held for the wind goes on repeating, and would press the button with the focus.
+// Only this dialog opens with the focus on a button. How to play opens on its heading, where a held
+// Space has to go on scrolling.
 fn ignore_held_key(event: KeyEvent) {
   if event.repeat and event.key is " " | "Enter" { event.prevent_default() }
 }
 
 pub view Chooser() {
-  <dialog.Dialog
-    class="chooser"
-    aria-label="Choose a grove"
-    on.close={commands.close_overlay()}
-    on.pointerdown={choosing.pointer_down(event)}
-    on.keydown={ignore_held_key(event)}
-  >
+  <Modal class="chooser" aria-label="Choose a grove" on.keydown={ignore_held_key(event)}>
     <header>
       <h2>"The trail"</h2>
       <p>"{saving.notes.stops_solved()} of {trail.stops.size} solved"</p>
@@ -42,12 +38,12 @@ pub view Chooser() {
     <header><h2>"Off the trail"</h2><p>"New groves, without end"</p></header>
     <div class="wilds">
       for spread in Spread.all {
-        <button aria-current={game.place == :wild(spread)} on.click={choose(:wild(spread), event)}>
+        <button aria-current={game.place == :wild(spread)} on.click={close_and_visit(:wild(spread), event)}>
           "{spread.title} "<small>"{spread.side}×{spread.side}"</small>
         </button>
       }
     </div>
-  </dialog.Dialog>
+  </Modal>
 }
 
 view StopButton(index: StopIndex) {
@@ -60,7 +56,7 @@ view StopButton(index: StopIndex) {
     aria-label={if @was_solved { "{@place.title()}, solved" } else { @place.title() }}
     aria-current={game.place == @place}
     autofocus={game.place == @place}
-    on.click={choose(@place, event)}
+    on.click={close_and_visit(@place, event)}
   >
     <Miniature canopy={saving.notes.trail_canopy(index)}/>
     if @was_solved { <span class="tick"><Icon name={icons.check}/></span> }

@@ -1,4 +1,4 @@
-import test_tabs { css, role, wait }
+import test_tabs { becomes_true, css, role, wait }
 import ./player { Player, start }
 
 with test_tabs
@@ -157,6 +157,16 @@ test "a key that's held as a dialog opens presses nothing, but works when it's p
       expect not you.tab.is_visible(role(:dialog))
     }
   }
+}
+
+test "a held key's repeats still scroll How to play" {
+  you = start()
+  you.tab.resize(390, 400)
+  you.tab.key_down("space")
+  you.tab.click("How to play")
+  top = you.tab.bounding_box(css(".help h2")).y
+  you.tab.key_repeat("space")
+  expect becomes_true(5s, () => you.tab.bounding_box(css(".help h2")).y < top)
 }
 
 // The cells that have something dark at their middles, such as a dot or a cross.

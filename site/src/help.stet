@@ -1,16 +1,10 @@
 import icons { Icon }
-import widgets/dialog
 import widgets/shortcuts
-import ./choosing
 import ./commands
+import ./modal { Modal }
 
 pub view Help() {
-  <dialog.Dialog
-    class="help"
-    aria-label="How to play"
-    on.close={commands.close_overlay()}
-    on.pointerdown={choosing.pointer_down(event)}
-  >
+  <Modal class="help" aria-label="How to play">
     // Otherwise the button would get the focus, and a small screen would open at the bottom.
     <h2 tabindex="-1" autofocus>"How to play"</h2>
     <p>"You’re lying on the forest floor, looking up. Shade a crown around every trunk."</p>
@@ -46,5 +40,5 @@ pub view Help() {
     <footer>
       <button class="primary" on.click={commands.close_overlay()}>"Back to the trees"</button>
     </footer>
-  </dialog.Dialog>
+  </Modal>
 }

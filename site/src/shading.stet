@@ -18,9 +18,8 @@ pub live carry = @stroke?.carry()
 // stroke begins, and one that's dragged or let go is canceled.
 live is_paused = wind.is_blowing or game.is_solved
 
-// A gust can also come and go while the pointer is still, and then `is_paused` is never asked. A
-// tap or a growing drag goes on after that, but a move mustn't, so this hears every gust as it
-// begins.
+// A gust can also come and go while the pointer is still, so that nothing asks `is_paused`. A tap
+// or a growing drag goes on after that, but a move mustn't, so this task hears each gust begin.
 task end_move_at_gust {
   run while wind.is_blowing
 

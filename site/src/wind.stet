@@ -1,6 +1,6 @@
 // The preview of the wind, which lasts for as long as a key or the button is held.
 import icons { Icon }
-import ./choosing
+import ./double_clicks
 
 pub type Hold = space | enter | pointer(id: Int)
 
@@ -20,7 +20,7 @@ pub view WindButton() {
     class="wind"
     aria-pressed={@is_blowing}
     on.pointerdown={
-      if event.button == 0 and not choosing.ignores(event) { hold(:pointer(event.id)) }
+      if event.button == 0 and not double_clicks.ignores(event) { hold(:pointer(event.id)) }
     }
     on.pointermove={}
     on.pointerup={release(:pointer(event.id))}

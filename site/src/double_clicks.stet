@@ -1,5 +1,5 @@
 // Going to a grove puts something new under the pointer. So that the second half of a double click
-// doesn't act on it, a press that's soon after the choice and near it does nothing.
+// doesn't act on it, a press that's soon after that click and near it does nothing.
 import browser
 import ./game
 import ./rules/journal { Place }
@@ -7,18 +7,19 @@ import ./rules/journal { Place }
 const soon_ms = 500.0
 const near_pixels = 30.0
 
-// Where in the window a grove was last chosen by a click, and when.
-type Choice { x: F64, y: F64, at_ms: F64 }
+// Where in the window a click was, and when.
+type Click { x: F64, y: F64, at_ms: F64 }
 
-var choice: Choice? = none
+// The last one that went to a grove.
+var first_click: Click? = none
 
 // A press is judged as it begins, however long it's then held.
 var is_press_ignored = false
 
-pub fn choose(place: Place, click: PointerEvent) {
+pub fn visit_by_click(place: Place, click: PointerEvent) {
   // A key's click has no count, and no place in the window.
   if click.click_count > 0 {
-    @choice = Choice { x: click.client_x, y: click.client_y, at_ms: click.time_stamp }
+    @first_click = Click { x: click.client_x, y: click.client_y, at_ms: click.time_stamp }
   }
 
   game.visit(place)
@@ -26,13 +27,14 @@ pub fn choose(place: Place, click: PointerEvent) {
 
 // A control that acts as soon as it's pressed has to ask this. One that waits for a click needn't.
 pub fn ignores(press: PointerEvent) -> Bool {
-  Choice { x, y, at_ms } = @choice else return false
+  Click { x, y, at_ms } = @first_click else return false
   press.time_stamp - at_ms <= soon_ms
     and (press.client_x - x).hypot(press.client_y - y) <= near_pixels
 }
 
-// The page calls this for every press, and so does each dialog, since a press never leaves one.
-pub fn pointer_down(press: PointerEvent) {
+// `Page` and `Modal` pass every press to this. A listener on the window would hear them all by
+// itself, but its time stamps don't follow a test's clock.
+pub fn judge(press: PointerEvent) {
   @is_press_ignored = ignores(press)
 
   // It would otherwise move the focus, or select a word.
