@@ -6,7 +6,6 @@ import ./controls { Controls, Tool }
 import ./double_clicks
 import ./help { Help }
 import ./panel { About, News, Tally }
-import ./wind { WindButton }
 
 view Page() {
   <main

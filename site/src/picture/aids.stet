@@ -7,6 +7,7 @@ import ../rules/hints { Hint }
 import ./drawing { Pen, circle, fill, path, placed, stroke }
 import ./flags
 import ./layout { Point, middle_of }
+import ./marks
 import ./species
 
 pub fn draw_reach(pen: Pen, reach: Reach) {
@@ -25,7 +26,7 @@ pub fn draw_hint(pen: Pen, hint: Hint, seconds: F64) {
   }
 
   circle(pen, middle_of(hint.leaf().cell), 0.33 + 0.02 * (seconds * 4.0).sin())
-  stroke(pen, "#33241a", 0.1)
+  stroke(pen, marks.bark, 0.1)
   stroke(pen, "#ffe27a", 0.055)
 }
 

@@ -2,10 +2,10 @@
 import browser
 import math { tau }
 import ../rules/crown { Tree }
-import ../rules/grid { Cell, Direction }
+import ../rules/grid { Cell }
 import ./drawing { Pen, stamp, stroke }
 import ./foliage { Tint }
-import ./layout { Point, heading, middle_of, polar }
+import ./layout { Point, middle_of, polar }
 import ./motion { Motion, Sprig, eased }
 import ./species { Species }
 

@@ -1,12 +1,10 @@
 // What a solved grove gets in place of its cells and numbers: birds and falling leaves.
 import browser
 import math { pi }
-import ../rules/crown { Crown, Tree }
-import ./crowns
-import ./drawing { Pen, circle, faded, fill, placed }
+import ../rules/crown { Crown }
+import ./drawing { Pen, faded, fill, placed }
 import ./foliage
-import ./layout { Layout, Point, middle_of, polar }
-import ./motion { Motion }
+import ./layout { Layout, middle_of, polar }
 import ./species
 
 // Swifts wheel high above the trees, and show through the channels between them.

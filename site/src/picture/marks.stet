@@ -4,9 +4,9 @@ import ../rules/crown { Crown }
 import ../rules/grove { Side }
 import ../rules/region { Region }
 import ./drawing { Pen, circle, fill, path, placed, rounded, square, stroke, write }
-import ./layout { Layout, Point, Rect, heading, middle_of }
+import ./layout { Point, Rect, heading, middle_of }
 
-const bark = "#33241a"
+pub const bark = "#33241a"
 const cream = "#fff8e4"
 const slate = "#1b3a57"
 

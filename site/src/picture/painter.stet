@@ -1,6 +1,5 @@
 // Puts a frame of the picture together, and keeps the parts that needn't be painted each time.
 import browser
-import ../rules/canopy { Canopy }
 import ./aids
 import ./backdrop
 import ./carrying
