@@ -38,7 +38,10 @@ pub view Chooser() {
     <header><h2>"Off the trail"</h2><p>"New groves, without end"</p></header>
     <div class="wilds">
       for spread in Spread.all {
-        <button aria-current={game.place == :wild(spread)} on.click={close_and_visit(:wild(spread), event)}>
+        <button
+          aria-current={game.place == :wild(spread)}
+          on.click={close_and_visit(:wild(spread), event)}
+        >
           "{spread.title} "<small>"{spread.side}×{spread.side}"</small>
         </button>
       }

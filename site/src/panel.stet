@@ -1,6 +1,6 @@
 // What's beside the picture: the grove's name, the count for each tree, and the latest news.
 import icons { Icon }
-import ./double_clicks
+import ./double_clicks { visit_by_click }
 import ./game
 import ./guidance
 import ./picture/species
@@ -78,9 +78,9 @@ pub view News() {
 view Onward() {
   match game.place {
     :trail(index) => if StopIndex.of(index + 1) is some(next) {
-      <OnwardButton label="Next grove" on.click={double_clicks.visit_by_click(:trail(next), event)}/>
+      <OnwardButton label="Next grove" on.click={visit_by_click(:trail(next), event)}/>
     } else {
-      <OnwardButton label="Leave the trail" on.click={double_clicks.visit_by_click(:wild(:wildwood), event)}/>
+      <OnwardButton label="Leave the trail" on.click={visit_by_click(:wild(:wildwood), event)}/>
     }
     :wild(_) => <OnwardButton label="Plant another" on.click={game.plant_another()}/>
   }

@@ -1,9 +1,9 @@
 // The sentences that the page says about a canopy.
 import ./picture/species
-import ./rules/reach { Reach }
 import ./rules/canopy { Canopy }
 import ./rules/grid { Cell }
 import ./rules/hints { Hint }
+import ./rules/reach { Reach }
 import ./rules/warnings { Warning }
 
 fn name(owner: Int) -> Text { species.of(owner).name }

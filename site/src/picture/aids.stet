@@ -1,9 +1,9 @@
 // The help that a player can ask for: a tree's room to grow, and a hint.
 import browser
 import math { pi }
-import ../rules/reach { Reach }
 import ../rules/grid { Cell }
 import ../rules/hints { Hint }
+import ../rules/reach { Reach }
 import ./drawing { Pen, circle, fill, path, placed, stroke }
 import ./flags
 import ./layout { Point, middle_of }

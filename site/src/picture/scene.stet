@@ -1,8 +1,8 @@
 // All that the picture needs to know of the game.
-import ../rules/reach { Reach }
 import ../rules/canopy { Canopy }
 import ../rules/grid { Cell }
 import ../rules/hints { Hint }
+import ../rules/reach { Reach }
 import ../rules/stroke { Carry }
 import ../rules/warnings { Warning }
 
