@@ -1,6 +1,6 @@
 // The cells that the wind bars, as the page shows them. Marks are listed by row and column from 1.
 import test_tabs { css }
-import ./player { Player, resume, start }
+import ./test_helpers/player { Player, resume, start }
 
 with test_tabs
 

@@ -1,5 +1,5 @@
 import test_tabs { becomes_true, css, role, wait }
-import ./player { Player, start }
+import ./test_helpers/player { Player, start }
 
 with test_tabs
 

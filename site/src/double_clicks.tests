@@ -1,10 +1,10 @@
 // Choosing a grove, by one press or two.
 import random
 import test_tabs { BoundingBox, css, wait }
-import ./player { Player, Pointer, start, start_on_touch_screen }
 import ./rules/reasoning
 import ./rules/trail
-import ./sketches
+import ./test_helpers/player { Player, Pointer, start, start_on_touch_screen }
+import ./test_helpers/sketches
 
 with test_tabs
 

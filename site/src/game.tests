@@ -1,11 +1,11 @@
 import json
 import test_tabs { css, role, wait }
-import ./exhaustive
-import ./player { Player, start }
 import ./rules/grid { Cell }
 import ./rules/journal { Journal }
 import ./rules/reasoning
-import ./saves
+import ./test_helpers/exhaustive
+import ./test_helpers/player { Player, start }
+import ./test_helpers/sample_saves
 import ./words
 
 with test_tabs
@@ -105,8 +105,8 @@ test "two tabs share a grove's shading, and neither drags the other to its grove
 test "another tab's save can't put a different puzzle on the trail" {
   you = start()
   you.tap(0, 1)
-  other_puzzle = saves.entry("First Light", 4, [(0, 1, 4, "right"), (3, 2, 3, "left")])
-  you.tab.store(:local, "shy-treetops", saves.at_first_light([other_puzzle]))
+  other_puzzle = sample_saves.entry("First Light", 4, [(0, 1, 4, "right"), (3, 2, 3, "left")])
+  you.tab.store(:local, "shy-treetops", sample_saves.at_first_light([other_puzzle]))
   expect you.tally() == "oak 1/3 →, ginkgo 2/3 →, pine 1/4 →" and you.tab.is_enabled("Undo")
   you.tab.reload()
   expect you.tally() == "oak 1/3 →, ginkgo 1/3 →, pine 1/4 →"
@@ -295,8 +295,8 @@ test "Undo can't uproot a grove that another tab has planted" {
 test "a saved wild grove that can't be solved is replanted, and the new one is kept" {
   set_time_limit(120s)
   you = start()
-  flawed = saves.flawed_copse(each(saves.Flaw.shared_trunk, :no_trees, :lone_giant))
-  you.tab.store(:local, "shy-treetops", saves.at_copse([flawed]))
+  flawed = sample_saves.flawed_copse(each(sample_saves.Flaw.shared_trunk, :no_trees, :lone_giant))
+  you.tab.store(:local, "shy-treetops", sample_saves.at_copse([flawed]))
   you.tab.reload()
   expect you.tab.texts(css("h2")) == ["An Unmapped Copse"] and you.tab.count(css(".tally li")) == 4
   expect exhaustive.solutions(saved_copse(you).grove()).size == 1
@@ -311,19 +311,19 @@ test "another tab's wild grove is taken, unless it's flawed" {
   you = start()
   you.go_to("Copse 5×5")
   planted = you.tally()
-  for flaw in saves.Flaw.all {
-    you.tab.store(:local, "shy-treetops", saves.at_copse([saves.flawed_copse(flaw)]))
+  for flaw in sample_saves.Flaw.all {
+    you.tab.store(:local, "shy-treetops", sample_saves.at_copse([sample_saves.flawed_copse(flaw)]))
     expect you.tally() == planted
   }
 
-  you.tab.store(:local, "shy-treetops", saves.at_copse([saves.sound_copse]))
+  you.tab.store(:local, "shy-treetops", sample_saves.at_copse([sample_saves.sound_copse]))
   expect you.tally() != planted
   expect you.tally() == "oak 1/2 →, ginkgo 1/6 ↑, pine 1/3 ←, maple 1/3 →"
 }
 
 test "an old save loses only a redrawn grove's shading and tick" {
   you = start()
-  you.tab.store(:local, "shy-treetops", saves.at_close_quarters())
+  you.tab.store(:local, "shy-treetops", sample_saves.at_close_quarters())
   you.tab.reload()
   expect you.tab.texts(css("hgroup")) == ["Grove 4 of 18 Unseen Fence"]
   expect you.tally() == "oak 1/5 ↓, ginkgo 1/4 ←, pine 1/4 ↓, maple 1/3 ↑"
@@ -339,7 +339,7 @@ test "an old save loses only a redrawn grove's shading and tick" {
 test "a saved wild grove that has no decoy is kept, and the next one has a decoy" {
   set_time_limit(120s)
   you = start()
-  you.tab.store(:local, "shy-treetops", saves.at_copse([saves.copse_without_decoy]))
+  you.tab.store(:local, "shy-treetops", sample_saves.at_copse([sample_saves.copse_without_decoy]))
   you.tab.reload()
   (old_copse, old_tally) = (saved_copse(you), "oak 2/5 ←, ginkgo 1/3 →, pine 1/5 ↓, maple 1/4 ↓")
   expect you.tally() == old_tally and old_copse.owner_of(Cell(1, 0)) == 0

@@ -1,7 +1,7 @@
 // Undo and Redo, as the player goes from one grove to another.
 import test_tabs { css }
-import ./player { Player, start }
-import ./saves
+import ./test_helpers/player { Player, start }
+import ./test_helpers/sample_saves
 
 with test_tabs
 
@@ -72,8 +72,8 @@ test "a grove keeps its steps if another tab leaves it as it was" {
 
 test "a grove keeps its shading and steps if another tab saves a different puzzle there" {
   you = after_two_drags()
-  other_puzzle = saves.entry("First Light", 4, [(0, 1, 4, "right"), (3, 2, 3, "left")])
-  you.tab.store(:local, "shy-treetops", saves.at_first_light([other_puzzle]))
+  other_puzzle = sample_saves.entry("First Light", 4, [(0, 1, 4, "right"), (3, 2, 3, "left")])
+  you.tab.store(:local, "shy-treetops", sample_saves.at_first_light([other_puzzle]))
   expect_first_light_as_left(you)
 }
 

@@ -1,7 +1,7 @@
 // What the picture has to leave in view.
 import math
 import test_tabs { TestColor, wait }
-import ./player { Player, resume, start }
+import ./test_helpers/player { Player, resume, start }
 
 with test_tabs
 

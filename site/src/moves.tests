@@ -1,6 +1,6 @@
 // Dragging a leaf of a full crown to another cell.
 import test_tabs { css, wait }
-import ./player { Player, start }
+import ./test_helpers/player { Player, start }
 
 with test_tabs
 

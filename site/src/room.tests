@@ -1,9 +1,9 @@
 // What Room asks of the player.
 import random
 import test_tabs { css }
-import ./player { resume, start }
 import ./rules/trail
-import ./sketches
+import ./test_helpers/player { resume, start }
+import ./test_helpers/sketches
 
 with test_tabs
 

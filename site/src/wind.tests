@@ -1,6 +1,6 @@
 import random
 import test_tabs { css, wait }
-import ./player { Player, start }
+import ./test_helpers/player { Player, start }
 
 with test_tabs
 

@@ -1,9 +1,9 @@
 // The page in windows of every size. Zooming in makes a window that has fewer pixels.
 import json
 import test_tabs { BoundingBox, css }
-import ./player { Player, start, start_on_touch_screen }
 import ./rules/journal { Journal }
 import ./rules/reasoning
+import ./test_helpers/player { Player, start, start_on_touch_screen }
 
 with test_tabs
 

@@ -1,5 +1,5 @@
 import ./rules/warnings
-import ./sketches { planted }
+import ./test_helpers/sketches { planted }
 
 fn warned(canopy: Canopy) -> List<Text> {
   warnings.find(canopy.crowns).map(it => "In {it.weather.name} {collision(it)}")

@@ -2,7 +2,7 @@ import random
 import ../rules/reach { Reach }
 import ../rules/trail
 import ../rules/warnings
-import ../sketches { muddled }
+import ../test_helpers/sketches { muddled }
 import ./layout { heading, polar }
 
 fn rect(x: F64, y: F64) -> Rect { Rect { middle: Point(x, y), half: Point(0.4, 0.2) } }

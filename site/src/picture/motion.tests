@@ -1,4 +1,4 @@
-import ../sketches { planted }
+import ../test_helpers/sketches { planted }
 
 // Where a crown that sways left is, at each frame of ten seconds.
 fn shifts(is_solved: Bool) -> List<Point> {

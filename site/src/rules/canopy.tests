@@ -1,5 +1,5 @@
 import random
-import ../sketches { muddled, planted, shading }
+import ../test_helpers/sketches { muddled, planted, shading }
 import ./trail
 
 const pair = """

@@ -1,6 +1,6 @@
 import random
-import ../exhaustive
-import ../sketches { muddled }
+import ../test_helpers/exhaustive
+import ../test_helpers/sketches { muddled }
 import ./crown { Tree }
 import ./grid { Direction }
 import ./trail

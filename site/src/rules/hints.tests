@@ -1,5 +1,5 @@
 import random
-import ../sketches { muddled, planted }
+import ../test_helpers/sketches { muddled, planted }
 import ./planting { Spread }
 import ./stroke { Stroke }
 import ./trail

@@ -1,4 +1,4 @@
-import ../saves
+import ../test_helpers/sample_saves
 import ./reasoning
 
 type Coordinate = Int where 0 <= it < 4
@@ -34,8 +34,11 @@ test "a save of a grove that has since been changed is left aside" {
 }
 
 test "a flawed wild grove is left aside, and the rest of its save is kept" {
-  headwind = saves.entry("Headwind", 4, [(0, 1, 4, "right"), (3, 2, 3, "left")])
-  notes = json.decode<Journal>(saves.at_copse([saves.flawed_copse(each(saves.Flaw.all)), headwind]))
+  headwind = sample_saves.entry("Headwind", 4, [(0, 1, 4, "right"), (3, 2, 3, "left")])
+  notes = json.decode<Journal>(sample_saves.at_copse([
+    sample_saves.flawed_copse(each(sample_saves.Flaw.all)),
+    headwind,
+  ]))
   expect notes.canopy_at(:wild(:copse)) is none
   expect notes.canopy_at(:trail(1)) == Canopy(trail.stops[1].grove)
 }
@@ -126,8 +129,8 @@ test "an old save's ticks stay on the groves that weren't redrawn, and on no oth
     Green Cathedral, Owl’s Parliament, Old Growth, Heartwood
     """
   titles = old_names.replace("\n", ", ").split_text(", ").list()
-  entries = titles.map(title => saves.entry(title, 4, [], was_solved: true))
-  notes = Journal.read(saves.at_first_light(entries)) else panic("the save was lost")
+  entries = titles.map(title => sample_saves.entry(title, 4, [], was_solved: true))
+  notes = Journal.read(sample_saves.at_first_light(entries)) else panic("the save was lost")
   unticked =
     List.filled_by(18, i => i + 1).filter(number => not notes.was_solved(:trail(number - 1)))
   expect unticked == [4, 6, 7, 8, 9, 10, 12, 13, 16] and notes.stops_solved() == 9

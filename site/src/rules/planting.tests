@@ -1,4 +1,4 @@
-import ../exhaustive
+import ../test_helpers/exhaustive
 
 test "a planted grove has exactly one solution, which reasoning finds" {
   spread = each(Spread.all)

@@ -1,6 +1,6 @@
 import random
-import ../exhaustive
-import ../sketches { muddled, planted }
+import ../test_helpers/exhaustive
+import ../test_helpers/sketches { muddled, planted }
 import ./collisions { Weather }
 import ./crown { Tree }
 import ./grid { Direction }

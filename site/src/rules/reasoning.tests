@@ -1,5 +1,5 @@
 import random
-import ../exhaustive
+import ../test_helpers/exhaustive
 import ./crown { Tree }
 import ./grove { Grove }
 

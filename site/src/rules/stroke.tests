@@ -1,4 +1,4 @@
-import ../sketches { planted, shading }
+import ../test_helpers/sketches { planted, shading }
 
 const pair = "4↑ . 2↑\n. . .\n. . ."
 

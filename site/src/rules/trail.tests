@@ -1,5 +1,5 @@
-import ../exhaustive
-import ../sketches
+import ../test_helpers/exhaustive
+import ../test_helpers/sketches
 import ./canopy { Canopy }
 import ./decoys
 import ./grid { Cell }

@@ -1,10 +1,10 @@
 // Helpers that work the page as a player does, and look at its canvas.
 import json
 import test_tabs { BrowserTab, TestColor, css, open_blank_tab, open_tab, wait }
-import ./rules/canopy { Canopy }
-import ./rules/journal { Journal, StopIndex }
-import ./rules/planting
-import ./rules/trail
+import ../rules/canopy { Canopy }
+import ../rules/journal { Journal, StopIndex }
+import ../rules/planting
+import ../rules/trail
 import ./sketches
 
 // `side` is how many cells there are across the grove that's showing.

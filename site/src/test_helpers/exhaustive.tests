@@ -1,8 +1,8 @@
 // A slow, plain solver that tries every shape for every crown. It shares no code with the reasoning
 // that it checks.
-import ./rules/crown { Tree }
-import ./rules/grid { Cell, Direction }
-import ./rules/grove { Grove }
+import ../rules/crown { Tree }
+import ../rules/grid { Cell, Direction }
+import ../rules/grove { Grove }
 
 data Shape { owner: Int, calm: List<Cell>, wind: List<Cell> }
 

@@ -1,9 +1,9 @@
 // Helpers that let a test make a canopy, and write one as a picture.
 import random { Rng }
-import ./rules/canopy { Canopy }
-import ./rules/grid { Cell }
-import ./rules/grove { Grove }
-import ./rules/stroke { Stroke }
+import ../rules/canopy { Canopy }
+import ../rules/grid { Cell }
+import ../rules/grove { Grove }
+import ../rules/stroke { Stroke }
 
 pub fn planted(sketch: Str) -> Canopy { Canopy(Grove.read(sketch) else panic("a bad sketch")) }
 
