@@ -1,4 +1,4 @@
-// The cells that the wind bars, as the page shows them. Marks are listed by row and column from 1.
+// The cells that the wind bars, as the page shows them.
 import test_tabs { css }
 import ./test_helpers/player { Player, resume, start }
 
@@ -14,7 +14,7 @@ fn in_headwind_with(button: Str) -> Player {
 test "Room marks the cells that the wind bars, and not those that they cut off" {
   set_time_limit(120s)
   you = in_headwind_with("Room")
-  expect you.wind_marks() == [(2, 2), (3, 1), (3, 2), (4, 2)]
+  expect you.wind_marks() == [(1, 1), (0, 2), (1, 2), (1, 3)]
   expect you.tab.is_disabled("Undo") and you.sees() == "..../o.../...g/...."
   you.tab.click("Room")
   expect you.wind_marks() == []
@@ -24,11 +24,11 @@ test "the marks follow the shading and the chosen tree" {
   set_time_limit(120s)
   you = in_headwind_with("Room")
   you.drag([(0, 1), (0, 0), (1, 0)])
-  expect you.wind_marks() == [(2, 2), (3, 1)]
+  expect you.wind_marks() == [(1, 1), (0, 2)]
   you.tap(3, 2)
-  expect you.wind_marks() == [(1, 4), (2, 3), (2, 4), (3, 3)]
+  expect you.wind_marks() == [(3, 0), (2, 1), (3, 1), (2, 2)]
   you.tab.click("Undo")
-  expect you.tally() == "oak 1/4 →, ginkgo 1/3 ←" and you.wind_marks() == [(2, 3), (2, 4), (3, 3)]
+  expect you.tally() == "oak 1/4 →, ginkgo 1/3 ←" and you.wind_marks() == [(2, 1), (3, 1), (2, 2)]
 }
 
 test "a hint to grow marks its tree's barred cells, until it's followed" {
@@ -37,7 +37,7 @@ test "a hint to grow marks its tree's barred cells, until it's followed" {
   expect you.news() == [
     "The ginkgo needs 2 more cells. It can only use dotted ones, so it can’t do without the ringed one, at row 4, column 4. The wind bars the ginkgo from 3 cells.",
   ]
-  expect you.wind_marks() == [(2, 3), (2, 4), (3, 3)]
+  expect you.wind_marks() == [(2, 1), (3, 1), (2, 2)]
   you.tap(3, 3)
   expect you.wind_marks() == []
 }
@@ -50,12 +50,11 @@ test "with no barred cell Room says nothing of the wind, and with one it counts 
   expect you.wind_marks() == []
 
   you.go_to("After You")
-  larger = Player { ..you, side: 5 }
-  larger.tap(1, 4)
+  you.tap(1, 4)
   expect you.news() == [
     "The maple can reach 4 cells without a collision, and needs 2. The wind bars the maple from 1 cell.",
   ]
-  expect larger.wind_marks() == [(4, 1)]
+  expect you.wind_marks() == [(0, 3)]
 }
 
 test "a barred cell can be shaded, and a tree that has no dots still gets its marks" {
@@ -67,7 +66,7 @@ test "a barred cell can be shaded, and a tree that has no dots still gets its ma
   you.tap(3, 2)
   expect you.news()[0]
     == "The ginkgo can reach 0 cells without a collision, and needs 2. The wind bars the ginkgo from 3 cells."
-  expect you.wind_marks() == [(1, 4), (2, 4), (4, 4)]
+  expect you.wind_marks() == [(3, 0), (3, 1), (3, 3)]
 }
 
 test "a hint to prune hides Room's marks, and a refusal doesn't" {
@@ -75,7 +74,7 @@ test "a hint to prune hides Room's marks, and a refusal doesn't" {
   you = in_headwind_with("Room")
   you.tap(0, 2)
   marks = you.wind_marks()
-  expect marks == [(2, 2), (3, 2), (4, 2)]
+  expect marks == [(1, 1), (1, 2), (1, 3)]
   you.tab.click("Hint")
   expect you.news()[0].contains("can’t keep") and you.wind_marks() == []
   you.tap(3, 0)

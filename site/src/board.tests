@@ -86,7 +86,8 @@ test "a thumb that rests on the edge of the picture doesn't block another finger
 
 // The colors along a line through the first column of crowns, where no cloud shows.
 fn ginkgo_colors(you: Player) -> List<TestColor> {
-  List.filled_by(6, i => you.color(0.15, F64(i) * 0.3))
+  picture = you.picture()
+  List.filled_by(6, i => picture.color(0.15, F64(i) * 0.3))
 }
 
 test "a solved canopy says so, sways, and isn't spoiled by a stray tap" {
@@ -170,10 +171,10 @@ test "with the keys, the cursor shows just while the canvas has the focus" {
 test "each trunk's arrow points the way that it sways" {
   you = start()
   you.go_to("Over the Edge")
-  wait(1s)
+  picture = you.look()
   for (x, y, arrow) in [(1.0, 0.0, "←"), (3.0, 2.0, "↓"), (0.0, 3.0, "↑")] {
     for (dx, dy, way) in [(0.0, -0.4, "↑"), (0.4, 0.0, "→"), (0.0, 0.4, "↓"), (-0.4, 0.0, "←")] {
-      seen = you.color(x + dx, y + dy)
+      seen = picture.color(x + dx, y + dy)
       expect ((seen.r, seen.g, seen.b) == (0xff, 0xf8, 0xe4)) == (way == arrow)
     }
   }

@@ -1,4 +1,4 @@
-import test_tabs { becomes_true, css, role, wait }
+import test_tabs { becomes_true, css, role }
 import ./test_helpers/player { Player, start }
 
 with test_tabs
@@ -171,14 +171,8 @@ test "a held key's repeats still scroll How to play" {
 
 // The cells that have something dark at their middles, such as a dot or a cross.
 fn marked(you: Player) -> Text {
-  wait(1s)
-  rows = List.filled_by(you.side, y => {
-    List
-      .filled_by(you.side, x => if you.color(F64(x), F64(y)).b < 150 { "#" } else { "." })
-      .join("")
-  })
-
-  rows.join("/")
+  picture = you.look()
+  picture.rows((x, y) => if picture.color(x, y).b < 150 { "#" } else { "." })
 }
 
 test "Room dots the cells that a tree can reach in both weathers" {
@@ -226,8 +220,7 @@ test "a hint points out a wrong leaf first, and then a cell that's needed" {
   expect you.news() == [
     "The ginkgo needs 2 more cells. It can only use dotted ones, so it can’t do without the ringed one, at row 4, column 4. The wind bars the ginkgo from 3 cells.",
   ]
-  wait(1s)
-  ring = you.color(3.33, 3.0)
+  ring = you.look().color(3.33, 3.0)
   expect (ring.r, ring.g, ring.b) == (0xff, 0xe2, 0x7a)
 
   you.tap(3, 3)
@@ -251,14 +244,12 @@ test "a hint to prune says where its ring is" {
 }
 
 fn ringed_cell(you: Player) -> (Int, Int) {
-  wait(1s)
-  for y in 0..you.side {
-    for x in 0..you.side {
-      // The ring pulses, and no one pixel is wholly inside it at both ends of the pulse.
-      for radius in [0.32, 0.34] {
-        seen = you.color(F64(x) + radius, F64(y))
-        if (seen.r, seen.g, seen.b) == (0xff, 0xe2, 0x7a) { return (x, y) }
-      }
+  picture = you.look()
+  for (x, y) in picture.cells() {
+    // The ring pulses, and no one pixel is wholly inside it at both ends of the pulse.
+    for radius in [0.32, 0.34] {
+      seen = picture.color(F64(x) + radius, F64(y))
+      if (seen.r, seen.g, seen.b) == (0xff, 0xe2, 0x7a) { return (x, y) }
     }
   }
 
@@ -267,7 +258,7 @@ fn ringed_cell(you: Player) -> (Int, Int) {
 
 test "tapping each ringed cell solves a wild grove" {
   set_time_limit(120s)
-  you = Player { ..start(), side: 5 }
+  you = start()
   you.go_to("Copse 5×5")
   for _ in 0..25 {
     if you.tab.is_disabled("Hint") { break }
@@ -288,7 +279,7 @@ fn named_cell(sentence: Str) -> (Int, Int)? {
 
 fn walk_by_ear(you: Player, x: Int, y: Int) {
   you.tab.press("up")
-  for _ in 0..2 * you.side {
+  for _ in 0..2 * you.picture().side {
     (at_x, at_y) = named_cell(you.tab.texts(css("#cursor"))[0]) else panic("the cursor is silent")
     if (at_x, at_y) == (x, y) { return }
     if at_x != x {
@@ -305,7 +296,7 @@ fn walk_by_ear(you: Player, x: Int, y: Int) {
 
 test "every kind of hint names the cell that it rings, so a grove can be solved by ear" {
   set_time_limit(120s)
-  you = Player { ..start(), side: 5 }
+  you = start()
   you.go_to("After You")
   for (x, y) in [(3, 0), (2, 2), (4, 1)] { you.tap(x, y) }
   var heard = ""
@@ -325,7 +316,7 @@ test "every kind of hint names the cell that it rings, so a grove can be solved 
 }
 
 test "a hint crosses out a cell that a neighbor needs kept clear" {
-  you = Player { ..start(), side: 5 }
+  you = start()
   you.go_to("After You")
   you.tap(3, 0)
   you.tap(2, 2)
@@ -333,14 +324,14 @@ test "a hint crosses out a cell that a neighbor needs kept clear" {
   expect you.news()[0].contains("a crossed one would crowd out a neighbor")
   expect you.tab.texts(css(".tally .chosen")) == ["oak 2/4 ←"]
 
-  wait(1s)
-  (cross, dot) = (you.color(4.0, 1.0), you.color(3.0, 1.0))
+  picture = you.look()
+  (cross, dot) = (picture.color(4.0, 1.0), picture.color(3.0, 1.0))
   expect (cross.r, cross.g, cross.b) == (0x35, 0x52, 0x6b)
   expect dot.g > dot.r > dot.b
 }
 
 test "on a phone, the longest hint shows as far as its row and column" {
-  you = Player { ..start(), side: 5 }
+  you = start()
   you.go_to("After You")
   you.tap(3, 0)
   you.tap(2, 2)

@@ -18,7 +18,7 @@ fn choose_twice(you: Player, pointer: Pointer, grove: Str) {
 
 test "a double click opens a grove as it was left, and a tap a second later prunes" {
   set_time_limit(120s)
-  you = Player { ..start(), side: 6 }
+  you = start()
   you.go_to("Lean Season")
   you.drag([(1, 1), (1, 2), (0, 2)])
   news = you.news()

@@ -33,12 +33,13 @@ test "crowns that are apart in calm are warned of in wind alone" {
   expect you.news() == ["In wind the oak and the ginkgo overlap."]
   you.tap(3, 1)
   expect you.news() == ["In wind the oak and the ginkgo share a side."]
-  wait(1s)
-  expect you.flags(1, 1) == ["wind"] and you.flags(3, 2) == ["wind"] and you.flags(0, 1) == []
+  calm = you.look()
+  expect calm.flags(1, 1) == ["wind"] and calm.flags(3, 2) == ["wind"] and calm.flags(0, 1) == []
 
   you.tab.key_down("space")
-  expect you.sees() == "..../.oo./..g./...."
-  expect you.flags(2, 1) == ["wind"] and you.flags(1, 1) == []
+  gust = you.look()
+  expect gust.crowns() == "..../.oo./..g./...."
+  expect gust.flags(2, 1) == ["wind"] and gust.flags(1, 1) == []
 }
 
 const decoy_news: List<Text> = [
@@ -151,7 +152,7 @@ test "a wild grove waits for the player to come back to it" {
 
 test "a solved wild grove gives way to a new one, and Undo brings it back swaying" {
   set_time_limit(120s)
-  you = Player { ..start(), side: 5 }
+  you = start()
   you.go_to("Copse 5×5")
   first = saved_copse(you)
   for crown in reasoning.work_out(first).canopy.crowns {
@@ -176,15 +177,16 @@ test "a solved wild grove gives way to a new one, and Undo brings it back swayin
 // The trunks' pale badges fade out as the sway sets in.
 fn shows_numbers(you: Player) -> Bool {
   wait(2s)
+  picture = you.picture()
   saved_copse(you).grove().trees.all(tree => {
-    seen = you.color(F64(tree.trunk.x) + 0.18, F64(tree.trunk.y))
+    seen = picture.color(F64(tree.trunk.x) + 0.18, F64(tree.trunk.y))
     seen.r > 240 and seen.g > 240
   })
 }
 
 test "an unsolved wild grove gives way to a new one, and Undo and Redo go between the two" {
   set_time_limit(120s)
-  you = Player { ..start(), side: 5 }
+  you = start()
   you.go_to("Copse 5×5")
   grow_a_leaf(you, saved_copse(you))
   (first, first_tally, first_picture) = (saved_copse(you), you.tally(), you.sees())
@@ -221,7 +223,7 @@ test "Plant another isn't on the trail, and neither it nor its Undo touches anot
   expect you.tab.is_visible("Next grove") and not you.tab.is_visible("Plant another")
   you.go_to("Wood 6×6")
   wood = saved_notes(you).canopy_at(:wild(:wood)) else panic("no wood is saved")
-  grow_a_leaf(Player { ..you, side: 6 }, wood)
+  grow_a_leaf(you, wood)
   wood_tally = you.tally()
 
   you.go_to("Copse 5×5")
@@ -237,7 +239,7 @@ test "Plant another isn't on the trail, and neither it nor its Undo touches anot
 
 test "no refusal, hint or chosen tree is carried from one wild grove to another" {
   set_time_limit(120s)
-  you = Player { ..start(), side: 5 }
+  you = start()
   you.go_to("Copse 5×5")
   for is_refused in [false, true] {
     for button in ["Plant another", "Undo", "Redo"] {

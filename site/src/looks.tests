@@ -1,14 +1,15 @@
 // What the picture has to leave in view.
 import math
-import test_tabs { TestColor, wait }
+import test_tabs { TestColor }
 import ./test_helpers/player { Player, resume, start }
 
 with test_tabs
 
 // A coarse print of the patch round a point, with "#" wherever it's dark.
 fn print_of(you: Player, x: F64, y: F64) -> Text {
-  wait(1s)
-  dots = List.filled_by(30, i => you.color(x + F64(i % 5) * 0.022, y + F64(i / 5) * 0.026 - 0.065))
+  picture = you.look()
+  dots =
+    List.filled_by(30, i => picture.color(x + F64(i % 5) * 0.022, y + F64(i / 5) * 0.026 - 0.065))
   dots.map(dot => if dot.g < 150 { "#" } else { "." }).join("")
 }
 
@@ -20,8 +21,7 @@ fn likeness(one: Str, other: Str) -> Int {
 fn tag_print(you: Player, x: Int, y: Int) -> Text { print_of(you, F64(x) + 0.04, F64(y) + 0.35) }
 
 fn has_tag(you: Player, x: F64, y: F64) -> Bool {
-  wait(1s)
-  seen = you.color(x - 0.12, y - 0.06)
+  seen = you.look().color(x - 0.12, y - 0.06)
   (seen.r, seen.g, seen.b) == (0x1b, 0x3a, 0x57)
 }
 
@@ -63,10 +63,10 @@ fn hue_of(color: TestColor) -> Int? {
 
 // Which of the first four kinds of tree show in at least three of 24 places round a cell.
 fn kinds_at(you: Player, x: F64, y: F64) -> List<Text> {
-  wait(1s)
+  picture = you.look()
   hues = List
     .filled_by(24, i => F64(i) * math.tau / 24.0)
-    .filter_map(angle => hue_of(you.color(x + 0.32 * angle.cos(), y + 0.32 * angle.sin())))
+    .filter_map(angle => hue_of(picture.color(x + 0.32 * angle.cos(), y + 0.32 * angle.sin())))
   [("oak", 85, 115), ("ginkgo", 32, 56), ("pine", 148, 178), ("maple", 2, 28)]
     .filter(((_, low, high)) => hues.count(hue => low <= hue <= high) >= 3)
     .map(it => it.0)
@@ -96,15 +96,15 @@ test "in solved Heartwood, trunks pass behind the willow and the ginkgo" {
   set_time_limit(120s)
   you = resume(17, ".aaa.bbb/c.a..bb./cc.dd..f/ccc.d.ff/cc.e.fff/...ee.ff/ggg.ee../gggg..hh")
   you.tab.set_reduced_motion(true)
-  wait(1s)
+  picture = you.look()
 
   // These are on the birch's trunk and the maple's, first over sky and then over that other crown.
   for (x, y) in [(1.9, 4.85), (-1.0, 7.12), (5.1, 2.25), (8.0, 0.15)] {
-    expect is_bark(you.color(x, y))
+    expect is_bark(picture.color(x, y))
   }
 
-  for (x, y) in [(0.5, 5.85), (-0.1, 6.35), (6.2, 1.42)] { expect not is_bark(you.color(x, y)) }
+  for (x, y) in [(0.5, 5.85), (-0.1, 6.35), (6.2, 1.42)] { expect not is_bark(picture.color(x, y)) }
 
   // The cherry's is still in front of its own leaves.
-  expect is_bark(you.color(7.25, 4.08))
+  expect is_bark(picture.color(7.25, 4.08))
 }

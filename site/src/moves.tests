@@ -1,5 +1,6 @@
 // Dragging a leaf of a full crown to another cell.
-import test_tabs { css, wait }
+import test_tabs { css }
+import ./test_helpers/pictures { Picture }
 import ./test_helpers/player { Player, start }
 
 with test_tabs
@@ -216,16 +217,16 @@ test "a leaf isn't put down once Undo or another tab has changed the shading und
 // The cells that have a carried leaf's ring, and those that have its square, up to one cell outside
 // the frame's top. Each is a white line with a dark edge.
 fn carry_seen(you: Player) -> (List<(Int, Int)>, List<(Int, Int)>) {
-  wait(1s)
+  picture = you.look()
   cells = List.filled_by(20, i => (i % 4, i / 4 - 1))
   (
-    cells.filter(((x, y)) => is_traced(you, F64(x) - 0.36, F64(y))),
-    cells.filter(((x, y)) => is_traced(you, F64(x) - 0.465, F64(y) + 0.25)),
+    cells.filter(((x, y)) => is_traced(picture, F64(x) - 0.36, F64(y))),
+    cells.filter(((x, y)) => is_traced(picture, F64(x) - 0.465, F64(y) + 0.25)),
   )
 }
 
-fn is_traced(you: Player, x: F64, y: F64) -> Bool {
-  you.color(x, y).r == 255 and you.color(x - 0.031, y).r < 100
+fn is_traced(picture: Picture, x: F64, y: F64) -> Bool {
+  picture.color(x, y).r == 255 and picture.color(x - 0.031, y).r < 100
 }
 
 test "the picture rings the leaf that's carried, and shows it on the cell that it's over" {
@@ -239,9 +240,10 @@ test "the picture rings the leaf that's carried, and shows it on the cell that i
   }
 
   // It has the oak's own green, and the cells that it passed over are still sky.
-  leaf = you.color(0.0, 2.0)
+  picture = you.picture()
+  leaf = picture.color(0.0, 2.0)
   expect leaf.g > leaf.r and leaf.r > leaf.b
-  expect you.foliage_at(1.0, 0.0) == "o" and you.foliage_at(2.0, 1.0) == "."
+  expect picture.foliage_at(1.0, 0.0) == "o" and picture.foliage_at(2.0, 1.0) == "."
   you.tab.pointer_up()
   expect carry_seen(you) == ([], [])
 }

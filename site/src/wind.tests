@@ -1,5 +1,5 @@
 import random
-import test_tabs { css, wait }
+import test_tabs { css }
 import ./test_helpers/player { Player, start }
 
 with test_tabs
@@ -9,7 +9,7 @@ test "holding Space moves each crown one cell along its arrow, until it's let go
   you.tap(3, 3)
   you.tab.key_down("space")
   expect you.sees() == "..../...o/.g../...p"
-  expect you.foliage_at(4.0, 3.0) == "p"
+  expect you.picture().foliage_at(4.0, 3.0) == "p"
   you.tab.key_up("space")
   expect you.sees() == "..../..o./g.../..pp"
 }
@@ -154,13 +154,12 @@ test "a corner isn't flagged, and a shared side is, in each weather" {
     "In calm the ginkgo and the pine share a side.",
     "In wind the ginkgo and the pine share a side.",
   ]
-  wait(1s)
-  expect you.flags(0, 2) == ["calm", "wind"] and you.flags(0, 3) == ["calm", "wind"]
-  expect you.flags(2, 3) == [] and you.flags(2, 1) == []
+  picture = you.look()
+  expect picture.flags(0, 2) == ["calm", "wind"] and picture.flags(0, 3) == ["calm", "wind"]
+  expect picture.flags(2, 3) == [] and picture.flags(2, 1) == []
 
   you.tap(0, 3)
-  wait(1s)
-  expect you.news() == ["6 cells left to shade."] and you.flags(0, 2) == []
+  expect you.news() == ["6 cells left to shade."] and you.look().flags(0, 2) == []
 }
 
 test "a drag that goes on in a gust ends there, and what it grew is one step" {
@@ -180,7 +179,7 @@ test "a drag that goes on in a gust ends there, and what it grew is one step" {
 test "a press on a leaf stays a tap through a gust only if the pointer doesn't stir" {
   you = start()
   you.tap(0, 1)
-  (left, top) = you.pixel(0.0, 1.0)
+  (left, top) = you.picture().pixel(0.0, 1.0)
   for (stirs, cells) in [(true, 2), (false, 1)] {
     you.hold([(0, 1)])
     you.tab.key_down("space")

@@ -8,13 +8,16 @@ import ./test_helpers/player { Player, start, start_on_touch_screen }
 with test_tabs
 
 fn frame_of(you: Player) -> BoundingBox {
-  canvas = you.tab.bounding_box(css("canvas"))
-  (left, top) = you.pixel(-0.5, -0.5)
-  across = canvas.width - 2.0 * left
-  BoundingBox { x: canvas.x + left, y: canvas.y + top, width: across, height: across }
+  picture = you.picture()
+  (left, top) = picture.pixel(-0.5, -0.5)
+  across = picture.box.width - 2.0 * left
+  BoundingBox { x: picture.box.x + left, y: picture.box.y + top, width: across, height: across }
 }
 
-fn cell_width(you: Player) -> F64 { frame_of(you).width / F64(you.side) }
+fn cell_width(you: Player) -> F64 {
+  picture = you.picture()
+  picture.pixel(1.0, 0.0).0 - picture.pixel(0.0, 0.0).0
+}
 
 fn is_inside(box: BoundingBox, window: (Int, Int)) -> Bool {
   // Scrolling goes by whole pixels.
@@ -31,7 +34,7 @@ fn bring_frame_into_view(you: Player, window: (Int, Int)) {
   expect (window, is_inside(frame_of(you), window)) == (window, true)
 
   // Pointing at a cell fails if anything is over it.
-  last = you.side - 1
+  last = you.picture().side - 1
   for (x, y) in [(0, 0), (last, 0), (0, last), (last, last)] { you.point_at(x, y) }
 }
 
@@ -107,7 +110,7 @@ fn use_everything(you: Player, window: (Int, Int)) {
 
 test "in any window the whole frame can be brought into view, and every button reached" {
   set_time_limit(480s)
-  you = Player { ..start(), side: 8 }
+  you = start()
   you.go_to("Wildwood 8×8")
   for window in windows { use_everything(you, window) }
 }
@@ -125,19 +128,19 @@ fn is_in_full_view(you: Player, label: Str, window: (Int, Int)) -> Bool {
 test "on a phone held sideways, the button that leads on comes into view, and the frame stays" {
   set_time_limit(120s)
   (width, height) = each((844, 340), (667, 331), (568, 320))
-  tab = start_on_touch_screen(width, height).tab
+  you = start_on_touch_screen(width, height)
   for (grove, label) in [
     ("First Light", "Next grove"), ("Heartwood", "Leave the trail"), ("Copse 5×5", "Plant another"),
   ] {
-    Player { tab }.go_to(grove)
-    notes = json.decode<Journal>(tab.stored(:local, "shy-treetops") else panic("nothing is saved"))
+    you.go_to(grove)
+    notes =
+      json.decode<Journal>(you.tab.stored(:local, "shy-treetops") else panic("nothing is saved"))
     bare = notes.canopy_at(notes.place) else panic("the open grove isn't saved")
-    you = Player { tab, side: bare.side }
     leaves = reasoning.work_out(bare).canopy.crowns.flat_map(crown => crown.cells[1..].list())
     frame = frame_of(you)
     for cell in leaves {
       you.touch(cell.x, cell.y)
-      tab.finger_up()
+      you.tab.finger_up()
     }
 
     expect (label, is_in_full_view(you, label, (width, height))) == (label, true)

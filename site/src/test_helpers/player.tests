@@ -1,14 +1,15 @@
-// Helpers that work the page as a player does, and look at its canvas.
+// Helpers that work the page as a player does. A cell is always (x, y), from 0 at the top left,
+// though the page's own sentences give a row and then a column, from 1.
 import json
-import test_tabs { BrowserTab, TestColor, css, open_blank_tab, open_tab, wait }
+import test_tabs { BrowserTab, css, open_blank_tab, open_tab, wait }
 import ../rules/canopy { Canopy }
-import ../rules/journal { Journal, StopIndex }
+import ../rules/journal { Journal, Place, StopIndex }
 import ../rules/planting
 import ../rules/trail
+import ./pictures { Picture }
 import ./sketches
 
-// `side` is how many cells there are across the grove that's showing.
-pub data Player { tab: BrowserTab, side: Int = 4 }
+pub data Player { tab: BrowserTab }
 
 pub fn start() -> Player {
   tab = open_tab("/")
@@ -27,10 +28,9 @@ pub fn start_on_touch_screen(width: Int, height: Int) -> Player {
 
 // Starts from a save in which this grove of the trail is open, with the rows that `shading` gives.
 pub fn resume(index: StopIndex, rows: Str) -> Player {
-  grove = trail.stops[index].grove
   var notes = Journal()
-  notes.note(:trail(index), sketches.shaded_as(grove, rows))
-  you = Player { ..start(), side: grove.side }
+  notes.note(:trail(index), sketches.shaded_as(trail.stops[index].grove, rows))
+  you = start()
   you.tab.store(:local, "shy-treetops", json.encode(notes))
   you.tab.reload()
   you
@@ -51,26 +51,32 @@ pub fn Player.shade_every_grove(self, shade: fn(Canopy) -> Canopy) {
   @tab.reload()
 }
 
-// Where a point is on the canvas, if 0, 0 is the middle of the first cell.
-pub fn Player.pixel(self, x: F64, y: F64) -> (F64, F64) {
-  box = @tab.bounding_box(css("canvas"))
-  cell = min(box.width, box.height) / F64(@side + 2)
-  half = F64(@side - 1) / 2.0
-  (box.width / 2.0 + (x - half) * cell, box.height / 2.0 + (y - half) * cell)
+pub fn Player.title(self) -> Text { @tab.texts(css(".about h2"))[0] }
+
+// The canvas as it's now laid out. It's stale once the window or the grove has changed.
+pub fn Player.picture(self) -> Picture {
+  Picture { tab: @tab, box: @tab.bounding_box(css("canvas")), side: side_of(@title()) }
+}
+
+fn side_of(title: Str) -> Int {
+  if trail.stops.first_where(it => it.name == title) is some(stop) { return stop.grove.side }
+  spread = planting.Spread.all.first_where(it => Place.wild(it).title() == title)
+    else panic("no grove is called {title}")
+  spread.side
 }
 
 pub fn Player.point_at(self, x: Int, y: Int) {
-  (left, top) = @pixel(F64(x), F64(y))
+  (left, top) = @picture().pixel(F64(x), F64(y))
   @tab.point_at(css("canvas"), left, top)
 }
 
 pub fn Player.touch(self, x: Int, y: Int, finger: Int = 1) {
-  (left, top) = @pixel(F64(x), F64(y))
+  (left, top) = @picture().pixel(F64(x), F64(y))
   @tab.finger_down(css("canvas"), left, top, finger: finger)
 }
 
 pub fn Player.slide(self, x: Int, y: Int, finger: Int = 1) {
-  (left, top) = @pixel(F64(x), F64(y))
+  (left, top) = @picture().pixel(F64(x), F64(y))
   @tab.finger_move(css("canvas"), left, top, finger: finger)
 }
 
@@ -145,58 +151,12 @@ pub fn Player.tally(self) -> Text { @tab.texts(css(".tally li")).join(", ") }
 
 pub fn Player.news(self) -> List<Text> { @tab.texts(css(".news p")) }
 
-pub fn Player.color(self, x: F64, y: F64) -> TestColor {
-  (left, top) = @pixel(x, y)
-  @tab.color_at(css("canvas"), left, top)
-}
-
-// Reads the frame off the canvas once it has settled, as rows with slashes between them. It knows
-// the first three kinds of tree by their hues: "o" is oak, "g" is ginkgo and "p" is pine.
-pub fn Player.sees(self) -> Text {
+// The picture, once whatever was growing or gliding has come to rest.
+pub fn Player.look(self) -> Picture {
   wait(1s)
-  rows = List.filled_by(@side, y => {
-    List.filled_by(@side, x => @foliage_at(F64(x), F64(y))).join("")
-  })
-
-  rows.join("/")
+  @picture()
 }
 
-// A branch or a mark may be in the way, so this looks in a few places.
-pub fn Player.foliage_at(self, x: F64, y: F64) -> Text {
-  for (dx, dy) in [(-0.23, -0.23), (0.23, 0.23), (-0.23, 0.23)] {
-    TestColor { r, g, b, .. } = @color(x + dx, y + dy)
-    if b > 190 { return "." }
-    if r > 180 and g > 130 and b < 110 { return "g" }
-    if g > r and g > b {
-      return if r > b { "o" } else { "p" }
-    }
-  }
+pub fn Player.sees(self) -> Text { @look().crowns() }
 
-  "?"
-}
-
-// The cells that have a wind mark, as the page names them, by row and then column from 1.
-pub fn Player.wind_marks(self) -> List<(Int, Int)> {
-  wait(1s)
-  cells = List.filled_by(@side * @side, i => (i / @side + 1, i % @side + 1))
-  cells.filter(((row, column)) => {
-    // A warning's label has this color too, but isn't tall enough to reach both curls.
-    [(0.0, 0.0), (-0.03, -0.21), (0.05, 0.21)].all(((dx, dy)) => {
-      @color(F64(column - 1) + dx, F64(row - 1) + dy) == wind_color
-    })
-  })
-}
-
-const wind_color = TestColor { r: 0x6a, g: 0x3d, b: 0xf0, a: 255 }
-
-// The weathers whose outlines are drawn round a cell.
-pub fn Player.flags(self, x: Int, y: Int) -> List<Text> {
-  var found = List<Text>()
-  if @color(F64(x) - 0.49, F64(y)) == TestColor { r: 0xd6, g: 0x28, b: 0x39, a: 255 } {
-    found.push("calm")
-  }
-
-  if @color(F64(x) - 0.42, F64(y) - 0.25) == wind_color { found.push("wind") }
-
-  found
-}
+pub fn Player.wind_marks(self) -> List<(Int, Int)> { @look().wind_marks() }
