@@ -1,19 +1,13 @@
 // The cells that the wind bars, as the page shows them.
 import test_tabs { css }
-import ./test_helpers/player { Player, resume, start }
+import ./test_helpers/player { Player, resume, start, start_in }
 
 with test_tabs
 
-fn in_headwind_with(button: Str) -> Player {
-  you = start()
-  you.go_to("Headwind")
-  you.tab.click(button)
-  you
-}
-
 test "Room marks the cells that the wind bars, and not those that they cut off" {
   set_time_limit(120s)
-  you = in_headwind_with("Room")
+  you = start_in("Headwind")
+  you.tab.click("Room")
   expect you.wind_marks() == [(1, 1), (0, 2), (1, 2), (1, 3)]
   expect you.tab.is_disabled("Undo") and you.sees() == "..../o.../...g/...."
   you.tab.click("Room")
@@ -22,7 +16,8 @@ test "Room marks the cells that the wind bars, and not those that they cut off" 
 
 test "the marks follow the shading and the chosen tree" {
   set_time_limit(120s)
-  you = in_headwind_with("Room")
+  you = start_in("Headwind")
+  you.tab.click("Room")
   you.drag([(0, 1), (0, 0), (1, 0)])
   expect you.wind_marks() == [(1, 1), (0, 2)]
   you.tap(3, 2)
@@ -33,7 +28,8 @@ test "the marks follow the shading and the chosen tree" {
 
 test "a hint to grow marks its tree's barred cells, until it's followed" {
   set_time_limit(120s)
-  you = in_headwind_with("Hint")
+  you = start_in("Headwind")
+  you.tab.click("Hint")
   expect you.news() == [
     "The ginkgo needs 2 more cells. It can only use dotted ones, so it can’t do without the ringed one, at row 4, column 4. The wind bars the ginkgo from 3 cells.",
   ]
@@ -59,7 +55,8 @@ test "with no barred cell Room says nothing of the wind, and with one it counts 
 
 test "a barred cell can be shaded, and a tree that has no dots still gets its marks" {
   set_time_limit(120s)
-  you = in_headwind_with("Room")
+  you = start_in("Headwind")
+  you.tab.click("Room")
   you.drag([(0, 1), (1, 1), (1, 3)])
   expect you.tally() == "oak 4/4 →, ginkgo 1/3 ←" and you.wind_marks() == []
   expect you.news()[1..] == ["In wind the oak and the ginkgo overlap."]
@@ -71,7 +68,8 @@ test "a barred cell can be shaded, and a tree that has no dots still gets its ma
 
 test "a hint to prune hides Room's marks, and a refusal doesn't" {
   set_time_limit(120s)
-  you = in_headwind_with("Room")
+  you = start_in("Headwind")
+  you.tab.click("Room")
   you.tap(0, 2)
   marks = you.wind_marks()
   expect marks == [(1, 1), (1, 2), (1, 3)]
@@ -85,12 +83,13 @@ test "a hint to prune hides Room's marks, and a refusal doesn't" {
 fn heard(you: Player, keys: Str) -> Text {
   for key in keys.words() { you.tab.press(key) }
 
-  you.tab.texts(css("#cursor")).join("")
+  you.cursor()
 }
 
 test "with Room on, the cursor says what a dot or a wind mark means" {
   set_time_limit(120s)
-  you = in_headwind_with("Room")
+  you = start_in("Headwind")
+  you.tab.click("Room")
   expect you.news() == [
     "The oak can reach 3 cells without a collision, and needs 3. The wind bars the oak from 4 cells.",
   ]

@@ -1,6 +1,6 @@
 import random
 import test_tabs { TestColor, css, wait }
-import ./test_helpers/player { Player, start }
+import ./test_helpers/player { Player, start, start_in }
 
 with test_tabs
 
@@ -123,10 +123,10 @@ test "full crowns that collide aren't a win" {
 test "a grove can be solved with the keys alone" {
   you = start()
   you.tab.press("up")
-  expect you.tab.texts(css("#cursor")) == ["Row 2, column 3: oak trunk, size 3, sways right."]
+  expect you.cursor() == "Row 2, column 3: oak trunk, size 3, sways right."
   for key in "shift+up shift+up shift+right down enter enter".words() { you.tab.press(key) }
 
-  expect you.tab.texts(css("#cursor")) == ["Row 2, column 4: sky."]
+  expect you.cursor() == "Row 2, column 4: sky."
   expect you.sees() == "..oo/..o./g.../..p."
   for key in "down down enter shift+up down left shift+left left up shift+up shift+up".words() {
     you.tab.press(key)
@@ -139,7 +139,7 @@ test "Tab shows the cursor when it comes to the canvas" {
   you = start()
   you.tab.press_in("How to play", "tab")
   expect you.tab.is_focused(css("canvas"))
-  expect you.tab.texts(css("#cursor")) == ["Row 2, column 3: oak trunk, size 3, sways right."]
+  expect you.cursor() == "Row 2, column 3: oak trunk, size 3, sways right."
 }
 
 fn expect_cursor_with_focus(you: Player) {
@@ -169,8 +169,7 @@ test "with the keys, the cursor shows just while the canvas has the focus" {
 }
 
 test "each trunk's arrow points the way that it sways" {
-  you = start()
-  you.go_to("Over the Edge")
+  you = start_in("Over the Edge")
   picture = you.look()
   for (x, y, arrow) in [(1.0, 0.0, "←"), (3.0, 2.0, "↓"), (0.0, 3.0, "↑")] {
     for (dx, dy, way) in [(0.0, -0.4, "↑"), (0.4, 0.0, "→"), (0.0, 0.4, "↓"), (-0.4, 0.0, "←")] {
@@ -209,11 +208,11 @@ test "a drag that jumps a corner goes across first, and Groves shows what it gre
 test "Ctrl with an arrow doesn't move the cursor, and a held Enter acts only once" {
   you = start()
   for key in ["up", "ctrl+up"] { you.tab.press(key) }
-  expect you.tab.texts(css("#cursor")) == ["Row 2, column 3: oak trunk, size 3, sways right."]
+  expect you.cursor() == "Row 2, column 3: oak trunk, size 3, sways right."
   you.tab.press("up")
   you.tab.key_down("enter")
   for _ in 0..3 { you.tab.key_repeat("enter") }
   you.tab.key_up("enter")
   expect you.tally() == "oak 2/3 →, ginkgo 1/3 →, pine 1/4 →"
-  expect you.tab.texts(css("#cursor")) == ["Row 1, column 3: oak leaves."]
+  expect you.cursor() == "Row 1, column 3: oak leaves."
 }

@@ -1,5 +1,5 @@
 import test_tabs { becomes_true, css, role }
-import ./test_helpers/player { Player, start }
+import ./test_helpers/player { Player, start, start_in }
 
 with test_tabs
 
@@ -100,8 +100,7 @@ fn go_through(you: Player, aside: Aside) {
     :refused_tap => you.tap(3, 0)
     :other_window => you.look_away()
     :other_tab => {
-      other = start()
-      other.go_to("Headwind")
+      other = start_in("Headwind")
       other.tap(0, 0)
       other.tab.close()
     }
@@ -176,8 +175,7 @@ fn marked(you: Player) -> Text {
 }
 
 test "Room dots the cells that a tree can reach in both weathers" {
-  you = start()
-  you.go_to("Headwind")
+  you = start_in("Headwind")
   bare = marked(you)
   you.tab.click("Room")
   expect you.news() == [
@@ -207,8 +205,7 @@ test "Room, if it was turned on when every crown was full, shows once one isn't"
 }
 
 test "a hint points out a wrong leaf first, and then a cell that's needed" {
-  you = start()
-  you.go_to("Headwind")
+  you = start_in("Headwind")
   you.tap(0, 2)
   you.tab.click("Hint")
   expect you.news()[0]
@@ -258,8 +255,7 @@ fn ringed_cell(you: Player) -> (Int, Int) {
 
 test "tapping each ringed cell solves a wild grove" {
   set_time_limit(120s)
-  you = start()
-  you.go_to("Copse 5×5")
+  you = start_in("Copse 5×5")
   for _ in 0..25 {
     if you.tab.is_disabled("Hint") { break }
     you.tab.click("Hint")
@@ -280,7 +276,7 @@ fn named_cell(sentence: Str) -> (Int, Int)? {
 fn walk_by_ear(you: Player, x: Int, y: Int) {
   you.tab.press("up")
   for _ in 0..2 * you.picture().side {
-    (at_x, at_y) = named_cell(you.tab.texts(css("#cursor"))[0]) else panic("the cursor is silent")
+    (at_x, at_y) = named_cell(you.cursor()) else panic("the cursor is silent")
     if (at_x, at_y) == (x, y) { return }
     if at_x != x {
       you.tab.press(if at_x < x { "right" } else { "left" })
@@ -296,8 +292,7 @@ fn walk_by_ear(you: Player, x: Int, y: Int) {
 
 test "every kind of hint names the cell that it rings, so a grove can be solved by ear" {
   set_time_limit(120s)
-  you = start()
-  you.go_to("After You")
+  you = start_in("After You")
   for (x, y) in [(3, 0), (2, 2), (4, 1)] { you.tap(x, y) }
   var heard = ""
   for _ in 0..25 {
@@ -316,13 +311,12 @@ test "every kind of hint names the cell that it rings, so a grove can be solved 
 }
 
 test "a hint crosses out a cell that a neighbor needs kept clear" {
-  you = start()
-  you.go_to("After You")
+  you = start_in("After You")
   you.tap(3, 0)
   you.tap(2, 2)
   you.tab.click("Hint")
   expect you.news()[0].contains("a crossed one would crowd out a neighbor")
-  expect you.tab.texts(css(".tally .chosen")) == ["oak 2/4 ←"]
+  expect you.chosen() == ["oak 2/4 ←"]
 
   picture = you.look()
   (cross, dot) = (picture.color(4.0, 1.0), picture.color(3.0, 1.0))
@@ -331,8 +325,7 @@ test "a hint crosses out a cell that a neighbor needs kept clear" {
 }
 
 test "on a phone, the longest hint shows as far as its row and column" {
-  you = start()
-  you.go_to("After You")
+  you = start_in("After You")
   you.tap(3, 0)
   you.tap(2, 2)
   you.tab.click("Hint")

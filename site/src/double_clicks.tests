@@ -3,7 +3,7 @@ import random
 import test_tabs { BoundingBox, css, wait }
 import ./rules/reasoning
 import ./rules/trail
-import ./test_helpers/player { Player, Pointer, start, start_on_touch_screen }
+import ./test_helpers/player { Player, Pointer, start, start_in, start_on_touch_screen }
 import ./test_helpers/sketches
 
 with test_tabs
@@ -18,8 +18,7 @@ fn choose_twice(you: Player, pointer: Pointer, grove: Str) {
 
 test "a double click opens a grove as it was left, and a tap a second later prunes" {
   set_time_limit(120s)
-  you = start()
-  you.go_to("Lean Season")
+  you = start_in("Lean Season")
   you.drag([(1, 1), (1, 2), (0, 2)])
   news = you.news()
   you.go_to("First Light")
@@ -36,8 +35,7 @@ test "a double click opens a grove as it was left, and a tap a second later prun
 
 test "a double click doesn't cost a grove its Redo" {
   set_time_limit(120s)
-  you = start()
-  you.go_to("Over the Edge")
+  you = start_in("Over the Edge")
   you.drag([(3, 2), (3, 0)])
   you.tab.click("Undo")
   you.go_to("First Light")
@@ -51,10 +49,7 @@ test "on a phone, a double tap opens each grove of the trail bare, and the wind 
   set_time_limit(120s)
   you = start_on_touch_screen(390, 664)
   for stop in trail.stops {
-    always(
-      () => you.tab.attribute(css("button.wind"), "aria-pressed") == "false",
-      () => choose_twice(you, :finger, stop.name),
-    )
+    always(() => not you.feels_wind(), () => choose_twice(you, :finger, stop.name))
 
     missing = stop.grove.trees.sum(tree => tree.size - 1)
     expect you.tab.texts(css("h2")) == [stop.name]
@@ -65,7 +60,7 @@ test "on a phone, a double tap opens each grove of the trail bare, and the wind 
 
 // All that a press could change.
 fn state_of(you: Player) -> (Text, List<Text>, Text?) {
-  (you.tab.screen(), you.tab.texts(css(".chosen")), you.tab.stored(:local, "shy-treetops"))
+  (you.tab.screen(), you.chosen(), you.saved_text())
 }
 
 // Presses as `press_spot` does, and says whether that changed anything, even while it was held.

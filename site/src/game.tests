@@ -1,10 +1,8 @@
-import json
 import test_tabs { css, role, wait }
 import ./rules/grid { Cell }
-import ./rules/journal { Journal }
 import ./rules/reasoning
 import ./test_helpers/exhaustive
-import ./test_helpers/player { Player, start }
+import ./test_helpers/player { Player, start, start_from, start_in }
 import ./test_helpers/sample_saves
 import ./words
 
@@ -26,8 +24,7 @@ test "solving a grove leads on to the next, and it stays ticked even if it's cle
 }
 
 test "crowns that are apart in calm are warned of in wind alone" {
-  you = start()
-  you.go_to("Headwind")
+  you = start_in("Headwind")
   you.tap(1, 1)
   you.tap(3, 1)
   expect you.news() == ["In wind the oak and the ginkgo overlap."]
@@ -48,8 +45,7 @@ const decoy_news: List<Text> = [
 ]
 
 fn with_decoy() -> Player {
-  you = start()
-  you.go_to("Headwind")
+  you = start_in("Headwind")
   you.drag([(0, 1), (0, 0), (2, 0)])
   you.drag([(3, 2), (1, 2)])
   you
@@ -106,17 +102,14 @@ test "two tabs share a grove's shading, and neither drags the other to its grove
 test "another tab's save can't put a different puzzle on the trail" {
   you = start()
   you.tap(0, 1)
-  other_puzzle = sample_saves.entry("First Light", 4, [(0, 1, 4, "right"), (3, 2, 3, "left")])
-  you.tab.store(:local, "shy-treetops", sample_saves.at_first_light([other_puzzle]))
+  you.store_save(sample_saves.at_false_first_light())
   expect you.tally() == "oak 1/3 →, ginkgo 2/3 →, pine 1/4 →" and you.tab.is_enabled("Undo")
   you.tab.reload()
   expect you.tally() == "oak 1/3 →, ginkgo 1/3 →, pine 1/4 →"
 }
 
 test "the game goes on if its save is unreadable, or can't be written" {
-  you = start()
-  you.tab.store(:local, "shy-treetops", "nonsense")
-  you.tab.reload()
+  you = start_from("nonsense")
   you.tab.set_storage_full(true)
   you.tap(0, 1)
   you.tap(0, 0)
@@ -128,9 +121,9 @@ test "one bad value in a save doesn't cost the player another grove" {
   you.solve_first_grove()
   you.go_to("Headwind")
   (sound, damaged) = each((`"left"`, `"west"`), (`"trail":1`, `"trail":18`))
-  text = you.tab.stored(:local, "shy-treetops") else panic("nothing is saved")
+  text = you.saved_text() else panic("nothing is saved")
   expect text.contains(sound)
-  you.tab.store(:local, "shy-treetops", text.replace(sound, damaged))
+  you.store_save(text.replace(sound, damaged))
   you.tab.reload()
   you.go_to("First Light, solved")
   expect you.tally() == "oak 3/3 →, ginkgo 3/3 →, pine 4/4 →"
@@ -138,8 +131,7 @@ test "one bad value in a save doesn't cost the player another grove" {
 
 test "a wild grove waits for the player to come back to it" {
   set_time_limit(120s)
-  you = start()
-  you.go_to("Wildwood 8×8")
+  you = start_in("Wildwood 8×8")
   planted = you.tally()
   expect you.tab.count(css(".tally li")) == 8
   you.tab.reload()
@@ -152,24 +144,23 @@ test "a wild grove waits for the player to come back to it" {
 
 test "a solved wild grove gives way to a new one, and Undo brings it back swaying" {
   set_time_limit(120s)
-  you = start()
-  you.go_to("Copse 5×5")
-  first = saved_copse(you)
+  you = start_in("Copse 5×5")
+  first = you.saved_copse()
   for crown in reasoning.work_out(first).canopy.crowns {
     for cell in crown.cells { you.tap(cell.x, cell.y) }
   }
 
-  solved = saved_copse(you)
+  solved = you.saved_copse()
   expect you.tab.count(role(:button, "Plant another")) == 1
   you.tab.click("Plant another")
-  expect saved_copse(you).is_bare() and saved_copse(you) != first
-  expect you.tab.is_disabled("Clear") and you.tab.count(css(".tally .chosen")) == 0
-  expect shows_numbers(you) and saved_notes(you).was_solved(:wild(:copse))
+  expect you.saved_copse().is_bare() and you.saved_copse() != first
+  expect you.tab.is_disabled("Clear") and you.chosen().is_empty()
+  expect shows_numbers(you) and you.saved_notes().was_solved(:wild(:copse))
 
   you.tab.click("Hint")
-  expect you.tab.count(css(".tally .chosen")) == 1
+  expect you.chosen().size == 1
   you.tab.click("Undo")
-  expect saved_copse(you) == solved and you.tab.count(css(".tally .chosen")) == 0
+  expect you.saved_copse() == solved and you.chosen().is_empty()
   expect you.news() == ["Every crown keeps its distance, in calm and in wind."]
   expect not shows_numbers(you)
 }
@@ -178,7 +169,7 @@ test "a solved wild grove gives way to a new one, and Undo brings it back swayin
 fn shows_numbers(you: Player) -> Bool {
   wait(2s)
   picture = you.picture()
-  saved_copse(you).grove().trees.all(tree => {
+  you.saved_copse().grove().trees.all(tree => {
     seen = picture.color(F64(tree.trunk.x) + 0.18, F64(tree.trunk.y))
     seen.r > 240 and seen.g > 240
   })
@@ -186,14 +177,13 @@ fn shows_numbers(you: Player) -> Bool {
 
 test "an unsolved wild grove gives way to a new one, and Undo and Redo go between the two" {
   set_time_limit(120s)
-  you = start()
-  you.go_to("Copse 5×5")
-  grow_a_leaf(you, saved_copse(you))
-  (first, first_tally, first_picture) = (saved_copse(you), you.tally(), you.sees())
+  you = start_in("Copse 5×5")
+  grow_a_leaf(you, you.saved_copse())
+  (first, first_tally, first_picture) = (you.saved_copse(), you.tally(), you.sees())
   you.tab.click("Hint")
   expect you.tab.is_visible(css(".hint"))
   you.tab.click("Plant another")
-  (second, second_picture) = (saved_copse(you), you.sees())
+  (second, second_picture) = (you.saved_copse(), you.sees())
   expect second.is_bare() and second.grove() != first.grove()
   expect not you.tab.is_visible(css(".hint"))
   for i, seen in second_picture.replace("/", "").bytes {
@@ -201,12 +191,12 @@ test "an unsolved wild grove gives way to a new one, and Undo and Redo go betwee
   }
 
   you.tab.click("Undo")
-  expect saved_copse(you) == first and you.sees() == first_picture
+  expect you.saved_copse() == first and you.sees() == first_picture
   you.tab.click("Redo")
-  expect saved_copse(you) == second and you.sees() == second_picture
+  expect you.saved_copse() == second and you.sees() == second_picture
   you.tab.click("Undo")
   you.tab.reload()
-  expect you.tally() == first_tally and saved_copse(you) == first
+  expect you.tally() == first_tally and you.saved_copse() == first
 }
 
 fn grow_a_leaf(you: Player, bare: Canopy) {
@@ -222,15 +212,15 @@ test "Plant another isn't on the trail, and neither it nor its Undo touches anot
   you.solve_first_grove()
   expect you.tab.is_visible("Next grove") and not you.tab.is_visible("Plant another")
   you.go_to("Wood 6×6")
-  wood = saved_notes(you).canopy_at(:wild(:wood)) else panic("no wood is saved")
+  wood = you.saved_notes().canopy_at(:wild(:wood)) else panic("no wood is saved")
   grow_a_leaf(you, wood)
   wood_tally = you.tally()
 
   you.go_to("Copse 5×5")
-  (before, copse_tally) = (saved_notes(you), you.tally())
+  (before, copse_tally) = (you.saved_notes(), you.tally())
   for _ in 0..3 { you.tab.click("Plant another") }
   for _ in 0..3 { you.tab.click("Undo") }
-  expect you.tally() == copse_tally and you.tab.is_disabled("Undo") and saved_notes(you) == before
+  expect you.tally() == copse_tally and you.tab.is_disabled("Undo") and you.saved_notes() == before
   you.go_to("Wood 6×6")
   expect you.tally() == wood_tally and you.tab.is_enabled("Undo") and you.tab.is_disabled("Redo")
   you.tab.click("Groves")
@@ -239,22 +229,21 @@ test "Plant another isn't on the trail, and neither it nor its Undo touches anot
 
 test "no refusal, hint or chosen tree is carried from one wild grove to another" {
   set_time_limit(120s)
-  you = start()
-  you.go_to("Copse 5×5")
+  you = start_in("Copse 5×5")
   for is_refused in [false, true] {
     for button in ["Plant another", "Undo", "Redo"] {
       you.tab.click("Hint")
       if is_refused { tap_far_sky(you) }
-      expect you.tab.count(css(".tally .chosen")) == 1
+      expect you.chosen().size == 1
       you.tab.click(button)
-      expect you.news() == [words.progress(saved_copse(you))]
-      expect you.tab.count(css(".tally .chosen")) == 0
+      expect you.news() == [words.progress(you.saved_copse())]
+      expect you.chosen().is_empty()
     }
   }
 }
 
 fn tap_far_sky(you: Player) {
-  trees = saved_copse(you).grove().trees
+  trees = you.saved_copse().grove().trees
   cells = List.filled_by(25, i => Cell(i % 5, i / 5))
   far = cells.filter(cell => trees.all(tree => tree.trunk.distance(cell) > 1))[0]
   you.tap(far.x, far.y)
@@ -265,26 +254,24 @@ test "Undo within one grove keeps the chosen tree" {
   you = start()
   you.tap(0, 1)
   you.tab.click("Undo")
-  expect you.tab.texts(css(".tally .chosen")) == ["ginkgo 1/3 →"]
+  expect you.chosen() == ["ginkgo 1/3 →"]
 }
 
 test "the keys can plant another grove, and bring back the old one after a visit elsewhere" {
   set_time_limit(120s)
-  you = start()
-  you.go_to("Copse 5×5")
-  first = saved_copse(you)
+  you = start_in("Copse 5×5")
+  first = you.saved_copse()
   for key in ["up", "tab", "enter"] { you.tab.press(key) }
-  expect saved_copse(you) != first and you.tab.is_focused("Plant another")
+  expect you.saved_copse() != first and you.tab.is_focused("Plant another")
   you.go_to("Headwind")
   you.go_to("Copse 5×5")
   you.tab.press("ctrl+z")
-  expect saved_copse(you) == first
+  expect you.saved_copse() == first
 }
 
 test "Undo can't uproot a grove that another tab has planted" {
   set_time_limit(120s)
-  you = start()
-  you.go_to("Copse 5×5")
+  you = start_in("Copse 5×5")
   you.tab.click("Plant another")
   other = start()
   you.go_to(each("Copse 5×5", "Headwind"))
@@ -296,12 +283,10 @@ test "Undo can't uproot a grove that another tab has planted" {
 
 test "a saved wild grove that can't be solved is replanted, and the new one is kept" {
   set_time_limit(120s)
-  you = start()
   flawed = sample_saves.flawed_copse(each(sample_saves.Flaw.shared_trunk, :no_trees, :lone_giant))
-  you.tab.store(:local, "shy-treetops", sample_saves.at_copse([flawed]))
-  you.tab.reload()
+  you = start_from(sample_saves.at_copse([flawed]))
   expect you.tab.texts(css("h2")) == ["An Unmapped Copse"] and you.tab.count(css(".tally li")) == 4
-  expect exhaustive.solutions(saved_copse(you).grove()).size == 1
+  expect exhaustive.solutions(you.saved_copse().grove()).size == 1
 
   replanted = you.tally()
   you.tab.reload()
@@ -310,23 +295,20 @@ test "a saved wild grove that can't be solved is replanted, and the new one is k
 
 test "another tab's wild grove is taken, unless it's flawed" {
   set_time_limit(120s)
-  you = start()
-  you.go_to("Copse 5×5")
+  you = start_in("Copse 5×5")
   planted = you.tally()
   for flaw in sample_saves.Flaw.all {
-    you.tab.store(:local, "shy-treetops", sample_saves.at_copse([sample_saves.flawed_copse(flaw)]))
+    you.store_save(sample_saves.at_copse([sample_saves.flawed_copse(flaw)]))
     expect you.tally() == planted
   }
 
-  you.tab.store(:local, "shy-treetops", sample_saves.at_copse([sample_saves.sound_copse]))
+  you.store_save(sample_saves.at_copse([sample_saves.sound_copse]))
   expect you.tally() != planted
   expect you.tally() == "oak 1/2 →, ginkgo 1/6 ↑, pine 1/3 ←, maple 1/3 →"
 }
 
 test "an old save loses only a redrawn grove's shading and tick" {
-  you = start()
-  you.tab.store(:local, "shy-treetops", sample_saves.at_close_quarters())
-  you.tab.reload()
+  you = start_from(sample_saves.at_close_quarters())
   expect you.tab.texts(css("hgroup")) == ["Grove 4 of 18 Unseen Fence"]
   expect you.tally() == "oak 1/5 ↓, ginkgo 1/4 ←, pine 1/4 ↓, maple 1/3 ↑"
   you.tab.click("Groves")
@@ -340,25 +322,15 @@ test "an old save loses only a redrawn grove's shading and tick" {
 
 test "a saved wild grove that has no decoy is kept, and the next one has a decoy" {
   set_time_limit(120s)
-  you = start()
-  you.tab.store(:local, "shy-treetops", sample_saves.at_copse([sample_saves.copse_without_decoy]))
-  you.tab.reload()
-  (old_copse, old_tally) = (saved_copse(you), "oak 2/5 ←, ginkgo 1/3 →, pine 1/5 ↓, maple 1/4 ↓")
+  you = start_from(sample_saves.at_copse([sample_saves.copse_without_decoy]))
+  (old_copse, old_tally) = (you.saved_copse(), "oak 2/5 ←, ginkgo 1/3 →, pine 1/5 ↓, maple 1/4 ↓")
   expect you.tally() == old_tally and old_copse.owner_of(Cell(1, 0)) == 0
   expect exhaustive.decoys(old_copse.grove()).is_empty()
 
   you.tab.click("Plant another")
-  expect not exhaustive.decoys(saved_copse(you).grove()).is_empty()
+  expect not exhaustive.decoys(you.saved_copse().grove()).is_empty()
   you.tab.click("Undo")
   expect you.tally() == old_tally
   you.tab.reload()
-  expect you.tally() == old_tally and saved_copse(you) == old_copse
-}
-
-fn saved_notes(you: Player) -> Journal {
-  json.decode<Journal>(you.tab.stored(:local, "shy-treetops") else panic("nothing is saved"))
-}
-
-fn saved_copse(you: Player) -> Canopy {
-  saved_notes(you).canopy_at(:wild(:copse)) else panic("no copse is saved")
+  expect you.tally() == old_tally and you.saved_copse() == old_copse
 }

@@ -72,8 +72,7 @@ test "a grove keeps its steps if another tab leaves it as it was" {
 
 test "a grove keeps its shading and steps if another tab saves a different puzzle there" {
   you = after_two_drags()
-  other_puzzle = sample_saves.entry("First Light", 4, [(0, 1, 4, "right"), (3, 2, 3, "left")])
-  you.tab.store(:local, "shy-treetops", sample_saves.at_first_light([other_puzzle]))
+  you.store_save(sample_saves.at_false_first_light())
   expect_first_light_as_left(you)
 }
 

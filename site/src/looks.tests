@@ -1,7 +1,7 @@
 // What the picture has to leave in view.
 import math
 import test_tabs { TestColor }
-import ./test_helpers/player { Player, resume, start }
+import ./test_helpers/player { Player, resume, start_in }
 
 with test_tabs
 
@@ -44,8 +44,7 @@ test "an unfinished trunk shows how many cells it lacks, and keeps its number" {
 }
 
 test "a tag keeps clear of its trunk's arrow, and goes with it in a gust" {
-  you = start()
-  you.go_to("Over the Edge")
+  you = start_in("Over the Edge")
   expect has_tag(you, 3.0, 1.65) and not has_tag(you, 3.0, 2.35)
   you.tab.key_down("space")
   expect has_tag(you, 3.0, 2.65) and has_tag(you, 0.0, 0.35)
@@ -74,8 +73,7 @@ fn kinds_at(you: Player, x: F64, y: F64) -> List<Text> {
 
 test "two crowns that overlap in a gust both show there" {
   set_time_limit(120s)
-  you = start()
-  you.go_to("Headwind")
+  you = start_in("Headwind")
   you.drag([(0, 1), (0, 2), (1, 2)])
   you.tab.key_down("space")
   expect kinds_at(you, 2.0, 2.0) == ["oak", "ginkgo"] and kinds_at(you, 1.0, 2.0) == ["oak"]

@@ -1,7 +1,7 @@
 // Dragging a leaf of a full crown to another cell.
 import test_tabs { css }
 import ./test_helpers/pictures { Picture }
-import ./test_helpers/player { Player, start }
+import ./test_helpers/player { Player, start, start_in }
 
 with test_tabs
 
@@ -9,14 +9,8 @@ const top_oak = "ooo./o.../...g/...."
 const refused = "The oak’s leaf can’t go there."
 const two_left = "2 cells left to shade."
 
-fn in_headwind() -> Player {
-  you = start()
-  you.go_to("Headwind")
-  you
-}
-
 fn with_top_oak() -> Player {
-  you = in_headwind()
+  you = start_in("Headwind")
   you.drag([(0, 1), (0, 0), (2, 0)])
   you
 }
@@ -45,15 +39,15 @@ test "a move can solve the grove, and one Undo takes it back but leaves the tick
 test "nothing changes until the leaf is let go, and Redo and a reload both keep the move" {
   set_time_limit(120s)
   you = with_top_oak()
-  before = you.tab.stored(:local, "shy-treetops")
+  before = you.saved_text()
   you.hold([(2, 0), (2, 1), (1, 1), (1, 2), (0, 2)])
   expect you.tally() == "oak 4/4 →, ginkgo 1/3 ←" and you.news() == [two_left]
-  expect you.tab.stored(:local, "shy-treetops") == before
+  expect you.saved_text() == before
   you.tab.pointer_up()
   expect_oak_moved_down(you)
 
   you.tab.click("Undo")
-  expect you.sees() == top_oak and you.tab.stored(:local, "shy-treetops") == before
+  expect you.sees() == top_oak and you.saved_text() == before
   you.tab.click("Redo")
   expect_oak_moved_down(you)
   you.tab.reload()
@@ -113,7 +107,7 @@ test "a leaf that's brought back, or let go in a gust, stays without a refusal, 
 }
 
 test "a drag from an unfinished crown only grows it, and one from a trunk moves nothing" {
-  you = in_headwind()
+  you = start_in("Headwind")
   you.drag([(0, 1), (0, 0)])
   you.drag([(0, 0), (2, 0), (2, 1), (1, 1)])
   expect you.sees() == top_oak and you.news() == [two_left]
@@ -122,7 +116,7 @@ test "a drag from an unfinished crown only grows it, and one from a trunk moves 
 }
 
 test "Shift with an arrow moves a leaf one cell, and the cursor goes on even if it can't" {
-  you = in_headwind()
+  you = start_in("Headwind")
   you.drag([(0, 1), (0, 3)])
   you.drag([(0, 2), (1, 2)])
   expect you.news() == ["In wind the oak and the ginkgo overlap."]
@@ -131,14 +125,14 @@ test "Shift with an arrow moves a leaf one cell, and the cursor goes on even if 
   moved = "..../o.../o..g/oo.."
   warning = "In wind the oak and the ginkgo share a side."
   expect you.sees() == moved and you.news() == [warning]
-  expect you.tab.texts(css("#cursor")) == ["Row 4, column 2: oak leaves."]
+  expect you.cursor() == "Row 4, column 2: oak leaves."
 
   // At the frame's edge the cursor stays, so there's no drag.
   you.tab.press("shift+down")
   expect you.news() == [warning]
   you.tab.press("shift+right")
   expect you.sees() == moved and you.news() == [refused, warning]
-  expect you.tab.texts(css("#cursor")) == ["Row 4, column 3: sky."]
+  expect you.cursor() == "Row 4, column 3: sky."
 }
 
 test "a finger can move a leaf into a collision" {
@@ -187,7 +181,7 @@ test "an interrupted move changes nothing and isn't refused, and the next one wo
 }
 
 test "a gust that passes while the pointer is still ends a move, but not a tap or a growing drag" {
-  you = in_headwind()
+  you = start_in("Headwind")
   you.hold([(0, 1), (0, 0)])
   you.tab.press("space")
   you.point_at(2, 0)

@@ -2,7 +2,7 @@
 import random
 import test_tabs { css }
 import ./rules/trail
-import ./test_helpers/player { resume, start }
+import ./test_helpers/player { resume, start, start_in }
 import ./test_helpers/sketches
 
 with test_tabs
@@ -11,8 +11,7 @@ const request = "Touch an unfinished tree’s trunk to see its room."
 
 test "Room asks for a touch on a trunk, which shows that tree's room and prunes nothing" {
   set_time_limit(120s)
-  you = start()
-  you.go_to("Headwind")
+  you = start_in("Headwind")
   you.drag([(0, 1), (0, 0), (1, 0)])
   you.drag([(3, 2), (3, 3), (2, 3)])
   you.tab.click("Room")
@@ -36,8 +35,7 @@ test "How to play says to touch the trunk" {
 
 test "while every crown is full Room says nothing, and it stays on" {
   set_time_limit(120s)
-  you = start()
-  you.go_to("Headwind")
+  you = start_in("Headwind")
   you.drag([(0, 1), (0, 0), (2, 0)])
   you.tab.click("Room")
   you.drag([(3, 2), (3, 0)])
@@ -87,15 +85,15 @@ test "Room chooses an unfinished tree, a hint takes its place, and neither choic
   you = start()
   you.drag([(2, 1), (2, 0), (3, 0)])
   you.tab.click("Room")
-  expect you.tab.texts(css(".tally .chosen")) == ["ginkgo 1/3 →"]
+  expect you.chosen() == ["ginkgo 1/3 →"]
   expect you.news() == ["The ginkgo can reach 4 cells without a collision, and needs 2."]
   you.tab.click("Hint")
-  expect you.tab.texts(css(".tally .chosen")) == ["pine 1/4 →"]
+  expect you.chosen() == ["pine 1/4 →"]
   expect you.news() == [
     "The pine needs 3 more cells. It can only use dotted ones, so it can’t do without the ringed one, at row 4, column 2.",
   ]
   you.go_to("Headwind")
-  expect you.tab.count(css(".tally .chosen")) == 0
+  expect you.chosen().is_empty()
   expect you.news() == [
     "The oak can reach 3 cells without a collision, and needs 3. The wind bars the oak from 4 cells.",
   ]

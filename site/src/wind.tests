@@ -38,25 +38,21 @@ test "the wind drops each time that the window loses the focus, however it was h
   expect you.sees() == "..../..o./g.../..p."
 }
 
-fn feels_wind(you: Player) -> Bool {
-  you.tab.attribute(css("button.wind"), "aria-pressed") == "true"
-}
-
 test "Enter holds the wind's button until the key comes up or the focus moves on" {
   you = start()
   you.tab.focus("Hold for wind")
   you.tab.key_down("enter")
-  expect feels_wind(you)
+  expect you.feels_wind()
   if each(true, false) { you.tab.key_up("enter") } else { you.tab.focus("Room") }
-  expect not feels_wind(you)
+  expect not you.feels_wind()
 }
 
 test "an interrupted touch lets go of the wind's button" {
   you = start()
   you.tab.finger_down(css("button.wind"), 20.0, 20.0)
-  expect feels_wind(you)
+  expect you.feels_wind()
   you.tab.cancel_touch()
-  expect not feels_wind(you)
+  expect not you.feels_wind()
 }
 
 test "the wind blows until both Space and the button are let go" {
@@ -64,9 +60,9 @@ test "the wind blows until both Space and the button are let go" {
   you.tab.hover("Hold for wind")
   you.tab.pointer_down()
   you.tab.press("space")
-  expect feels_wind(you)
+  expect you.feels_wind()
   you.tab.pointer_up()
-  expect not feels_wind(you)
+  expect not you.feels_wind()
 }
 
 test "the wind goes on while the mouse holds its button, even if the focus moves" {
@@ -74,7 +70,7 @@ test "the wind goes on while the mouse holds its button, even if the focus moves
   you.tab.hover("Hold for wind")
   you.tab.pointer_down()
   you.tab.press("up")
-  expect feels_wind(you)
+  expect you.feels_wind()
 }
 
 type Holder = space | enter | mouse | thumb | finger
@@ -112,13 +108,13 @@ test "the wind blows just while something holds it, in whatever order they come 
     var holders = rng.sample(Holder.all, rng.between(2, 4))
     for holder in holders {
       put_down(you, holder)
-      expect feels_wind(you)
+      expect you.feels_wind()
     }
 
     rng.shuffle(edit holders)
     while holders.pop() is some(holder) {
       lift(you, holder)
-      expect feels_wind(you) == not holders.is_empty()
+      expect you.feels_wind() == not holders.is_empty()
     }
   }
 }

@@ -1,9 +1,7 @@
 // The page in windows of every size. Zooming in makes a window that has fewer pixels.
-import json
 import test_tabs { BoundingBox, css }
-import ./rules/journal { Journal }
 import ./rules/reasoning
-import ./test_helpers/player { Player, start, start_on_touch_screen }
+import ./test_helpers/player { Player, start, start_in, start_on_touch_screen }
 
 with test_tabs
 
@@ -110,8 +108,7 @@ fn use_everything(you: Player, window: (Int, Int)) {
 
 test "in any window the whole frame can be brought into view, and every button reached" {
   set_time_limit(480s)
-  you = start()
-  you.go_to("Wildwood 8×8")
+  you = start_in("Wildwood 8×8")
   for window in windows { use_everything(you, window) }
 }
 
@@ -133,8 +130,7 @@ test "on a phone held sideways, the button that leads on comes into view, and th
     ("First Light", "Next grove"), ("Heartwood", "Leave the trail"), ("Copse 5×5", "Plant another"),
   ] {
     you.go_to(grove)
-    notes =
-      json.decode<Journal>(you.tab.stored(:local, "shy-treetops") else panic("nothing is saved"))
+    notes = you.saved_notes()
     bare = notes.canopy_at(notes.place) else panic("the open grove isn't saved")
     leaves = reasoning.work_out(bare).canopy.crowns.flat_map(crown => crown.cells[1..].list())
     frame = frame_of(you)

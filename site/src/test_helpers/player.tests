@@ -9,12 +9,21 @@ import ../rules/trail
 import ./pictures { Picture }
 import ./sketches
 
+// It's spelled here and not taken from the page, since a change to it would lose everyone's save.
+const save_key = "shy-treetops"
+
 pub data Player { tab: BrowserTab }
 
 pub fn start() -> Player {
   tab = open_tab("/")
   tab.set_frame_rate(4)
   Player { tab }
+}
+
+pub fn start_in(grove: Str) -> Player {
+  you = start()
+  you.go_to(grove)
+  you
 }
 
 pub fn start_on_touch_screen(width: Int, height: Int) -> Player {
@@ -30,8 +39,12 @@ pub fn start_on_touch_screen(width: Int, height: Int) -> Player {
 pub fn resume(index: StopIndex, rows: Str) -> Player {
   var notes = Journal()
   notes.note(:trail(index), sketches.shaded_as(trail.stops[index].grove, rows))
+  start_from(json.encode(notes))
+}
+
+pub fn start_from(save: Str) -> Player {
   you = start()
-  you.tab.store(:local, "shy-treetops", json.encode(notes))
+  you.store_save(save)
   you.tab.reload()
   you
 }
@@ -47,8 +60,21 @@ pub fn Player.shade_every_grove(self, shade: fn(Canopy) -> Canopy) {
     notes.note(:trail(index), shade(Canopy(trail.stops[index].grove)))
   }
 
-  @tab.store(:local, "shy-treetops", json.encode(notes))
+  @store_save(json.encode(notes))
   @tab.reload()
+}
+
+// The page hears of it as it would of another tab's save.
+pub fn Player.store_save(self, text: Str) { @tab.store(:local, save_key, text) }
+
+pub fn Player.saved_text(self) -> Text? { @tab.stored(:local, save_key) }
+
+pub fn Player.saved_notes(self) -> Journal {
+  json.decode<Journal>(@saved_text() else panic("nothing is saved"))
+}
+
+pub fn Player.saved_copse(self) -> Canopy {
+  @saved_notes().canopy_at(:wild(:copse)) else panic("no copse is saved")
 }
 
 pub fn Player.title(self) -> Text { @tab.texts(css(".about h2"))[0] }
@@ -148,6 +174,16 @@ pub fn Player.look_away(self) {
 }
 
 pub fn Player.tally(self) -> Text { @tab.texts(css(".tally li")).join(", ") }
+
+pub fn Player.chosen(self) -> List<Text> { @tab.texts(css(".tally .chosen")) }
+
+pub fn Player.cursor(self) -> Text { @tab.texts(css("#cursor")).join("") }
+
+pub fn Player.feels_wind(self) -> Bool {
+  pressed = @tab.attribute(css("button.wind"), "aria-pressed")
+  if pressed != "true" and pressed != "false" { panic("the wind's button has no state") }
+  pressed == "true"
+}
 
 pub fn Player.news(self) -> List<Text> { @tab.texts(css(".news p")) }
 

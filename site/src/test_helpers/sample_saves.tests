@@ -27,6 +27,11 @@ pub fn at_first_light(entries: [Text]) -> Text {
   `{"place":{"trail":0},"entries":{` + entries.join(",") + `}}`
 }
 
+// It has Headwind's trees under First Light's name.
+pub fn at_false_first_light() -> Text {
+  at_first_light([entry("First Light", 4, [(0, 1, 4, "right"), (3, 2, 3, "left")])])
+}
+
 pub fn at_copse(entries: [Text]) -> Text {
   `{"place":{"wild":"copse"},"entries":{` + entries.join(",") + `}}`
 }
