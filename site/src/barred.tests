@@ -113,21 +113,6 @@ test "with a hint to grow, the cursor speaks of that tree, and adds nothing on a
   expect heard(you, "h down up") == "Row 2, column 4: sky. In wind the ginkgo would hit the oak."
 }
 
-test "on a phone, the trail's longest hint shows to its end, with the buttons under it" {
-  set_time_limit(120s)
-  you = resume(15, ".....aa./.......c/d.....cc/d.bb.ccc/d.....cc/....ee.c/g..f..../gg....hh")
-  you.tab.click("Hint")
-  expect you.news()[0].contains("a crossed one")
-  expect you.news()[0].ends_with("The wind bars the ginkgo from 6 cells.")
-  for (width, height) in [(360, 700), (320, 700), (800, 380)] {
-    you.tab.resize(width, height)
-    (news, hint) = (you.tab.bounding_box(css(".news")), you.tab.bounding_box(css(".hint")))
-    tools = you.tab.bounding_box(css(".controls"))
-    expect hint.y + hint.height <= min(news.y + news.height, tools.y)
-    expect tools.y + tools.height <= F64(height)
-  }
-}
-
 test "How to play shows the wind mark, and explains it" {
   you = start()
   you.tab.click("How to play")

@@ -323,16 +323,3 @@ test "a hint crosses out a cell that a neighbor needs kept clear" {
   expect (cross.r, cross.g, cross.b) == (0x35, 0x52, 0x6b)
   expect dot.g > dot.r > dot.b
 }
-
-test "on a phone, the longest hint shows as far as its row and column" {
-  you = start_in("After You")
-  you.tap(3, 0)
-  you.tap(2, 2)
-  you.tab.click("Hint")
-  expect you.news()[0].contains("a crossed one")
-  for (width, height) in [(360, 700), (800, 380)] {
-    you.tab.resize(width, height)
-    (news, hint) = (you.tab.bounding_box(css(".news")), you.tab.bounding_box(css(".hint")))
-    expect hint.y + hint.height <= news.y + news.height
-  }
-}

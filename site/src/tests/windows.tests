@@ -1,7 +1,7 @@
-// The page in windows of every size. Zooming in makes a window that has fewer pixels.
+// The page in windows of every size, on phones too. Zooming in makes a window with fewer pixels.
 import test_tabs { BoundingBox, css }
-import ./rules/reasoning
-import ./test_helpers/player { Player, start, start_in, start_on_touch_screen }
+import ../rules/reasoning
+import ../test_helpers/player { Player, resume, start, start_in, start_on_touch_screen }
 
 with test_tabs
 
@@ -23,6 +23,75 @@ fn is_inside(box: BoundingBox, window: (Int, Int)) -> Bool {
     and box.y > -1.0
     and box.x + box.width <= F64(window.0)
     and box.y + box.height < F64(window.1) + 1.0
+}
+
+// The news, the tally and the buttons, from the top down.
+fn panel_order(you: Player) -> Text {
+  parts: List<Text> = ["news", "tally", "controls"]
+  parts.sorted_by(part => you.tab.bounding_box(css(".{part}")).y.to_int_clamped()).join(" ")
+}
+
+test "each layout gives the picture its size, and the tally its place" {
+  set_time_limit(120s)
+  you = start_on_touch_screen(1280, 800)
+  for (window, (width, height), order) in [
+    ((1280, 800), (906.0, 800.0), some("tally news controls")),
+    ((1024, 600), (657.0, 600.0), some("news tally controls")),
+    ((844, 390), (483.0, 390.0), none),
+    ((568, 320), (291.0, 320.0), none),
+    ((390, 664), (390.0, 317.0), some("news controls tally")),
+    ((768, 1024), (768.0, 658.0), some("news controls tally")),
+    ((427, 267), (363.0, 267.0), some("news controls tally")),
+  ] {
+    you.tab.resize(window.0, window.1)
+    picture = you.tab.bounding_box(css("canvas"))
+    error = max((picture.width - width).abs(), (picture.height - height).abs())
+    expect (window, error <= 1.0) == (window, true)
+
+    // On a phone held sideways, the buttons stay in view over whatever scrolls past.
+    if order is some(expected) { expect (window, panel_order(you)) == (window, expected) }
+  }
+}
+
+test "on a phone, the picture, the news and the wind's button all fit on the screen" {
+  tab = start().tab
+  (width, height) = each((360, 700), (800, 380))
+  tab.resize(width, height)
+  expect not tab.overflows_horizontally(css("html"))
+  for target in [css("canvas"), css(".news"), css("button.wind")] {
+    box = tab.bounding_box(target)
+    expect box.width > 300.0 and box.y + box.height <= F64(height)
+  }
+}
+
+test "on a phone, Plant another fits on the screen, well away from Undo and Hint" {
+  set_time_limit(120s)
+  tab = start_in("Wildwood 8×8").tab
+  for (width, height) in [(360, 700), (800, 380)] {
+    tab.resize(width, height)
+    expect not tab.overflows_horizontally(css("html"))
+    plant = tab.bounding_box("Plant another")
+    expect plant.y >= 0.0 and plant.height >= 44.0
+    for tool in ["Undo", "Hint"] {
+      box = tab.bounding_box(tool)
+      expect plant.y + plant.height + 100.0 < box.y and box.y + box.height <= F64(height)
+    }
+  }
+}
+
+test "on a phone, the trail's longest hint shows to its end, with the buttons under it" {
+  set_time_limit(120s)
+  you = resume(15, ".....aa./.......c/d.....cc/d.bb.ccc/d.....cc/....ee.c/g..f..../gg....hh")
+  you.tab.click("Hint")
+  expect you.news()[0].contains("a crossed one")
+  expect you.news()[0].ends_with("The wind bars the ginkgo from 6 cells.")
+  for (width, height) in [(360, 700), (320, 700), (800, 380)] {
+    you.tab.resize(width, height)
+    (news, hint) = (you.tab.bounding_box(css(".news")), you.tab.bounding_box(css(".hint")))
+    tools = you.tab.bounding_box(css(".controls"))
+    expect hint.y + hint.height <= min(news.y + news.height, tools.y)
+    expect tools.y + tools.height <= F64(height)
+  }
 }
 
 fn bring_frame_into_view(you: Player, window: (Int, Int)) {
@@ -183,33 +252,5 @@ test "in any window, a solved grove's buttons can be reached too" {
     you.tab.resize(window.0, window.1)
     expect not you.tab.overflows_horizontally(css("html"))
     reach_buttons(you, window, ["Groves", "How to play", "Next grove", "Hold for wind", "Undo"])
-  }
-}
-
-// The news, the tally and the buttons, from the top down.
-fn panel_order(you: Player) -> Text {
-  parts: List<Text> = ["news", "tally", "controls"]
-  parts.sorted_by(part => you.tab.bounding_box(css(".{part}")).y.to_int_clamped()).join(" ")
-}
-
-test "each layout gives the picture its size, and the tally its place" {
-  set_time_limit(120s)
-  you = start_on_touch_screen(1280, 800)
-  for (window, (width, height), order) in [
-    ((1280, 800), (906.0, 800.0), some("tally news controls")),
-    ((1024, 600), (657.0, 600.0), some("news tally controls")),
-    ((844, 390), (483.0, 390.0), none),
-    ((568, 320), (291.0, 320.0), none),
-    ((390, 664), (390.0, 317.0), some("news controls tally")),
-    ((768, 1024), (768.0, 658.0), some("news controls tally")),
-    ((427, 267), (363.0, 267.0), some("news controls tally")),
-  ] {
-    you.tab.resize(window.0, window.1)
-    picture = you.tab.bounding_box(css("canvas"))
-    error = max((picture.width - width).abs(), (picture.height - height).abs())
-    expect (window, error <= 1.0) == (window, true)
-
-    // On a phone held sideways, the buttons stay in view over whatever scrolls past.
-    if order is some(expected) { expect (window, panel_order(you)) == (window, expected) }
   }
 }
