@@ -179,6 +179,13 @@ pub fn Player.chosen(self) -> List<Text> { @tab.texts(css(".tally .chosen")) }
 
 pub fn Player.cursor(self) -> Text { @tab.texts(css("#cursor")).join("") }
 
+// What the cursor says after these keys, which have spaces between them.
+pub fn Player.cursor_after(self, keys: Str) -> Text {
+  for key in keys.words() { @tab.press(key) }
+
+  @cursor()
+}
+
 pub fn Player.feels_wind(self) -> Bool {
   pressed = @tab.attribute(css("button.wind"), "aria-pressed")
   if pressed != "true" and pressed != "false" { panic("the wind's button has no state") }
