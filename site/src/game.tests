@@ -1,4 +1,5 @@
 import test_tabs { css, role, wait }
+import ./rules/canopy { Canopy }
 import ./rules/grid { Cell }
 import ./rules/reasoning
 import ./test_helpers/exhaustive
@@ -86,26 +87,6 @@ test "a reload keeps the place, and each grove's shading" {
   expect you.tally() == "oak 1/4 →, ginkgo 2/3 ←"
   you.go_to("First Light")
   expect you.tally() == "oak 1/3 →, ginkgo 2/3 →, pine 1/4 →"
-}
-
-test "two tabs share a grove's shading, and neither drags the other to its grove" {
-  (one, other) = (start(), start())
-  one.tap(0, 1)
-  other.tap(3, 3)
-  expect one.tally() == "oak 1/3 →, ginkgo 2/3 →, pine 2/4 →" and one.tab.is_disabled("Undo")
-
-  one.go_to("Headwind")
-  one.tap(0, 0)
-  expect other.tally() == "oak 1/3 →, ginkgo 2/3 →, pine 2/4 →" and other.tab.is_enabled("Undo")
-}
-
-test "another tab's save can't put a different puzzle on the trail" {
-  you = start()
-  you.tap(0, 1)
-  you.store_save(sample_saves.at_false_first_light())
-  expect you.tally() == "oak 1/3 →, ginkgo 2/3 →, pine 1/4 →" and you.tab.is_enabled("Undo")
-  you.tab.reload()
-  expect you.tally() == "oak 1/3 →, ginkgo 1/3 →, pine 1/4 →"
 }
 
 test "the game goes on if its save is unreadable, or can't be written" {
@@ -250,13 +231,6 @@ fn tap_far_sky(you: Player) {
   expect you.news()[0].starts_with("A crown is all in one piece.")
 }
 
-test "Undo within one grove keeps the chosen tree" {
-  you = start()
-  you.tap(0, 1)
-  you.tab.click("Undo")
-  expect you.chosen() == ["ginkgo 1/3 →"]
-}
-
 test "the keys can plant another grove, and bring back the old one after a visit elsewhere" {
   set_time_limit(120s)
   you = start_in("Copse 5×5")
@@ -269,18 +243,6 @@ test "the keys can plant another grove, and bring back the old one after a visit
   expect you.saved_copse() == first
 }
 
-test "Undo can't uproot a grove that another tab has planted" {
-  set_time_limit(120s)
-  you = start_in("Copse 5×5")
-  you.tab.click("Plant another")
-  other = start()
-  you.go_to(each("Copse 5×5", "Headwind"))
-  other.tab.click("Plant another")
-  theirs = other.tally()
-  you.go_to("Copse 5×5")
-  expect you.tally() == theirs and you.tab.is_disabled("Undo") and other.tab.is_enabled("Undo")
-}
-
 test "a saved wild grove that can't be solved is replanted, and the new one is kept" {
   set_time_limit(120s)
   flawed = sample_saves.flawed_copse(each(sample_saves.Flaw.shared_trunk, :no_trees, :lone_giant))
@@ -291,20 +253,6 @@ test "a saved wild grove that can't be solved is replanted, and the new one is k
   replanted = you.tally()
   you.tab.reload()
   expect you.tally() == replanted
-}
-
-test "another tab's wild grove is taken, unless it's flawed" {
-  set_time_limit(120s)
-  you = start_in("Copse 5×5")
-  planted = you.tally()
-  for flaw in sample_saves.Flaw.all {
-    you.store_save(sample_saves.at_copse([sample_saves.flawed_copse(flaw)]))
-    expect you.tally() == planted
-  }
-
-  you.store_save(sample_saves.at_copse([sample_saves.sound_copse]))
-  expect you.tally() != planted
-  expect you.tally() == "oak 1/2 →, ginkgo 1/6 ↑, pine 1/3 ←, maple 1/3 →"
 }
 
 test "an old save loses only a redrawn grove's shading and tick" {

@@ -26,6 +26,16 @@ pub fn start_in(grove: Str) -> Player {
   you
 }
 
+// The player has filled First Light's ginkgo, and is in Headwind, where the oak has one leaf.
+pub fn start_after_two_drags() -> Player {
+  you = start()
+  you.drag([(0, 2), (0, 0)])
+  you.go_to("Headwind")
+  you.drag([(0, 1), (0, 0)])
+  expect you.tally() == "oak 2/4 →, ginkgo 1/3 ←"
+  you
+}
+
 pub fn start_on_touch_screen(width: Int, height: Int) -> Player {
   tab = open_blank_tab()
   tab.add_touch_screen()
@@ -185,6 +195,8 @@ pub fn Player.cursor_after(self, keys: Str) -> Text {
 
   @cursor()
 }
+
+pub fn Player.has_no_steps(self) -> Bool { @tab.is_disabled("Undo") and @tab.is_disabled("Redo") }
 
 pub fn Player.feels_wind(self) -> Bool {
   pressed = @tab.attribute(css("button.wind"), "aria-pressed")
