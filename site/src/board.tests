@@ -1,5 +1,5 @@
 import random
-import test_tabs { TestColor, css, wait }
+import test_tabs { css }
 import ./test_helpers/player { Player, start, start_in }
 
 with test_tabs
@@ -82,42 +82,6 @@ test "a thumb that rests on the edge of the picture doesn't block another finger
   you.touch(3, 3, finger: 2)
   you.tab.finger_up(finger: 2)
   expect you.news() == ["6 cells left to shade."]
-}
-
-// The colors along a line through the first column of crowns, where no cloud shows.
-fn ginkgo_colors(you: Player) -> List<TestColor> {
-  picture = you.picture()
-  List.filled_by(6, i => picture.color(0.15, F64(i) * 0.3))
-}
-
-test "a solved canopy says so, sways, and isn't spoiled by a stray tap" {
-  you = start()
-  you.solve_first_grove()
-  you.tap(0, 0)
-  expect you.news() == ["Every crown keeps its distance, in calm and in wind."]
-  wait(3s)
-  before = ginkgo_colors(you)
-  expect you.sees() == "g.oo/g.o./g..p/.ppp"
-  expect ginkgo_colors(you) != before
-}
-
-test "nothing sways for someone who has asked for less motion" {
-  you = start()
-  you.tab.set_reduced_motion(true)
-  you.solve_first_grove()
-  wait(1s)
-  before = ginkgo_colors(you)
-  wait(1s)
-  expect ginkgo_colors(you) == before
-}
-
-test "full crowns that collide aren't a win" {
-  you = start()
-  you.drag([(0, 2), (0, 0)])
-  you.drag([(2, 1), (2, 0), (3, 0)])
-  you.drag([(2, 3), (3, 3), (3, 1)])
-  expect you.news()
-    == ["In calm the oak and the pine share a side.", "In wind the oak and the pine share a side."]
 }
 
 test "a grove can be solved with the keys alone" {

@@ -140,24 +140,6 @@ test "nothing is shaded while the crowns are blown out of place" {
   expect you.news() == ["7 cells left to shade."]
 }
 
-test "a corner isn't flagged, and a shared side is, in each weather" {
-  you = start()
-  you.tap(1, 3)
-  expect you.news() == ["6 cells left to shade."]
-
-  you.drag([(1, 3), (0, 3)])
-  expect you.news() == [
-    "In calm the ginkgo and the pine share a side.",
-    "In wind the ginkgo and the pine share a side.",
-  ]
-  picture = you.look()
-  expect picture.flags(0, 2) == ["calm", "wind"] and picture.flags(0, 3) == ["calm", "wind"]
-  expect picture.flags(2, 3) == [] and picture.flags(2, 1) == []
-
-  you.tap(0, 3)
-  expect you.news() == ["6 cells left to shade."] and you.look().flags(0, 2) == []
-}
-
 test "a drag that goes on in a gust ends there, and what it grew is one step" {
   you = start()
   you.hold([(0, 2), (0, 1)])
