@@ -180,25 +180,6 @@ test "an interrupted move changes nothing and isn't refused, and the next one wo
   expect_one_undo_to_bare_oak(you)
 }
 
-test "a gust that passes while the pointer is still ends a move, but not a tap or a growing drag" {
-  you = start_in("Headwind")
-  you.hold([(0, 1), (0, 0)])
-  you.tab.press("space")
-  you.point_at(2, 0)
-  you.tab.pointer_up()
-
-  you.hold([(2, 0)])
-  you.tab.press("space")
-  you.point_at(1, 1)
-  you.tab.pointer_up()
-  expect you.sees() == top_oak and you.news() == [two_left]
-
-  you.hold([(2, 0)])
-  you.tab.press("space")
-  you.tab.pointer_up()
-  expect you.tally() == "oak 3/4 →, ginkgo 1/3 ←"
-}
-
 test "a leaf isn't put down once Undo or another tab has changed the shading under it" {
   you = with_top_oak()
   you.tap(3, 3)

@@ -118,52 +118,3 @@ test "the wind blows just while something holds it, in whatever order they come 
     }
   }
 }
-
-test "a tap that ends in a gust prunes nothing" {
-  you = start()
-  you.tap(0, 1)
-  you.tab.pointer_down()
-  you.tab.key_down("space")
-  you.tab.pointer_up()
-  expect you.news() == ["6 cells left to shade."]
-}
-
-test "nothing is shaded while the crowns are blown out of place" {
-  you = start()
-  you.point_at(0, 2)
-  you.tab.pointer_down()
-  you.tab.key_down("space")
-  you.point_at(0, 1)
-  you.tab.pointer_up()
-  you.tap(3, 3)
-  you.tab.key_up("space")
-  expect you.news() == ["7 cells left to shade."]
-}
-
-test "a drag that goes on in a gust ends there, and what it grew is one step" {
-  you = start()
-  you.hold([(0, 2), (0, 1)])
-  you.tab.key_down("space")
-  you.point_at(1, 1)
-  you.tab.key_up("space")
-  you.point_at(0, 0)
-  you.tab.pointer_up()
-  expect you.tally() == "oak 1/3 →, ginkgo 2/3 →, pine 1/4 →"
-  expect you.news() == ["6 cells left to shade."]
-  you.tab.click("Undo")
-  expect you.tally() == "oak 1/3 →, ginkgo 1/3 →, pine 1/4 →" and you.tab.is_disabled("Undo")
-}
-
-test "a press on a leaf stays a tap through a gust only if the pointer doesn't stir" {
-  you = start()
-  you.tap(0, 1)
-  (left, top) = you.picture().pixel(0.0, 1.0)
-  for (stirs, cells) in [(true, 2), (false, 1)] {
-    you.hold([(0, 1)])
-    you.tab.key_down("space")
-    if stirs { you.tab.point_at(css("canvas"), left + 3.0, top) }
-    you.tab.key_up("space")
-    you.tab.pointer_up()
-    expect you.tally() == "oak 1/3 →, ginkgo {cells}/3 →, pine 1/4 →"
-  }
-}

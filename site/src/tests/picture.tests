@@ -1,9 +1,29 @@
-// What the picture has to leave in view.
+// What the picture shows, and what it has to leave in view.
 import math
-import test_tabs { TestColor }
-import ./test_helpers/player { Player, resume, start_in }
+import test_tabs { TestColor, css, open_tab, wait }
+import ../test_helpers/player { Player, resume, start_in }
 
 with test_tabs
+
+test "the first grove is drawn against the sky" {
+  tab = open_tab("/")
+  wait(100ms)
+  expect tab.texts(css("h2")) == ["First Light"]
+  box = tab.bounding_box(css("canvas"))
+  sky = tab.color_at(css("canvas"), box.width / 2.0, box.height / 2.0)
+  expect sky.b > 200 and sky.b > sky.r
+}
+
+test "each trunk's arrow points the way that it sways" {
+  you = start_in("Over the Edge")
+  picture = you.look()
+  for (x, y, arrow) in [(1.0, 0.0, "←"), (3.0, 2.0, "↓"), (0.0, 3.0, "↑")] {
+    for (dx, dy, way) in [(0.0, -0.4, "↑"), (0.4, 0.0, "→"), (0.0, 0.4, "↓"), (-0.4, 0.0, "←")] {
+      seen = picture.color(x + dx, y + dy)
+      expect ((seen.r, seen.g, seen.b) == (0xff, 0xf8, 0xe4)) == (way == arrow)
+    }
+  }
+}
 
 // A coarse print of the patch round a point, with "#" wherever it's dark.
 fn print_of(you: Player, x: F64, y: F64) -> Text {

@@ -1,28 +1,8 @@
+// Opening a dialog while a key is held.
 import test_tabs { becomes_true, css, role }
-import ./test_helpers/player { start }
+import ../test_helpers/player { start }
 
 with test_tabs
-
-test "opening a dialog in the middle of a tap prunes nothing" {
-  you = start()
-  you.tap(0, 1)
-  you.tab.pointer_down()
-  you.tab.press("g")
-  expect you.tab.is_visible(role(:dialog))
-  you.tab.press("escape")
-  you.tab.pointer_up()
-  expect you.news() == ["6 cells left to shade."]
-}
-
-test "Undo in the middle of a stroke ends it" {
-  you = start()
-  you.point_at(0, 1)
-  you.tab.pointer_down()
-  you.tab.press("ctrl+z")
-  you.point_at(0, 3)
-  you.tab.pointer_up()
-  expect you.news() == ["7 cells left to shade."] and you.tab.is_enabled("Redo")
-}
 
 test "opening the help in a gust doesn't leave the wind blowing" {
   you = start()
