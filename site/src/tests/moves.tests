@@ -1,7 +1,7 @@
 // Dragging a leaf of a full crown to another cell.
 import test_tabs { css }
-import ./test_helpers/pictures { Picture }
-import ./test_helpers/player { Player, start, start_in }
+import ../test_helpers/pictures { Picture }
+import ../test_helpers/player { Player, start, start_in }
 
 with test_tabs
 

@@ -1,6 +1,7 @@
+// Holding the wind, by key, mouse and touch.
 import random
 import test_tabs { css }
-import ./test_helpers/player { Player, start }
+import ../test_helpers/player { Player, start }
 
 with test_tabs
 

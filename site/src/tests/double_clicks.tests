@@ -1,10 +1,10 @@
 // Choosing a grove, by one press or two.
 import random
 import test_tabs { BoundingBox, css, wait }
-import ./rules/reasoning
-import ./rules/trail
-import ./test_helpers/player { Player, Pointer, start, start_in, start_on_touch_screen }
-import ./test_helpers/sketches
+import ../rules/reasoning
+import ../rules/trail
+import ../test_helpers/player { Player, Pointer, start, start_in, start_on_touch_screen }
+import ../test_helpers/sketches
 
 with test_tabs
 
