@@ -1,3 +1,4 @@
+/* The page's parts come first, then the dialogs, and last the three layouts that place the parts. */
 @import "stet/look";
 
 @palette { color: #8fc46a }
@@ -15,29 +16,23 @@
 
 html, body { background: var(--shade); color: #f3efdc; }
 
-/* If the window is too narrow for both, the panel gives way to the picture. */
 main {
+  --wind-height: 3.1rem;
+  --tool-height: 3.5rem;
+  --controls-gap: 0.5rem;
+  --controls-height: calc(var(--wind-height) + var(--controls-gap) + var(--tool-height));
   display: grid;
-  grid-template:
-    ". header   board" auto
-    ". about    board" auto
-    ". tally    board" auto
-    ". news     board" minmax(5rem, 1fr)
-    ". controls board" auto
-    / clamp(1rem, 3vw, 5rem) minmax(0, 21rem) minmax(min(59%, 91dvh), 1fr);
-  row-gap: 1.1rem;
-  height: 100dvh;
+  row-gap: var(--row-gap);
   max-width: 100rem;
   margin: auto;
 }
 
-main > header { grid-area: header; display: flex; align-items: center; gap: 0.25rem; padding-top: 1.6rem; container-type: inline-size; }
+main > header { grid-area: header; display: flex; align-items: center; gap: 0.25rem; container-type: inline-size; }
 h1 { margin: 0 auto 0 0; font-size: clamp(1rem, 20cqw - 2rem, 1.9rem); font-style: italic; font-weight: 400; color: var(--sunlight); }
 
 canvas {
   grid-area: board;
   width: 100%;
-  height: 100%;
   contain: size;
   cursor: pointer;
   touch-action: none;
@@ -90,10 +85,10 @@ canvas {
 .in-calm strong { background: #d62839; }
 .in-wind strong { background: #6a3df0; }
 
-.controls { grid-area: controls; display: grid; gap: 0.5rem; padding-bottom: 1.6rem; }
+.controls { grid-area: controls; display: grid; gap: var(--controls-gap); }
 
 button.wind {
-  height: 3.1rem;
+  height: var(--wind-height);
   border: 1px solid #9f86f5;
   background: #2b2752;
   color: white;
@@ -105,6 +100,8 @@ button.wind {
 
 button.wind[aria-pressed="true"] { background: #6a3df0; }
 .wind kbd { border-color: #ffffff55; background: none; color: #e3dbff; font-size: 0.75rem; }
+@media (hover: none) { .wind kbd { display: none; } }
+
 button.primary { background: var(--sunlight); color: #23200e; }
 
 .tools { display: grid; grid-auto-flow: column; grid-auto-columns: 1fr; gap: 0.35rem; }
@@ -112,7 +109,7 @@ button.primary { background: var(--sunlight); color: #23200e; }
 .tools button {
   flex-direction: column;
   gap: 0.2rem;
-  height: 3.5rem;
+  height: var(--tool-height);
   padding: 0;
   border: 0;
   background: var(--moss);
@@ -122,6 +119,8 @@ button.primary { background: var(--sunlight); color: #23200e; }
 .tools button svg { width: 1.15rem; height: 1.15rem; }
 .tools button:enabled:hover { background: #264436; }
 .tools button[aria-pressed="true"] { box-shadow: inset 0 0 0 1px; color: var(--sunlight); }
+
+/* The dialogs. */
 
 dialog { background: #13271f; }
 dialog h2 { outline: none; font: 400 1.65rem var(--font-heading); color: var(--sunlight); }
@@ -156,61 +155,94 @@ dialog h2 { outline: none; font: 400 1.65rem var(--font-heading); color: var(--s
 .wilds button:hover { background: #2a4a3b; }
 .wilds [aria-current="true"] { box-shadow: 0 0 0 2px var(--sunlight); }
 
-/* On a short window the panel scrolls past the picture, which stays in view. */
-@media (min-width: 35.5rem) and (max-height: 44rem) and (orientation: landscape) {
+/* The layouts. Every window has just one of these:
+
+   Tall      The panel is beside the picture, and all of it fits.
+   Short     The panel is beside the picture, and scrolls past it.
+   Stacked   The panel is above and below the picture.
+
+   The panel can be beside the picture from 35.5rem, or 568 pixels, which is the width of the smallest
+   phone held sideways. It needs a height of over 44rem to fit without scrolling. */
+
+/* Beside the picture, the panel narrows until the picture has 59% of the window's width, or is about
+   as wide as it's tall. At 1280×800, a cell of 120 screen pixels takes 56% of the width and 90% of
+   the height at any zoom. These are a little more, to allow for a scroll bar and for rounding. */
+main { --columns-beside: clamp(1rem, 3vw, 5rem) minmax(0, 21rem) minmax(min(59%, 91dvh), 1fr); }
+
+/* Tall. */
+@media (width >= 35.5rem) and (height > 44rem) and (aspect-ratio > 11/10) {
   main {
-    grid-template-areas: ". header board" ". about board" ". news board" ". tally board" ". controls board";
-    grid-template-rows: auto auto minmax(6.6rem, 1fr) auto auto;
-    row-gap: 0.6rem;
-    height: auto;
-    min-height: 100dvh;
-    --controls-height: 7.7rem;
+    --row-gap: 1.1rem;
+    grid-template:
+      ". header   board" auto
+      ". about    board" auto
+      ". tally    board" auto
+      ". news     board" minmax(5rem, 1fr)
+      ". controls board" auto
+      / var(--columns-beside);
+    height: 100dvh;
   }
 
-  main > header { padding-top: 0.6rem; }
+  main > header { padding-top: 1.6rem; }
+  canvas { height: 100%; }
+  .controls { padding-bottom: 1.6rem; }
+}
+
+/* Short. The picture and the buttons stay in view, and the news comes before the tally. */
+@media (width >= 35.5rem) and (height <= 44rem) and (orientation: landscape) {
+  main {
+    --row-gap: 0.6rem;
+    grid-template:
+      ". header   board" auto
+      ". about    board" auto
+      ". news     board" minmax(6.6rem, 1fr)
+      ". tally    board" auto
+      ". controls board" auto
+      / var(--columns-beside);
+    min-height: 100dvh;
+  }
+
+  main > header { padding-top: var(--row-gap); }
   canvas { position: sticky; top: 0; height: 100dvh; }
   .news { contain: size; line-height: 1.4; }
-  .controls { position: sticky; bottom: 0; padding-bottom: 0.6rem; background: var(--shade); }
+  .controls { position: sticky; bottom: 0; padding-bottom: var(--row-gap); background: var(--shade); }
+  .triumph { font-size: min(1.35rem, 7cqw); line-height: 1.1; }
 
   /* Two lines and the button fit the news's row, so solving brings no scroll bar to move the picture. */
-  .news:has(.onward) { align-self: start; contain: none; container-type: inline-size; gap: 0.2rem; }
-  .triumph { font-size: min(1.35rem, 7cqw); line-height: 1.1; }
-}
-
-/* On a phone that's held sideways, the longest hint has to end above the buttons. */
-@media (min-width: 35.5rem) and (max-height: 30rem) and (orientation: landscape) {
-  main { --controls-height: 6.85rem; }
-  .about .advice { font-size: 0.82rem; line-height: 1.35; }
-  .news { font-size: 0.875rem; }
-  button.wind { height: 2.75rem; }
-  .tools button { height: 3rem; }
-}
-
-/* The button that leads on stays in view above the others, however the panel is scrolled. In a
-   still shorter window it would cover the header for good. */
-@media (min-width: 35.5rem) and (18rem <= height <= 44rem) and (orientation: landscape) {
   .news:has(.onward) {
-    position: sticky;
-    inset-block: 0 var(--controls-height);
-    background: var(--shade);
-    box-shadow: 0 -0.4rem 0.3rem var(--shade);
+    align-self: start;
+    contain: none;
+    container-type: inline-size;
+    gap: 0.2rem;
+
+    /* It stays in view above the buttons, unless it would then cover the header for good. */
+    @media (height >= 18rem) {
+      position: sticky;
+      inset-block: 0 calc(var(--controls-height) + var(--row-gap));
+      background: var(--shade);
+      box-shadow: 0 -0.4rem 0.3rem var(--shade);
+    }
   }
 }
 
-/* With no room beside the picture, the panel goes above and below it. The news has a fixed height,
-   so that a warning never moves the buttons. */
-@media (width < 35.5rem), (orientation: portrait), (max-aspect-ratio: 11/10) and (height > 44rem) {
+/* Stacked, which is for a window that's narrow, upright, or tall and nearly square. */
+@media (width < 35.5rem), (orientation: portrait), (height > 44rem) and (aspect-ratio <= 11/10) {
   main {
+    --row-gap: 0.6rem;
+
+    /* Five lines hold the longest hint. The height is fixed, so a warning never moves the buttons. */
+    --news-height: 6.2rem;
+
+    /* The header and the grove's name and advice take about this much on a phone. */
+    --heading-height: 7.45rem;
     grid-template:
       ".     header   .    " auto
       ".     about    .    " auto
       "board board    board" auto
-      ".     news     .    " 6.2rem
+      ".     news     .    " var(--news-height)
       ".     controls .    " auto
       ".     tally    .    " auto
       / 0.9rem minmax(0, 1fr) 0.9rem;
-    row-gap: 0.6rem;
-    height: auto;
     padding-bottom: 1rem;
   }
 
@@ -218,26 +250,30 @@ dialog h2 { outline: none; font: 400 1.65rem var(--font-heading); color: var(--s
   h1 { font-size: 1.5rem; }
   .about hgroup { display: flex; flex-direction: row-reverse; justify-content: space-between; align-items: baseline; }
   .about h2 { margin-bottom: 0.1rem; font-size: 1.25rem; }
-  .about .advice { font-size: 0.82rem; line-height: 1.35; }
-
-  canvas {
-    height: min(106vw, max(100svh - 22.9rem, 19.8rem));
-    mask-image: linear-gradient(transparent, black 4%, black 96%, transparent);
-  }
-
-  .news { gap: 0.3rem; font-size: 0.875rem; line-height: 1.4; }
-  .controls { padding: 0; }
-  button.wind { height: 2.75rem; }
-  .tools button { height: 3rem; }
-  .triumph { font-size: 0.95rem; }
+  .news { gap: 0.3rem; line-height: 1.4; }
   .news:has(.onward) { grid-template-columns: 1fr auto; align-items: center; }
+  .triumph { font-size: 0.95rem; }
+
+  /* The picture takes the height that's left with everything but the tally in view, until it's about
+     square. But it keeps 19.8rem, which gives the largest grove cells of over 30 pixels to touch. */
+  canvas {
+    --others-height: calc(var(--heading-height) + var(--news-height) + var(--controls-height) + 5 * var(--row-gap));
+    height: min(106vw, max(100svh - var(--others-height), 19.8rem));
+    mask-image: linear-gradient(transparent, black 4%, black 96%, transparent);
+
+    /* Zoomed far in, it's as tall as the window, with room beside it for a finger to scroll. */
+    @media (width < 35.5rem) and (height <= 24rem) {
+      justify-self: center;
+      width: calc(100% - 4rem);
+      height: min(100svh, 100vw - 4rem);
+    }
+  }
 }
 
-/* Zoomed far in, the picture is as tall as the window, with room beside it for a finger to scroll. */
-@media (width < 35.5rem) and (max-height: 24rem) {
-  canvas { justify-self: center; width: calc(100% - 4rem); height: min(100svh, 100vw - 4rem); }
-}
-
-@media (hover: none) {
-  .wind kbd { display: none; }
+/* Compact sizes, so that on a phone the longest hint ends above the buttons. They're for Stacked, and
+   for Short up to a height of 30rem. */
+@media (width < 35.5rem), (orientation: portrait), (height > 44rem) and (aspect-ratio <= 11/10), (height <= 30rem) {
+  main { --wind-height: 2.75rem; --tool-height: 3rem; }
+  .about .advice { font-size: 0.82rem; line-height: 1.35; }
+  .news { font-size: 0.875rem; }
 }
