@@ -88,7 +88,11 @@ pub fn barred_cells(canopy: Canopy, owner: Int) -> Region {
   room_within(canopy.crowns[owner], calm_sky(canopy, owner)).without(open)
 }
 
+// Where the owner could have a leaf in both weathers.
 fn open_to(canopy: Canopy, owner: Int) -> Region {
+  require 0 <= owner < canopy.crowns.size
+  claim every cell: Cell { result.holds(cell) == canopy.is_open_to(owner, cell) }
+
   open_sky(Region.frame(canopy.side), canopy.crowns, owner, canopy.crowns[owner].tree.sway)
 }
 
