@@ -4,6 +4,17 @@ import ../test_helpers/player { Player, start }
 
 with test_tabs
 
+test "README.md's example solves First Light" {
+  you = start()
+  you.tap(1, 3)
+  you.drag([(2, 3), (3, 3), (3, 2)])
+  you.drag([(0, 2), (0, 0)])
+  you.drag([(2, 1), (2, 0), (3, 0)])
+  expect you.sees() == "g.oo/g.o./g..p/.ppp"
+  you.tab.click("Next grove")
+  expect you.title() == "Headwind"
+}
+
 test "solving a grove leads on to the next, and it stays ticked even if it's cleared" {
   you = start()
   expect not you.tab.is_visible("Next grove")
