@@ -38,7 +38,7 @@ Next to the picture, the *tally* counts each tree's cells, and the *news* gives 
 
 ### An example: First Light
 
-The page opens on this grove. Cells are given as (row, column), from 1 at the top left. The oak is
+A new game opens on this one. Cells are given as (row, column), from 1 at the top left. The oak is
 at (2, 3), the ginkgo at (3, 1) and the pine at (4, 3). All three sway the same way, so the wind
 changes nothing here.
 
